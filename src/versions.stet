@@ -1,0 +1,44 @@
+// What identifies an upload, and each of its fragments.
+import codec
+import sha256 { sha256 }
+import ./erasure { Payload }
+import ./layout { Index, Layout }
+
+// Versions compare field by field, in this order. The digest keeps two uploads of different bytes
+// apart, even if one station gives them the same revision number.
+pub data Version { scene: Text, revision: u32, station: Text, digest: [u8; 32], size: Size }
+
+pub Version is Ordered
+
+pub Version is Shown {
+  fn text(self) -> Text { "{@scene}/{@revision}/{@station}/{codec.hex(@digest[..3])}" }
+}
+
+pub data FragmentId { version: Version, index: Index }
+pub data Fragment { id: FragmentId, payload: Payload }
+
+pub fn Version.of(scene: Str, revision: u32, station: Str, bytes: [u8]) -> Version {
+  claim result.describes(bytes)
+
+  Version { scene, revision, station, digest: sha256(bytes), size: bytes.size }
+}
+
+pub fn Version.describes(self, bytes: [u8]) -> Bool {
+  bytes.size == @size and sha256(bytes) == @digest
+}
+
+pub fn Version.is_newer_than(self, other: Version) -> Bool {
+  claim if result {
+    @scene == other.scene and @revision >= other.revision and self != other
+  }
+
+  claim if @scene == other.scene and @revision > other.revision { result }
+
+  @scene == other.scene and self > other
+}
+
+pub fn Version.split(self, layout: Layout, bytes: [u8]) -> List<Fragment> {
+  erasure.encode(layout, bytes).map(piece => {
+    Fragment { id: FragmentId { version: self, index: piece.index }, payload: piece.payload }
+  })
+}
