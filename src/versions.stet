@@ -42,3 +42,15 @@ pub fn Version.split(self, layout: Layout, bytes: [u8]) -> List<Fragment> {
     Fragment { id: FragmentId { version: self, index: piece.index }, payload: piece.payload }
   })
 }
+
+pub fn newest_by_scene(candidates: [Version]) -> Map<Text, Version> {
+  claim every scene, version in result { candidates.has(version) and version.scene == scene }
+
+  var newest = Map<Text, Version>()
+  for version in candidates {
+    if newest.get(version.scene) is some(best) and not version.is_newer_than(best) { continue }
+    newest[version.scene] = version
+  }
+
+  newest
+}

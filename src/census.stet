@@ -1,0 +1,72 @@
+// Which nodes hold which fragments, and what that means for each version.
+import ./layout { Index, Layout, NodeId }
+import ./versions { FragmentId, Version }
+
+pub type Census { pub readonly layout: Layout, holders: Map<FragmentId, List<NodeId>> = Map() }
+
+pub fn Census.new(layout: Layout) -> Census {
+  claim result.layout == layout
+  claim every node: NodeId {
+    every id: FragmentId { not result.holds(node, id) }
+  }
+
+  Census { layout }
+}
+
+pub fn Census.add(edit self, node: NodeId, held: [FragmentId]) {
+  claim @layout == old @layout
+  claim every other: NodeId {
+    every id: FragmentId {
+      @holds(other, id) == ((old self).holds(other, id) or (other == node and held.has(id)))
+    }
+  }
+
+  for id in held { @holders.get_or_insert(id, []).push_unique(node) }
+}
+
+pub fn Census.holders_of(self, id: FragmentId) -> [NodeId] { @holders.get(id) else [] }
+
+pub fn Census.holds(self, node: NodeId, id: FragmentId) -> Bool { @holders_of(id).has(node) }
+
+pub fn Census.has_copy(self, id: FragmentId) -> Bool { not @holders_of(id).is_empty() }
+
+// Every version of which some node holds a fragment.
+pub fn Census.versions(self) -> List<Version> {
+  Set.of(@holders.map((id, _) => id.version)).into_list()
+}
+
+pub spec fn Census.someone_holds(self, version: Version, index: Index) -> Bool {
+  any node: NodeId { @holds(node, FragmentId { version, index }) }
+}
+
+pub fn Census.distinct_fragments(self, version: Version) -> Int {
+  // A fragment counts once, however many nodes hold it.
+  claim result == @layout.indexes().count(index => @someone_holds(version, index))
+
+  @layout.indexes().count(index => @has_copy(FragmentId { version, index }))
+}
+
+pub fn Census.is_recoverable(self, version: Version) -> Bool {
+  @distinct_fragments(version) >= @layout.needed
+}
+
+// A parked fragment doesn't count here, since one substitute may hold many, and lose them together.
+pub fn Census.is_fully_stored(self, version: Version) -> Bool {
+  claim result == every home in 0..@layout.needed + @layout.parity {
+    @holds(home, FragmentId { version, index: home })
+  }
+
+  @layout.indexes().all(index => @holds(index, FragmentId { version, index }))
+}
+
+// The newest recoverable version of each scene that has one.
+pub fn Census.newest_recoverable(self) -> Map<Text, Version> {
+  versions.newest_by_scene(@versions().filter(version => @is_recoverable(version)))
+}
+
+// The newest fully stored version of each scene that has one.
+pub fn Census.newest_fully_stored(self) -> Map<Text, Version> {
+  claim every _, version in result { @is_fully_stored(version) }
+
+  versions.newest_by_scene(@versions().filter(version => @is_fully_stored(version)))
+}
