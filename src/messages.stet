@@ -1,0 +1,21 @@
+// What nodes and ground stations say to each other. Any message may be lost, repeated or late, so
+// every request is safe to repeat, and every reply says what it's about.
+import ./layout { NodeId }
+import ./versions { Fragment, FragmentId }
+
+// Simulated time. A message normally takes a few ticks.
+pub type Tick = Int where it >= 0
+
+pub const retry_ticks = 8
+
+pub type Request = list_holdings(survey: Tick) | store(Fragment) | fetch(FragmentId)
+
+pub type Reply =
+  | holdings(survey: Tick, held: List<FragmentId>)
+  | stored(FragmentId)
+  | fetched(Fragment)
+
+pub data Call { to: NodeId, request: Request }
+
+// Says whether work that began at `started` should send its unanswered requests now.
+pub fn is_time_to_send(started: Tick, now: Tick) -> Bool { (now - started) % retry_ticks == 0 }

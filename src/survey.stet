@@ -1,0 +1,36 @@
+// One attempt to ask every node what it holds.
+import ./census { Census }
+import ./layout { Layout, NodeId }
+import ./messages { Call, Tick }
+import ./versions { FragmentId }
+
+pub const survey_ticks = 5 * messages.retry_ticks
+
+// A survey is named by the tick that it started at. A counter would start again after a lost disk,
+// and a late answer to an old survey could then pass for a fresh one.
+pub type Survey {
+  pub readonly started: Tick,
+  pub readonly census: Census,
+  answered: Set<NodeId> = Set(),
+}
+
+pub fn Survey.new(layout: Layout, now: Tick) -> Survey {
+  Survey { started: now, census: Census(layout) }
+}
+
+pub fn Survey.calls(self, now: Tick) -> List<Call> {
+  if not messages.is_time_to_send(@started, now) { return [] }
+  silent = @census.layout.nodes().filter(node => not @answered.has(node))
+  silent.map(node => Call { to: node, request: :list_holdings(@started) })
+}
+
+pub fn Survey.record(edit self, node: NodeId, survey: Tick, held: [FragmentId]) {
+  // An answer to another survey is no evidence, since that disk may have been lost since.
+  claim if survey != old @started { identical(self, old self) }
+
+  if survey == @started and @answered.add(node) { @census.add(node, held) }
+}
+
+pub fn Survey.is_over(self, now: Tick) -> Bool {
+  @answered.size == @census.layout.node_count() or now - @started >= survey_ticks
+}
