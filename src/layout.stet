@@ -25,3 +25,5 @@ pub fn Layout.node_count(self) -> Int { @fragment_count() + @substitutes }
 pub fn Layout.indexes(self) -> List<Index> { List.filled_by(@fragment_count(), at => Index(at)) }
 
 pub fn Layout.nodes(self) -> List<NodeId> { List.filled_by(@node_count(), at => NodeId(at)) }
+
+pub fn Layout.is_home(self, node: NodeId) -> Bool { node < @fragment_count() }
