@@ -1,0 +1,123 @@
+// A storage node. It knows only its own disk and what others tell it, and it does no input or
+// output, so whoever runs it carries its calls and replies.
+import ./chores
+import ./erasure { Payload }
+import ./layout { Index, Layout, NodeId }
+import ./messages { Call, Reply, Request, Tick }
+import ./retrieval { Retrieval }
+import ./survey { Survey, survey_ticks }
+import ./versions { Fragment, FragmentId, Version }
+
+pub type Node {
+  pub readonly id: NodeId,
+  pub readonly layout: Layout,
+  pub readonly disk: Map<FragmentId, Payload> = Map(),
+
+  // A crash loses the rest.
+  survey: Survey? = none,
+  next_survey: Tick = 0,
+  rebuilds: Map<Version, Retrieval> = Map(),
+}
+
+pub type Repair =
+  | discarded(id: FragmentId, newer: Version)
+  | returned(id: FragmentId)
+  | rebuilt(id: FragmentId)
+
+pub data Output { calls: List<Call> = [], repairs: List<Repair> = [] }
+
+pub fn Node.new(layout: Layout, id: NodeId) -> Node { Node { id, layout } }
+
+pub fn Node.crash(edit self) {
+  @survey = none
+  @next_survey = 0
+  @rebuilds.clear()
+}
+
+pub fn Node.lose_disk(edit self) {
+  @crash()
+  @disk.clear()
+}
+
+// Returns none if the node lacks the fragment that's asked for, or is sent another home's.
+pub fn Node.answer(edit self, request: Request) -> Reply? {
+  match request {
+    :list_holdings(survey) => :holdings(survey, @disk.keys())
+    :fetch(id) => :fetched(Fragment { id, payload: try @disk.get(id) })
+    :store(fragment) => {
+      if @layout.is_home(@id) and fragment.id.index != @id { return none }
+      @disk[fragment.id] = fragment.payload
+      :stored(fragment.id)
+    }
+  }
+}
+
+pub fn Node.receive(edit self, sender: NodeId, reply: Reply) {
+  match reply {
+    :holdings(started, held) => if edit @survey is some(current) {
+      current.record(sender, started, held)
+    }
+    :fetched(fragment) => if edit @rebuilds.get(fragment.id.version) is some(rebuild) {
+      rebuild.assembly.add(fragment)
+    }
+    :stored(_) => {}  // A parked copy is released by the next survey that finds it at home.
+  }
+}
+
+pub fn Node.tick(edit self, now: Tick) -> Output {
+  var output = Output {}
+  @continue_rebuilds(now, edit output)
+  @finish_survey(now, edit output)
+  @continue_survey(now, edit output)
+  output
+}
+
+fn Node.continue_rebuilds(edit self, now: Tick, edit output: Output) {
+  for _, rebuild in @rebuilds {
+    output.calls += rebuild.calls(now)
+    if rebuild.assembly.rebuild(Index(@id)) is some(fragment) {
+      @disk[fragment.id] = fragment.payload
+      output.repairs.push(:rebuilt(fragment.id))
+    }
+  }
+
+  @rebuilds.retain((_, rebuild) => not rebuild.assembly.is_complete())
+}
+
+// Acts as soon as the survey is over, so that its evidence is as fresh as it can be.
+fn Node.finish_survey(edit self, now: Tick, edit output: Output) {
+  finished = @survey else return
+  if not finished.is_over(now) { return }
+
+  @rebuilds.clear()  // Any that's still needed starts again, from the holders that were just found.
+  for chore in chores.plan(@id, @disk.keys(), finished.census) {
+    match chore {
+      :discard(id, newer) => {
+        @disk.swap_remove(id)
+        output.repairs.push(:discarded(id, newer))
+      }
+      :release(id) => {
+        @disk.swap_remove(id)
+        output.repairs.push(:returned(id))
+      }
+      :send_home(id) => {
+        fragment = Fragment { id, payload: @disk[id] }
+        output.calls.push(Call { to: id.index, request: :store(fragment) })
+      }
+      :rebuild(version) => @rebuilds[version] = Retrieval(finished.census, version, now + 1)
+    }
+  }
+
+  @survey = none
+}
+
+fn Node.continue_survey(edit self, now: Tick, edit output: Output) {
+  if @survey is none and now >= @next_survey {
+    var fresh = Survey(@layout, now)
+    fresh.record(@id, now, @disk.keys())
+    @survey = fresh
+    @next_survey = now + survey_ticks
+  }
+
+  if @survey is some(current) { output.calls += current.calls(now) }
+}
