@@ -1,0 +1,37 @@
+import ./samples { alps, alps_fragment, alps_id, contents, small }
+
+// Homes 0 and 1 answer the survey that began at `started`, and say that they hold these revisions.
+fn Reading.hear(edit self, started: Tick, revisions: [u32]) {
+  for home in 0..2 {
+    @receive(home, :holdings(started, revisions.map(revision => alps_id(revision, home))))
+  }
+}
+
+test "a read fetches the newest version that it finds enough of" {
+  var reading = Reading(small, "alps", 0)
+  reading.hear(0, [1, 2])
+  reading.receive(2, :holdings(0, [alps_id(3, 2)]))
+  expect reading.tick(40).map(call => call.request)
+    == [:fetch(alps_id(2, 0)), :fetch(alps_id(2, 1))]
+}
+
+test "a read whose version is replaced halfway starts again, and doesn't mix the two" {
+  var reading = Reading(small, "alps", 0)
+  reading.hear(0, [1])
+  _ = reading.tick(40)
+  reading.receive(0, :fetched(alps_fragment(1, 0)))
+  _ = reading.tick(80)
+  reading.hear(80, [2])
+  _ = reading.tick(120)
+  reading.receive(0, :fetched(alps_fragment(1, 0)))
+  reading.receive(1, :fetched(alps_fragment(2, 1)))
+  expect reading.outcome(121) is none
+
+  reading.receive(0, :fetched(alps_fragment(2, 0)))
+  expect reading.outcome(122) == :found(alps(2), contents(2))
+}
+
+test "a read that nobody answers gives up" {
+  reading = Reading(small, "alps", 0)
+  expect reading.outcome(199) is none and reading.outcome(200) == :unreadable
+}

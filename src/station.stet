@@ -1,0 +1,40 @@
+// A ground station, with the uploads and reads that it has under way.
+import ./layout { NodeId }
+import ./messages { Call, Reply, Tick }
+import ./reading { Outcome, Reading }
+import ./upload { Receipt, Upload }
+
+pub data Station { uploads: List<Upload> = [], reads: List<Reading> = [] }
+
+pub type Finished = upload(Receipt) | read(scene: Text, outcome: Outcome)
+pub data Output { calls: List<Call> = [], finished: List<Finished> = [] }
+
+pub fn Station.is_idle(self) -> Bool { @uploads.is_empty() and @reads.is_empty() }
+
+pub fn Station.receive(edit self, sender: NodeId, reply: Reply) {
+  for edit job in @reads { job.receive(sender, reply) }
+  if reply is :stored(id) {
+    for edit job in @uploads { job.acknowledge(sender, id) }
+  }
+}
+
+pub fn Station.tick(edit self, now: Tick) -> Output {
+  var output = Output {}
+  for job in @uploads {
+    output.calls += job.calls(now)
+    if job.is_over(now) { output.finished.push(:upload(job.receipt)) }
+  }
+
+  @uploads.retain(job => not job.is_over(now))
+
+  for job in take replace(edit @reads, []) {
+    if job.outcome(now) is some(outcome) {
+      output.finished.push(:read(job.scene, outcome))
+    } else {
+      @reads.push(job)
+    }
+  }
+
+  for edit job in @reads { output.calls += job.tick(now) }
+  output
+}
