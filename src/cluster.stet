@@ -79,10 +79,19 @@ pub fn Cluster.census(self, ids: [NodeId]) -> Census {
 
 // Says whether the running nodes have done all that they can, on each side of any partition.
 pub fn Cluster.is_settled(self) -> Bool {
+  if @network.in_flight.any(item => @brings_new_fragment(item.message)) { return false }
+
   [true, false].all(is_cut_off => {
     side = @running().filter(id => @network.cut_off.has(:node(id)) == is_cut_off)
     found = @census(side)
     left = side.flat_map(id => chores.plan(id, @nodes[id].disk.keys(), found))
     left.all(chore => chore is :send_home(parked) and not side.has(parked.index))
   })
+}
+
+fn Cluster.brings_new_fragment(self, message: Message) -> Bool {
+  message is :call(sender, Call { to, request: :store(fragment) })
+    and @network.connects(sender, :node(to))
+    and not @down.has(to)
+    and not @nodes[to].disk.has(fragment.id)
 }

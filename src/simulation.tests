@@ -1,0 +1,66 @@
+import ./samples { small }
+
+fn uploading(revision: u32, name: Str, stop_after: u32? = none) -> Step {
+  :upload(NewUpload { scene: "alps", revision, station: name, size: 99, stop_after })
+}
+
+fn after(steps: [Step]) -> Simulation {
+  var world = Simulation(small, 1)
+  for step in steps { world.apply(step) }
+  world
+}
+
+// Reads the scene, and returns the revision and station of the version that was found.
+fn Simulation.read_back(edit self) -> Text? {
+  @apply(:read("alps", "desk"))
+  @finish_jobs()
+  (_, :read(_, version)) =
+    try @take_events().last_where(((_, event)) => event is :read(_, _)) else return none
+  "{version.revision}/{version.station}"
+}
+
+fn Simulation.version_count(self) -> Int { @cluster.census(small.nodes()).versions().size }
+
+test "of uploads at the same time, one wins and the rest are discarded" {
+  var world = after([uploading(2, "awarua"), uploading(2, "troll"), uploading(1, "troll"), :settle])
+  expect world.read_back() == "2/troll"
+  expect world.version_count() == 1
+}
+
+test "an interrupted upload is finished by the nodes if enough of it arrived" {
+  var world = after([uploading(1, "troll"), :settle, uploading(2, "troll", 2), :settle])
+  expect world.read_back() == "2/troll"
+  expect world.version_count() == 1
+}
+
+test "an upload that's cut too short leaves the old version readable, and can be resumed" {
+  var world = after([uploading(1, "troll"), :settle, uploading(2, "troll", 1), :settle])
+  expect world.read_back() == "1/troll"
+  expect world.version_count() == 2
+
+  for step in [uploading(2, "troll"), :settle] { world.apply(step) }
+  expect world.read_back() == "2/troll"
+  expect world.version_count() == 1
+}
+
+test "a station that crashes forgets its upload" {
+  var world = after([uploading(1, "troll"), :crash([:station("troll")]), :settle])
+  expect world.read_back() is none
+}
+
+test "a version can be read from substitutes alone" {
+  var world = after([:crash([:node(0), :node(1), :node(2)]), uploading(1, "troll"), :settle])
+  expect world.read_back() == "1/troll"
+}
+
+test "settling waits for fragments that are still on their way" {
+  late = Step.set_faults(Faults { late: 100 })
+  world = after([late, uploading(1, "troll"), :wait(1), :crash([:station("troll")]), :settle])
+  expect world.cluster.census(small.nodes()).newest_fully_stored().has("alps")
+}
+
+test "settling gives up if no message gets through" {
+  var world =
+    after([uploading(1, "troll"), :settle, :wipe([0]), :set_faults(Faults { loss: 100 }), :settle])
+  expect world.take_events().last() is some((_, :did_not_settle))
+}
