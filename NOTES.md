@@ -11,4 +11,4 @@
 3. Two copies of one fragment count as one toward recovery.
 4. A substitute keeps a parked fragment until its home has it, or rule 2 lets it go.
 5. Once the faults stop, the newest recoverable version ends up whole on its home nodes, with nothing older and nothing parked.
-6. If the report says that a version survives N losses, it survives any N, and some N + 1 would destroy it.
+6. If the report says that a version survives N losses, it survives any N.

@@ -2,46 +2,47 @@
 import ./census { Census }
 import ./versions { FragmentId, Version }
 
-// Both counts are for the worst case. They differ where a substitute holds several fragments, or a
-// fragment has several copies.
+// Both counts are for the worst case, and `nodes` is lower where a substitute holds several
+// fragments. A second copy of a fragment adds to neither, since the nodes will drop it.
 pub data Margin { fragments: Int, nodes: Int }
-
-// Where the copies of one fragment are. `substitutes` has a bit for each substitute.
-data Copies { is_at_home: Bool, substitutes: u32 }
 
 // Returns none if the version can't be recovered even now.
 pub fn margin(census: Census, version: Version) -> Margin? {
-  if not census.is_recoverable(version) { return none }
+  claim (result is not none) == census.is_recoverable(version)
+  claim if result is some(found) {
+    found.fragments == census.distinct_fragments(version) - census.layout.needed
+  }
+
+  spare = census.distinct_fragments(version) - census.layout.needed
+  if spare < 0 { return none }
 
   ids = census.layout.indexes().map(index => FragmentId { version, index })
-  fragments = ids.filter(id => census.has_copy(id)).map(id => copies_of(census, id))
-  spare = fragments.size - census.layout.needed
-  Margin { fragments: spare, nodes: fewest_nodes_to_destroy(fragments, spare + 1) - 1 }
+  away = ids.filter(id => not census.holds(id.index, id)).map(id => substitutes_with(census, id))
+  Margin { fragments: spare, nodes: fewest_nodes_holding(spare + 1, away) - 1 }
 }
 
-fn copies_of(census: Census, id: FragmentId) -> Copies {
-  var substitutes: u32 = 0
+// Returns a bit for each substitute that holds the fragment.
+fn substitutes_with(census: Census, id: FragmentId) -> u32 {
+  var bits: u32 = 0
   for at in 0..census.layout.substitutes {
-    if census.holds(census.layout.fragment_count() + at, id) { substitutes |= 1 << at }
+    if census.holds(census.layout.fragment_count() + at, id) { bits |= 1 << at }
   }
 
-  Copies { is_at_home: census.holds(id.index, id), substitutes }
+  bits
 }
 
-// The fewest nodes whose loss takes every copy of `goal` fragments. A home holds only its own
-// fragment, so once the lost substitutes are chosen, each further fragment costs one home.
-fn fewest_nodes_to_destroy(fragments: [Copies], goal: Int) -> Int {
+// The fewest nodes that hold `goal` different fragments. `away` has the substitutes of each
+// fragment that isn't at home. After choosing some substitutes, any other fragment takes one node.
+fn fewest_nodes_holding(goal: Int, away: [u32]) -> Int {
   var in_use: u32 = 0
-  for copies in fragments { in_use |= copies.substitutes }
+  for holders in away { in_use |= holders }
 
-  var costs = List<Int>()
+  var fewest = goal
   for choice in 0..=in_use {
-    lost = u32(choice)
-    exposed = fragments.filter(copies => copies.substitutes & ~lost == 0)
-    if exposed.size < goal { continue }
-    destroyed = exposed.count(copies => not copies.is_at_home)
-    costs.push(lost.count_ones() + max(goal - destroyed, 0))
+    chosen = u32(choice)
+    held = away.count(holders => holders & chosen != 0)
+    fewest = min(fewest, chosen.count_ones() + max(goal - held, 0))
   }
 
-  costs.min() else panic("losing every substitute exposes every fragment")
+  fewest
 }
