@@ -1,0 +1,132 @@
+// Watches the real disks at every tick of a storm. The watcher is written from the spec, and uses
+// none of the nodes' own ways of counting or comparing.
+import ./margins
+import ./simulation { Event, Simulation }
+import ./versions { FragmentId, Version }
+
+// How old a node's evidence can be when it acts.
+const evidence_ticks = 40
+
+data Held { node: Int, id: FragmentId }
+
+type Watcher {
+  world: Simulation,
+  layout: Layout,
+  last_at_home: Map<FragmentId, Int> = Map(),
+  last_wipe: Int? = none,
+}
+
+fn Watcher.new(seed: u64) -> Watcher {
+  var rng = random.new(seed)
+  layout = Layout { needed: rng.between(1, 4), parity: rng.below(3), substitutes: rng.below(3) }
+  Watcher { world: Simulation(layout, seed), layout }
+}
+
+fn Watcher.copies(self) -> List<Held> {
+  @world.cluster.nodes.flat_map(node => node.disk.map((id, _) => Held { node: node.id, id }))
+}
+
+fn rank(version: Version) -> (u32, Text, [u8; 32]) {
+  (version.revision, version.station, version.digest)
+}
+
+fn Watcher.best(self, scene: Str, copies: [Held]) -> Version? {
+  recoverable = @world.uploaded.keys().filter(version => {
+    indexes = copies.filter(held => held.id.version == version).map(held => held.id.index)
+    version.scene == scene and Set.of(indexes).size >= @layout.needed
+  })
+
+  recoverable.max_by(rank)
+}
+
+fn Watcher.was_just_at_home(self, version: Version, index: Int) -> Bool {
+  @last_at_home.get(FragmentId { version, index }) is some(seen)
+    and @world.cluster.now - seen <= evidence_ticks
+}
+
+fn Watcher.may_drop(self, held: Held) -> Bool {
+  dropped = held.id.version
+  if held.node != held.id.index and @was_just_at_home(dropped, held.id.index) { return true }
+  @world.uploaded.any(newer => {
+    newer.scene == dropped.scene
+      and rank(newer) > rank(dropped)
+      and @layout.indexes().all(index => @was_just_at_home(newer, index))
+  })
+}
+
+fn Watcher.wait(edit self, ticks: Int) {
+  var earlier = @copies()
+  for _ in 0..ticks {
+    @world.apply(:wait(1))
+    later = @copies()
+    for held in later {
+      if held.node == held.id.index { @last_at_home[held.id] = @world.cluster.now }
+    }
+
+    if later != earlier { @check_change(earlier, later) }
+    earlier = later
+  }
+}
+
+fn Watcher.check_change(self, earlier: [Held], later: [Held]) {
+  for held in earlier { expect later.has(held) or @may_drop(held) }
+
+  // Only a lost disk can set a scene back.
+  if @last_wipe is some(wiped) and @world.cluster.now - wiped <= evidence_ticks { return }
+  for scene in scenes {
+    was = @best(scene, earlier) else continue
+    expect @best(scene, later) is some(best) and rank(best) >= rank(was)
+  }
+}
+
+// The simulation itself compares each read with the bytes that were uploaded.
+fn Watcher.run(edit self, steps: [Step]) {
+  for step in steps {
+    if step is :wipe(_) { @last_wipe = @world.cluster.now }
+    if step is :wait(ticks) { @wait(ticks) } else { @world.apply(step) }
+  }
+}
+
+fn Watcher.check_converged(self, scene: Str, events: [Event]) {
+  copies = @copies().filter(held => held.id.version.scene == scene)
+  expect copies.all(held => held.node == held.id.index)
+  if @best(scene, copies) is some(best) {
+    expect copies.count(held => held.id.version == best) == @layout.needed + @layout.parity
+    expect copies.all(held => rank(held.id.version) >= rank(best))
+    expect events.has(:read("awarua", best))
+  } else {
+    expect events.has(:read_failed("awarua", scene))
+  }
+}
+
+test "nothing is dropped too soon in a storm, and the nodes converge after it" (seed: u64) {
+  var watcher = Watcher(seed)
+  watcher.run(incidents(watcher.layout, seed, 40))
+  ending = recovery(watcher.layout)
+  at = ending.find(:settle) else panic("a recovery settles")
+  watcher.run(ending[..at])
+  watcher.wait(200)
+  watcher.run([:settle])
+  expect watcher.world.take_events().last() is some((_, :settled))
+
+  watcher.run(ending[at + 1..])
+  watcher.world.finish_jobs()
+  events = watcher.world.take_events().map(((_, event)) => event)
+  for scene in scenes { watcher.check_converged(scene, events) }
+}
+
+test "a version outlives as many lost nodes as its margin says, whenever they're lost" (seed: u64) {
+  var watcher = Watcher(seed), rng = random.new(seed)
+  watcher.run(incidents(watcher.layout, seed, 20).filter(step => step is not :wipe(_)))
+  found = watcher.world.cluster.census(watcher.world.cluster.running())
+  for scene, version in found.newest_recoverable() {
+    margin = margins.margin(found, version) else panic("a recoverable version has a margin")
+    var fork = copy watcher
+    for id in rng.sample(fork.layout.nodes(), margin.nodes) {
+      fork.run([:wait(u32(rng.below(50))), :wipe([id])])
+    }
+
+    fork.run(recovery(fork.layout))
+    expect fork.best(scene, fork.copies()) is some(best) and rank(best) >= rank(version)
+  }
+}
