@@ -8,6 +8,15 @@ pub const max_late_delay = 200  // Long enough to outlast several surveys.
 
 pub type Address = node(NodeId) | station(Text)
 
+pub Address is Shown {
+  fn text(self) -> Text {
+    match self {
+      :node(id) => "{id}"
+      :station(name) => name
+    }
+  }
+}
+
 pub type Message =
   | call(sender: Address, call: Call)
   | reply(sender: NodeId, to: Address, reply: Reply)

@@ -1,0 +1,176 @@
+// Reads and writes the scripts that drive a simulation. README.md has the commands.
+import ./layout { Layout, NodeId, max_fragments, max_substitutes }
+import ./network { Address, Faults }
+import ./simulation { NewUpload, Step }
+
+const default_size = 1000
+const default_reader = "desk"
+
+pub data Script { layout: Layout = Layout {}, seed: u32 = 1, steps: List<Step> = [] }
+
+pub data Invalid { line_number: Int, message: Text }
+data Mistake { message: Text }
+
+pub fn parse(text: Str) -> Script {
+  var script = Script {}, is_first = true
+  for at, line in text.lines() {
+    words = line.cut('#').0.words().list()
+    command = words.first() else continue
+    script.add(command, words[1..], is_first) catch e {
+      fail Invalid { line_number: at + 1, message: e.message }
+    }
+
+    is_first = false
+  }
+
+  script
+}
+
+fn Script.add(edit self, command: Str, words: [Str], is_first: Bool) {
+  var arguments = Arguments { words: words.map(word => Text(word)) }
+  if command == "cluster" {
+    if not is_first {
+      fail Mistake { message: "cluster has to be the first command" }
+    }
+
+    @layout = arguments.layout()
+    @seed = arguments.setting("seed") else @seed
+  } else {
+    @steps.push(arguments.step(command, @layout))
+  }
+
+  if arguments.words.first() is some(word) { fail Mistake { message: "didn't expect '{word}'" } }
+}
+
+// The words of a line that haven't been used yet.
+type Arguments { words: List<Text> }
+
+fn Arguments.layout(edit self) -> Layout {
+  usual = Layout {}
+  needed = @setting_in("data", 1, max_fragments) else usual.needed
+  parity = @setting_in("parity", 0, max_fragments - 1) else usual.parity
+  substitutes = @setting_in("substitutes", 0, max_substitutes) else usual.substitutes
+  if needed + parity > max_fragments {
+    fail Mistake { message: "data and parity add up to more than {max_fragments}" }
+  }
+
+  Layout { needed, parity, substitutes }
+}
+
+fn Arguments.step(edit self, command: Str, layout: Layout) -> Step {
+  match command {
+    "upload" => :upload(NewUpload {
+      scene: parse_name(@next("a scene")),
+      revision: parse_number(@next("a revision number")),
+      station: parse_name(@next("a station")),
+      size: @setting("size") else default_size,
+      stop_after: @setting("stop-after"),
+    })
+    "read" => {
+      scene = parse_name(@next("a scene"))
+      :read(scene, if @words.is_empty() { default_reader } else { parse_name(@next("a station")) })
+    }
+    "crash" => :crash(@addresses(layout))
+    "restart" => :restart(@nodes(layout))
+    "wipe" => :wipe(@nodes(layout))
+    "partition" => :partition(@addresses(layout))
+    "heal" => :partition([])
+    "network" => :set_faults(Faults {
+      loss: @setting_in("loss", 0, 100) else 0,
+      duplicates: @setting_in("duplicates", 0, 100) else 0,
+      late: @setting_in("late", 0, 100) else 0,
+    })
+    "wait" => :wait(parse_number(@next("a number of ticks")))
+    "settle" => :settle
+    else => fail Mistake { message: "'{command}' isn't a command" }
+  }
+}
+
+fn Arguments.next(edit self, wanted: Str) -> Text {
+  if @words.is_empty() { fail Mistake { message: "expected {wanted}" } }
+  @words.remove(0)
+}
+
+fn Arguments.one_or_more(edit self, wanted: Str) -> List<Text> {
+  if @words.is_empty() { fail Mistake { message: "expected {wanted}" } }
+  replace(edit @words, [])
+}
+
+fn Arguments.nodes(edit self, layout: Layout) -> List<NodeId> {
+  @one_or_more("a node").map(word => parse_node(word, layout))
+}
+
+fn Arguments.addresses(edit self, layout: Layout) -> List<Address> {
+  @one_or_more("a node or a station").map(word => {
+    if word[0].is_digit() {
+      Address.node(parse_node(word, layout))
+    } else {
+      :station(parse_name(word))
+    }
+  })
+}
+
+// Takes the word `name=NUMBER`, if the line has one.
+fn Arguments.setting(edit self, name: Str) -> u32? {
+  prefix = "{name}="
+  at = try @words.find_where(word => word.starts_with(prefix))
+  word = @words.remove(at)
+  parse_number(word.trim_prefix(prefix))
+}
+
+fn Arguments.setting_in(edit self, name: Str, low: Int, high: Int) -> Int? {
+  number = try @setting(name)
+  if not low <= number <= high {
+    fail Mistake { message: "{name} has to be from {low} to {high}" }
+  }
+
+  number
+}
+
+fn parse_number(word: Str) -> u32 {
+  if word.to_u64() is some(wide) and u32.of(wide) is some(number) { return number }
+  fail Mistake { message: "'{word}' isn't a number from 0 to {u32.max_value()}" }
+}
+
+fn parse_node(word: Str, layout: Layout) -> NodeId {
+  if word.to_u64() is some(id) and id < layout.node_count() { return NodeId(id) }
+  fail Mistake { message: "'{word}' isn't a node from 0 to {layout.node_count() - 1}" }
+}
+
+// A name starts with a letter, so that a station can't be mistaken for a node.
+fn parse_name(word: Str) -> Text {
+  is_plain = word.bytes.all(byte => byte.is_letter() or byte.is_digit() or byte is '-' | '_' | '.')
+  if is_plain and word[0].is_letter() { return word }
+  fail Mistake { message: "'{word}' isn't a name: a letter, and then letters, digits, -, _ or ." }
+}
+
+pub fn Script.cluster_line(self) -> Text {
+  shape = "data={@layout.needed} parity={@layout.parity} substitutes={@layout.substitutes}"
+  "cluster {shape} seed={@seed}"
+}
+
+pub fn Script.text(self) -> Text {
+  var text = "{@cluster_line()}\n"
+  for step in @steps { text += "{line_of(step)}\n" }
+  text
+}
+
+pub fn line_of(step: Step) -> Text {
+  match step {
+    :upload(new) => {
+      line = "upload {new.scene} {new.revision} {new.station} size={new.size}"
+      if new.stop_after is some(count) { "{line} stop-after={count}" } else { line }
+    }
+    :read(scene, station) => "read {scene} {station}"
+    :crash(addresses) => "crash {spaced(addresses)}"
+    :restart(ids) => "restart {spaced(ids)}"
+    :wipe(ids) => "wipe {spaced(ids)}"
+    :partition(cut_off) => if cut_off.is_empty() { "heal" } else { "partition {spaced(cut_off)}" }
+    :set_faults(faults) =>
+      "network loss={faults.loss} duplicates={faults.duplicates} late={faults.late}"
+    :wait(ticks) => "wait {ticks}"
+    :settle => "settle"
+  }
+}
+
+pub fn spaced<T: Shown>(items: [T]) -> Text { items.map(item => "{item}").join(" ") }

@@ -1,0 +1,43 @@
+import ./storm
+
+test "comments and blank lines are skipped, and settings have defaults" {
+  script = parse("# demo\n\ncluster parity=3\nupload alps 2 troll  # new\nread alps\ncrash 8 troll")
+  expect script.layout == Layout { needed: 4, parity: 3, substitutes: 2 }
+  expect script.steps == [
+    :upload(NewUpload { scene: "alps", revision: 2, station: "troll", size: 1000 }),
+    :read("alps", "desk"),
+    :crash([:node(8), :station("troll")]),
+  ]
+}
+
+test "a script reads back as it was written" (layout: Layout, seed: u32) {
+  script = Script {
+    layout,
+    seed,
+    steps: storm.incidents(layout, seed, 30) + storm.recovery(layout),
+  }
+
+  expect parse(script.text()) == script
+}
+
+fn complaint(text: Str) -> Text {
+  _ = parse(text) catch e { return "{e.line_number}: {e.message}" }
+  "accepted"
+}
+
+test complaint {
+  ""                           => "accepted"
+  "\nfly"                      => "2: 'fly' isn't a command"
+  "heal\ncluster"              => "2: cluster has to be the first command"
+  "cluster data=0"             => "1: data has to be from 1 to 256"
+  "cluster data=255"           => "1: data and parity add up to more than 256"
+  "cluster substitutes=17"     => "1: substitutes has to be from 0 to 16"
+  "upload alps 1"              => "1: expected a station"
+  "upload alps -1 troll"       => "1: '-1' isn't a number from 0 to 4294967295"
+  "upload a 1 b size=1 size=2" => "1: didn't expect 'size=2'"
+  "read alps 7"                => "1: '7' isn't a name: a letter, and then letters, digits, -, _ or ."
+  "crash"                      => "1: expected a node or a station"
+  "wipe 8"                     => "1: '8' isn't a node from 0 to 7"
+  "network loss=101"           => "1: loss has to be from 0 to 100"
+  "wait 4294967296"            => "1: '4294967296' isn't a number from 0 to 4294967295"
+}
