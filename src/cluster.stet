@@ -70,6 +70,11 @@ fn Cluster.deliver(edit self, message: Message, edit activity: Activity) {
 
 pub fn Cluster.running(self) -> List<NodeId> { @layout.nodes().filter(id => not @down.has(id)) }
 
+// The running nodes on one side of the partition.
+pub fn Cluster.side(self, is_cut_off: Bool) -> List<NodeId> {
+  @running().filter(id => @network.cut_off.has(:node(id)) == is_cut_off)
+}
+
 // What's really on these nodes' disks. This is for reports, and no node or station can see it.
 pub fn Cluster.census(self, ids: [NodeId]) -> Census {
   var found = Census(@layout)
@@ -82,7 +87,7 @@ pub fn Cluster.is_settled(self) -> Bool {
   if @network.in_flight.any(item => @brings_new_fragment(item.message)) { return false }
 
   [true, false].all(is_cut_off => {
-    side = @running().filter(id => @network.cut_off.has(:node(id)) == is_cut_off)
+    side = @side(is_cut_off)
     found = @census(side)
     left = side.flat_map(id => chores.plan(id, @nodes[id].disk.keys(), found))
     left.all(chore => chore is :send_home(parked) and not side.has(parked.index))
