@@ -82,6 +82,7 @@ fn Arguments.step(edit self, command: Str, layout: Layout) -> Step {
     })
     "wait" => :wait(parse_number(@next("a number of ticks")))
     "settle" => :settle
+    "report" => :report
     else => fail Mistake { message: "'{command}' isn't a command" }
   }
 }
@@ -170,6 +171,7 @@ pub fn line_of(step: Step) -> Text {
       "network loss={faults.loss} duplicates={faults.duplicates} late={faults.late}"
     :wait(ticks) => "wait {ticks}"
     :settle => "settle"
+    :report => "report"
   }
 }
 

@@ -27,6 +27,7 @@ pub type Step =
   | set_faults(Faults)
   | wait(ticks: u32)
   | settle
+  | report
 
 pub type Event =
   | uploaded(Receipt)
@@ -62,6 +63,7 @@ pub fn Simulation.apply(edit self, step: Step) {
     :set_faults(faults) => @cluster.set_faults(faults)
     :wait(ticks) => @wait(ticks)
     :settle => @settle()
+    :report => {}  // The transcript prints it.
   }
 }
 
