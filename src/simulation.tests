@@ -64,3 +64,13 @@ test "settling gives up if no message gets through" {
     after([uploading(1, "troll"), :settle, :wipe([0]), :set_faults(Faults { loss: 100 }), :settle])
   expect world.take_events().last() is some((_, :did_not_settle))
 }
+
+test "a wide cluster converges even while most messages are lost" {
+  var world = Simulation(Layout { needed: 10, parity: 4 }, 1)
+  lossy = Step.set_faults(Faults { loss: 60 })
+  for step in [uploading(1, "troll"), :settle, lossy, uploading(2, "troll"), :settle] {
+    world.apply(step)
+  }
+
+  expect world.take_events().last() is some((..=1000, :settled))
+}

@@ -18,8 +18,11 @@ pub fn Survey.new(layout: Layout, now: Tick) -> Survey {
   Survey { started: now, census: Census(layout) }
 }
 
+// A confirmation needs every home's answer within one survey, so once the first answers are
+// overdue, this retries much more often than other requests do.
 pub fn Survey.calls(self, now: Tick) -> List<Call> {
-  if not messages.is_time_to_send(@started, now) { return [] }
+  waited = now - @started
+  if 0 < waited < messages.retry_ticks or waited % 2 != 0 { return [] }
   silent = @census.layout.nodes().filter(node => not @answered.has(node))
   silent.map(node => Call { to: node, request: :list_holdings(@started) })
 }
