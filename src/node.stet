@@ -18,6 +18,30 @@ pub type Node {
   next_survey: Tick = 0,
   rebuilds: Map<Version, Retrieval> = Map(),
 }
+  claim if @survey is some(current) { current.census.layout == @layout }
+  claim every method { @id == old @id and @layout == old @layout }
+
+  // Whatever a node is sent, it drops a fragment only on the evidence of its current survey.
+  claim every method except [lose_disk] {
+    every id, _ in old @disk { @disk.has(id) or (old self).may_drop(id) }
+  }
+
+// The fragment's home has told the current survey that it holds the fragment.
+pub spec fn Node.has_confirmed(self, id: FragmentId) -> Bool {
+  @survey is some(current) and current.census.holds(id.index, id)
+}
+
+pub spec fn Node.has_confirmed_all(self, version: Version) -> Bool {
+  every index in 0..@layout.needed + @layout.parity {
+    @has_confirmed(FragmentId { version, index })
+  }
+}
+
+pub spec fn Node.may_drop(self, id: FragmentId) -> Bool {
+  (id.index != @id and @has_confirmed(id)) or any newer: Version {
+    newer.is_newer_than(id.version) and @has_confirmed_all(newer)
+  }
+}
 
 pub type Repair =
   | discarded(id: FragmentId, newer: Version)
