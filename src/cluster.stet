@@ -5,6 +5,7 @@ import ./layout { Layout, NodeId }
 import ./messages { Call, Reply, Tick }
 import ./network { Address, Faults, Message, Network }
 import ./node { Node, Repair }
+import ./versions { FragmentId, Version }
 
 pub type Cluster {
   pub readonly layout: Layout,
@@ -12,6 +13,62 @@ pub type Cluster {
   pub readonly network: Network,
   pub readonly down: Set<NodeId> = Set(),
   pub readonly now: Tick = 0,
+
+  // The fragments that have really been on their homes' disks. Only `note_disk` adds to it.
+  reached_home: ProofOnly<SpecSet<FragmentId>> = proof_only(SpecSet()),
+}
+  claim every at, member in @nodes { member.id == at and member.layout == @layout }
+
+  // No message or survey places a fragment at its home unless it has been there.
+  claim every message: Message {
+    if @network.carries(message) { is_truthful(message, @reached_home) }
+  }
+  claim every member in @nodes {
+    every id: FragmentId {
+      if member.has_confirmed(id) { @reached_home.has(id) }
+    }
+  }
+
+  // So whatever crashes, and whatever the network does, no fragment leaves a disk too soon.
+  claim every method except [wipe] { @has_kept_what_is_needed(old self) }
+
+spec fn is_truthful(message: Message, reached_home: SpecSet<FragmentId>) -> Bool {
+  if message is :reply(sender, _, reply) {
+    every id: FragmentId {
+      if id.index == sender and reply.lists(id) { reached_home.has(id) }
+    }
+  } else {
+    true
+  }
+}
+
+spec fn Cluster.has_kept_what_is_needed(self, earlier: Cluster) -> Bool {
+  @layout == earlier.layout
+    and @nodes.size == earlier.nodes.size
+    and @reached_home.has_all(earlier.reached_home)
+    and every at, member in earlier.nodes {
+      every id, _ in member.disk { @nodes[at].disk.has(id) or @can_spare(at, id) }
+    }
+}
+
+// The copy was parked and its home has had the fragment, or all of a newer version has been stored.
+spec fn Cluster.can_spare(self, holder: Int, id: FragmentId) -> Bool {
+  (holder != id.index and @reached_home.has(id))
+    or any newer: Version { newer.is_newer_than(id.version) and @has_stored_all(newer) }
+}
+
+spec fn Cluster.has_stored_all(self, version: Version) -> Bool {
+  every index in 0..@layout.needed + @layout.parity {
+    @reached_home.has(FragmentId { version, index })
+  }
+}
+
+spec fn note_disk(reached_home: SpecSet<FragmentId>, member: Node) -> SpecSet<FragmentId> {
+  claim every id: FragmentId {
+    result.has(id) == (reached_home.has(id) or (id.index == member.id and member.disk.has(id)))
+  }
+
+  reached_home.union(SpecSet.of(member.disk.keys()).filter(id => id.index == member.id))
 }
 
 pub data Delivery { station: Text, sender: NodeId, reply: Reply }
@@ -51,15 +108,19 @@ pub fn Cluster.tick(edit self) -> Activity {
 
 fn Cluster.tick_node(edit self, id: NodeId, edit activity: Activity) {
   output = @nodes[id].tick(@now)
+  @reached_home = proof_only(note_disk(@reached_home, @nodes[id]))
   for repair in output.repairs { activity.repairs.push((id, repair)) }
   @send(:node(id), output.calls)
 }
 
 fn Cluster.deliver(edit self, message: Message, edit activity: Activity) {
+  proved require is_truthful(message, @reached_home)
+
   match message {
     :call(sender, call) => {
       if @down.has(call.to) { return }
       reply = @nodes[call.to].answer(call.request) else return
+      @reached_home = proof_only(note_disk(@reached_home, @nodes[call.to]))
       @network.send(:reply(call.to, sender, reply), @now)
     }
     :reply(sender, :node(id), reply) => if not @down.has(id) { @nodes[id].receive(sender, reply) }

@@ -15,6 +15,10 @@ pub type Reply =
   | stored(FragmentId)
   | fetched(Fragment)
 
+pub spec fn Reply.lists(self, id: FragmentId) -> Bool {
+  self is :holdings(_, held) and held.has(id)
+}
+
 pub data Call { to: NodeId, request: Request }
 
 // Says whether work that began at `started` should send its unanswered requests now.

@@ -37,13 +37,25 @@ pub fn Network.new(seed: u64) -> Network { Network { rng: random.new(seed) } }
 
 pub fn Network.connects(self, a: Address, b: Address) -> Bool { @cut_off.has(a) == @cut_off.has(b) }
 
+pub spec fn Network.carries(self, message: Message) -> Bool {
+  any item in @in_flight { item.message == message }
+}
+
 pub fn Network.send(edit self, take message: Message, now: Tick) {
+  claim every other: Message {
+    if @carries(other) { (old self).carries(other) or other == old message }
+  }
+
   if @happens(@faults.duplicates) { @send_once(message, now) }
   @send_once(message, now)
 }
 
 // Removes the messages that are due, and returns those that no partition stops.
 pub fn Network.arrivals(edit self, now: Tick) -> List<Message> {
+  claim every message: Message {
+    if result.has(message) or @carries(message) { (old self).carries(message) }
+  }
+
   var arrived = List<Message>()
   for item in take replace(edit @in_flight, []) {
     if item.due > now {

@@ -65,6 +65,15 @@ pub fn Node.lose_disk(edit self) {
 
 // Returns none if the node lacks the fragment that's asked for, or is sent another home's.
 pub fn Node.answer(edit self, request: Request) -> Reply? {
+  // A node never says that it holds what it doesn't.
+  claim if result is some(reply) {
+    every id: FragmentId {
+      if reply.lists(id) { @disk.has(id) }
+    }
+  }
+
+  claim if result is some(:stored(id)) { @disk.has(id) }
+
   match request {
     :list_holdings(survey) => :holdings(survey, @disk.keys())
     :fetch(id) => :fetched(Fragment { id, payload: try @disk.get(id) })
@@ -77,6 +86,12 @@ pub fn Node.answer(edit self, request: Request) -> Reply? {
 }
 
 pub fn Node.receive(edit self, sender: NodeId, reply: Reply) {
+  claim every id: FragmentId {
+    if @has_confirmed(id) {
+      (old self).has_confirmed(id) or (id.index == sender and reply.lists(id))
+    }
+  }
+
   match reply {
     :holdings(started, held) => if edit @survey is some(current) {
       current.record(sender, started, held)
@@ -89,6 +104,12 @@ pub fn Node.receive(edit self, sender: NodeId, reply: Reply) {
 }
 
 pub fn Node.tick(edit self, now: Tick) -> Output {
+  claim every id: FragmentId {
+    if @has_confirmed(id) {
+      (old self).has_confirmed(id) or (id.index == @id and @disk.has(id))
+    }
+  }
+
   var output = Output {}
   @continue_rebuilds(now, edit output)
   @finish_survey(now, edit output)
