@@ -22,7 +22,11 @@ pub fn Layout.fragment_count(self) -> Int { @needed + @parity }
 
 pub fn Layout.node_count(self) -> Int { @fragment_count() + @substitutes }
 
-pub fn Layout.indexes(self) -> List<Index> { List.filled_by(@fragment_count(), at => Index(at)) }
+pub fn Layout.indexes(self) -> List<Index> {
+  claim result.size == @needed + @parity and every at, index in result { index == at }
+
+  List.filled_by(@fragment_count(), at => Index(at))
+}
 
 pub fn Layout.nodes(self) -> List<NodeId> { List.filled_by(@node_count(), at => NodeId(at)) }
 

@@ -39,3 +39,12 @@ test "a mistake is refused before anything runs" with scenarios {
     expect run_command("storm --data 255") is CommandResult { exit_code: 2, stdout: "", .. }
   })
 }
+
+test "a run says so when a read fails, or the nodes can't settle" with scenarios {
+  with_tool(() => {
+    input = "upload a-1.b_2 1 troll\nsettle\nwipe 0\nnetwork loss=100\nread a-1.b_2\nsettle"
+    output = run_command("run -", input: input).stdout
+    expect output.contains("desk couldn't read any version of a-1.b_2\n")
+    expect output.contains("still not settled after 10000 ticks\n")
+  })
+}

@@ -94,9 +94,20 @@ fn Watcher.check_converged(self, scene: Str, events: [Event]) {
     expect copies.count(held => held.id.version == best) == @layout.needed + @layout.parity
     expect copies.all(held => rank(held.id.version) >= rank(best))
     expect events.has(:read("awarua", best))
+    @check_payloads(best)
   } else {
     expect events.has(:read_failed("awarua", scene))
   }
+}
+
+// A read needn't touch every fragment, so this checks that each rebuilt one is right too.
+fn Watcher.check_payloads(self, version: Version) {
+  payloads =
+    @layout.indexes().map(index => @world.cluster.nodes[index].disk[FragmentId { version, index }])
+  padded = payloads[..@layout.needed].flat_map(payload => copy payload.value)
+  bytes = padded[..version.size]
+  expect version.describes(bytes)
+  expect payloads == version.split(@layout, bytes).map(fragment => fragment.payload)
 }
 
 test "nothing is dropped too soon in a storm, and the nodes converge after it" (seed: u64) {

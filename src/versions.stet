@@ -37,6 +37,12 @@ pub fn Version.is_newer_than(self, other: Version) -> Bool {
   @scene == other.scene and self > other
 }
 
+// Competing uploads can't displace each other in a circle, which would leave none of them.
+pub proof fn newer_has_no_cycles(a: Version, b: Version, c: Version) {
+  claim not a.is_newer_than(a)
+  claim if a.is_newer_than(b) and b.is_newer_than(c) { a.is_newer_than(c) }
+}
+
 pub fn Version.split(self, layout: Layout, bytes: [u8]) -> List<Fragment> {
   erasure.encode(layout, bytes).map(piece => {
     Fragment { id: FragmentId { version: self, index: piece.index }, payload: piece.payload }
