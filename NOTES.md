@@ -12,3 +12,14 @@
 4. A substitute keeps a parked fragment until its home has it, or rule 2 lets it go.
 5. Once the faults stop, the newest recoverable version ends up whole on its home nodes, with nothing older and nothing parked.
 6. If the report says that a version survives N losses, it survives any N.
+
+## Other rules
+- A read takes the newest version that it finds enough of. During an outage that may be older than one that an earlier read returned.
+- A read gives up after 200 ticks. An upload tries a fragment's home for 24 ticks, and then each substitute for as long.
+- Repeating an upload with the same scene, revision, station and size sends the same bytes, and so resumes it.
+- An upload that's older than a fully stored version is acknowledged, and then discarded.
+- A node acts on answers that are up to 40 ticks old. So a disk that's lost just after it answered may still count toward a discard or a release, and a report made in that time may count a parked copy that's about to go. The effect is that of losing the disk just afterward.
+- Only a scene's newest recoverable version is rebuilt. Parked fragments of any version that's still kept are sent home.
+- Disks and messages can be lost, but are never corrupted, and a fragment is written whole or not at all.
+- A version has at most 256 fragments, which is all that the parity code can tell apart. A cluster has at most 16 substitutes, since the report tries every subset of them.
+- A script's numbers go up to 4,294,967,295. A name is an ASCII letter, and then letters, digits, `-`, `_` or `.`. Every fragment is kept in memory.
