@@ -18,7 +18,8 @@
 - A read gives up after 200 ticks. An upload tries a fragment's home for 24 ticks, and then each substitute for as long.
 - Repeating an upload with the same scene, revision, station and size sends the same bytes, and so resumes it.
 - An upload that's older than a fully stored version is acknowledged, and then discarded.
-- A node acts on answers that are up to 40 ticks old. So a disk that's lost just after it answered may still count toward a discard or a release, and a report made in that time may count a parked copy that's about to go. The effect is that of losing the disk just afterward.
+- A node acts on answers that are up to 40 ticks old. So a disk that's lost just after it answered may still count toward a discard or a release. The effect is that of losing the disk just afterward, and a report made in that time allows for it.
+- In a partition, a version's counts are for the side that its state names, or else for the side that has more of it.
 - Only a scene's newest recoverable version is rebuilt. Parked fragments of any version that's still kept are sent home.
 - Disks and messages can be lost, but are never corrupted, and a fragment is written whole or not at all.
 - A version has at most 256 fragments, which is all that the parity code can tell apart. A cluster has at most 16 substitutes, since the report tries every subset of them.

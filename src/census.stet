@@ -30,6 +30,11 @@ pub fn Census.holds(self, node: NodeId, id: FragmentId) -> Bool { @holders_of(id
 
 pub fn Census.has_copy(self, id: FragmentId) -> Bool { not @holders_of(id).is_empty() }
 
+// The fragments that their own homes hold.
+pub fn Census.at_home(self) -> List<FragmentId> {
+  @holders.keys().filter(id => @holds(id.index, id))
+}
+
 // Every version of which some node holds a fragment.
 pub fn Census.versions(self) -> List<Version> {
   Set.of(@holders.map((id, _) => id.version)).into_list()

@@ -143,6 +143,19 @@ pub fn Cluster.census(self, ids: [NodeId]) -> Census {
   found
 }
 
+// For each node, the fragments that their homes have confirmed to its survey, even in an answer
+// that's still on its way. This too is only for reports.
+pub fn Cluster.confirmations(self) -> Census {
+  var told = Census(@layout)
+  for member in @nodes { told.add(member.id, member.confirmed()) }
+  for item in @network.in_flight {
+    :reply(home, :node(to), :holdings(survey, held)) = item.message else continue
+    if not @nodes[to].has_closed(survey, @now) { told.add(to, held.filter(id => id.index == home)) }
+  }
+
+  told
+}
+
 // Says whether the running nodes have done all that they can, on each side of any partition.
 pub fn Cluster.is_settled(self) -> Bool {
   if @network.in_flight.any(item => @brings_new_fragment(item.message)) { return false }

@@ -52,6 +52,15 @@ pub data Output { calls: List<Call> = [], repairs: List<Repair> = [] }
 
 pub fn Node.new(layout: Layout, id: NodeId) -> Node { Node { id, layout } }
 
+pub fn Node.confirmed(self) -> List<FragmentId> {
+  if @survey is some(current) { current.census.at_home() } else { [] }
+}
+
+// Says whether it's too late for an answer to the survey that began at `started`.
+pub fn Node.has_closed(self, started: Tick, now: Tick) -> Bool {
+  started < now and @survey?.started != started
+}
+
 pub fn Node.crash(edit self) {
   @survey = none
   @next_survey = 0

@@ -1,7 +1,7 @@
 // The table that says which versions are readable, and how many losses each can survive.
 import unicode
 import ./census { Census }
-import ./margins
+import ./outlook { Outlook }
 import ./script { spaced }
 import ./simulation { Simulation }
 import ./versions { FragmentId, Version }
@@ -9,7 +9,7 @@ import ./versions { FragmentId, Version }
 const headings: List<Text> = ["VERSION", "STATE", "FRAGMENTS", "CAN LOSE", "HOMES", "PARKED"]
 
 // What's on every disk, and on the running nodes on each side of the partition.
-data Views { everywhere: Census, main_side: Census, cut_side: Census }
+data Views { everywhere: Outlook, main_side: Outlook, cut_side: Outlook }
 
 pub fn report(world: Simulation) -> Text {
   cluster = world.cluster
@@ -21,9 +21,9 @@ pub fn report(world: Simulation) -> Text {
 
   if world.uploaded.is_empty() { return "{title}\nNothing has been uploaded." }
   views = Views {
-    everywhere: cluster.census(cluster.layout.nodes()),
-    main_side: cluster.census(cluster.side(is_cut_off: false)),
-    cut_side: cluster.census(cluster.side(is_cut_off: true)),
+    everywhere: Outlook(cluster, cluster.layout.nodes()),
+    main_side: Outlook(cluster, cluster.side(is_cut_off: false)),
+    cut_side: Outlook(cluster, cluster.side(is_cut_off: true)),
   }
 
   var rows: List<List<Text>> = [headings]
@@ -31,29 +31,37 @@ pub fn report(world: Simulation) -> Text {
   "{title}\n{unicode.format_table(rows, []).trim_end()}"
 }
 
-// A reader sees only one side of a partition, so the counts are those of the side that has more.
 fn Views.row(self, version: Version) -> List<Text> {
-  is_mostly_cut_off = @cut_side.distinct_fragments(version) > @main_side.distinct_fragments(version)
-  reachable = if is_mostly_cut_off { @cut_side } else { @main_side }
+  side = if @is_behind_cut(version) { @cut_side } else { @main_side }
   [
     "{version}",
     @state(version),
-    "{reachable.distinct_fragments(version)} of {reachable.layout.fragment_count()}",
-    can_lose(reachable, version),
-    @homes(reachable, version),
+    "{side.lasting.distinct_fragments(version)} of {side.lasting.layout.fragment_count()}",
+    can_lose(side, version),
+    @homes(side.found, version),
     @parked(version),
   ]
 }
 
-fn Views.state(self, version: Version) -> Str {
-  if @main_side.is_recoverable(version) { return "readable" }
-  if @cut_side.is_recoverable(version) { return "readable behind the cut" }
-  if @everywhere.is_recoverable(version) { return "out of reach" }
-  if @everywhere.distinct_fragments(version) > 0 { "partial" } else { "gone" }
+// A reader sees only one side of a partition. The counts are for the side that the state names, or
+// else for the one that has more.
+fn Views.is_behind_cut(self, version: Version) -> Bool {
+  if @main_side.keeps(version) { return false }
+  @cut_side.keeps(version)
+    or @cut_side.lasting.distinct_fragments(version)
+      > @main_side.lasting.distinct_fragments(version)
 }
 
-fn can_lose(reachable: Census, version: Version) -> Text {
-  margin = margins.margin(reachable, version) else return "-"
+fn Views.state(self, version: Version) -> Str {
+  if @main_side.keeps(version) { return "readable" }
+  if @cut_side.keeps(version) { return "readable behind the cut" }
+  if @everywhere.keeps(version) { return "out of reach" }
+  if @everywhere.found.is_recoverable(version) { return "at risk" }
+  if @everywhere.found.distinct_fragments(version) > 0 { "partial" } else { "gone" }
+}
+
+fn can_lose(side: Outlook, version: Version) -> Text {
+  margin = side.margin(version) else return "-"
   fragments = margin.fragments.with_noun("fragment", "fragments")
   nodes = margin.nodes.with_noun("node", "nodes")
   "{fragments} or {nodes}"
@@ -65,7 +73,7 @@ fn Views.homes(self, reachable: Census, version: Version) -> Text {
     id = FragmentId { version, index }
     marks += if reachable.holds(index, id) {
       "#"
-    } else if @everywhere.holds(index, id) {
+    } else if @everywhere.found.holds(index, id) {
       "x"
     } else {
       "."
@@ -75,11 +83,18 @@ fn Views.homes(self, reachable: Census, version: Version) -> Text {
   marks
 }
 
+// A copy that can't be counted on is in parentheses.
 fn Views.parked(self, version: Version) -> Text {
-  layout = @everywhere.layout
+  layout = @everywhere.found.layout
   var places = List<Text>()
   for node in layout.fragment_count()..layout.node_count() {
-    held = layout.indexes().filter(index => @everywhere.holds(node, FragmentId { version, index }))
+    held = layout.indexes().filter_map(index => {
+      id = FragmentId { version, index }
+      if not @everywhere.found.holds(node, id) { return none }
+      is_leaving = @main_side.leaves_out(node, id) or @cut_side.leaves_out(node, id)
+      some(if is_leaving { "({index})" } else { "{index}" })
+    })
+
     if not held.is_empty() { places.push("{spaced(held)} on node {node}") }
   }
 

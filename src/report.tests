@@ -20,3 +20,24 @@ test rows_after {
   "upload a 1 s; settle; partition 0 1 2 3"  => ["readable behind the cut 4 of 6 0 fragments or 0 nodes ####xx"]
   "crash 0 2; upload a 1 s; settle"          => ["readable 6 of 6 2 fragments or 1 node .#.### 0 2 on node 6"]
 }
+
+test "a version that's readable on both sides of a cut has the counts of the main side" {
+  expect rows_after("cluster data=1 parity=3; upload a 1 s; settle; partition 0 1 2")
+    == ["readable 1 of 4 0 fragments or 0 nodes xxx#"]
+}
+
+// Nodes 7 and 8 have heard that fragments 1 and 2 are home, and will release them at the next tick.
+fn rows_before_release(commands: Str) -> List<Text> {
+  outage = "cluster substitutes=4; crash 0 1 2 9; upload alps 1 kiruna; settle"
+  rows_after("{outage}; restart 0 1 2; wait 80; {commands}")
+}
+
+test rows_before_release {
+  ""                                   => ["readable 6 of 6 2 fragments or 2 nodes ###### 1 on node 7, 2 on node 8"]
+  "wipe 0 1 2"                         => ["at risk 3 of 6 - ...### (1) on node 7, (2) on node 8"]
+  "wipe 0 1 2; settle"                 => ["partial 3 of 6 - ...###"]
+  "wipe 1"                             => ["readable 5 of 6 1 fragment or 1 node #.#### (1) on node 7, 2 on node 8"]
+  "crash 0 1 2"                        => ["out of reach 3 of 6 - xxx### (1) on node 7, (2) on node 8"]
+  "partition 1 2"                      => ["readable 4 of 6 0 fragments or 0 nodes #xx### (1) on node 7, (2) on node 8"]
+  "wipe 0 1 2; crash 7 8; restart 7 8" => ["readable 5 of 6 1 fragment or 1 node ...### 1 on node 7, 2 on node 8"]
+}
