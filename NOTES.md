@@ -4,6 +4,7 @@
 - **What is "fully stored"?** Taken to mean that every fragment, parity included, is on its own home node. A fragment parked on a substitute doesn't count. So while one home is down, no older version is discarded, and disks fill.
 - **Which of two competing uploads is newer?** Stations number their revisions, and the higher number wins, whenever it arrives. A tie goes to the station whose name sorts last, and then to the higher SHA-256. So a revision number that's far too high hides every later upload that's numbered below it.
 - **When may an unfinished upload be cleared away?** Its other fragments may be on a node that's down, so it's kept until a newer version is fully stored, however long that takes.
+- **Does a version "survive" if a newer one replaces it?** Taken to be so in rule 6, since rule 5 has every older version discarded, whatever the report said of it.
 
 ## Rules that must always hold
 1. A read gives me exactly the bytes of one uploaded version, never a mixture of two.

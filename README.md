@@ -34,7 +34,7 @@ A read surveys the nodes too, and fetches the newest version that it finds enoug
 | VERSION | The scene, revision, station and the start of the bytes' SHA-256. A scene's newest is last. |
 | STATE | `readable`; `readable behind the cut`, so only by a station that's cut off with it; `out of reach` until nodes restart or reconnect; `at risk`, if nodes may be about to drop what it needs, on the word of a disk that's since been wiped; `partial`, with too few fragments anywhere; or `gone`, with none. |
 | FRAGMENTS | How many different fragments can be reached, leaving out copies in parentheses. |
-| CAN LOSE | How many more losses, at worst, leave it readable. A substitute may take several fragments with it. A second copy of a fragment adds nothing. |
+| CAN LOSE | How many more losses, at worst, leave it readable, or else a newer version that replaces it. A substitute may take several fragments with it. A second copy of a fragment adds nothing. If nodes may discard it for a newer version that has just lost fragments, it can lose no more than that one. |
 | HOMES | For each home, `#` if it has its fragment, `x` if it has but can't be reached, and `.` if it hasn't. |
 | PARKED | The fragments on each substitute. One in parentheses counts for nothing, as it may be about to be released: its home confirmed it, and has since been wiped, crashed or been cut off. |
 

@@ -56,6 +56,10 @@ pub fn Node.confirmed(self) -> List<FragmentId> {
   if @survey is some(current) { current.census.at_home() } else { [] }
 }
 
+pub fn Node.may_find_fully_stored(self, version: Version) -> Bool {
+  @survey is some(current) and not current.has_ruled_out(version)
+}
+
 // Says whether it's too late for an answer to the survey that began at `started`.
 pub fn Node.has_closed(self, started: Tick, now: Tick) -> Bool {
   started < now and @survey?.started != started

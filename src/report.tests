@@ -41,3 +41,21 @@ test rows_before_release {
   "partition 1 2"                      => ["readable 4 of 6 0 fragments or 0 nodes #xx### (1) on node 7, (2) on node 8"]
   "wipe 0 1 2; crash 7 8; restart 7 8" => ["readable 5 of 6 1 fragment or 1 node ...### 1 on node 7, 2 on node 8"]
 }
+
+// Revision 1 is all parked, and its substitutes have heard of `sent` fragments of revision 2.
+fn rows_before_discard(commands: Str, sent: Int = 3) -> List<Text> {
+  outage = "cluster data=2 parity=1 substitutes=4; crash 0 1 2 6; upload a 1 s; settle; wait 5"
+  rows = rows_after("{outage}; restart 0 1 2; upload a 2 s stop-after={sent}; wait 30; {commands}")
+  rows.map(row => row.replace(" 0 on node 3, 1 on node 4, 2 on node 5", " parked"))
+}
+
+test rows_before_discard {
+  "wipe 0"           => ["readable 3 of 3 0 fragments or 0 nodes ... parked", "readable 2 of 3 0 fragments or 0 nodes .##"]
+  "wipe 0 1"         => ["at risk 3 of 3 - ... parked", "partial 1 of 3 - ..#"]
+  "wipe 0 1; settle" => ["gone 0 of 3 - ...", "partial 1 of 3 - ..#"]
+}
+
+test "a newer version that can't pass for fully stored takes nothing from a margin" {
+  expect rows_before_discard("wipe 0 1", sent: 2)
+    == ["readable 3 of 3 1 fragment or 1 node ... parked", "gone 0 of 3 - ..."]
+}

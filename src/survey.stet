@@ -2,7 +2,7 @@
 import ./census { Census }
 import ./layout { Layout, NodeId }
 import ./messages { Call, Tick }
-import ./versions { FragmentId }
+import ./versions { FragmentId, Version }
 
 pub const survey_ticks = 5 * messages.retry_ticks
 
@@ -32,6 +32,13 @@ pub fn Survey.record(edit self, node: NodeId, survey: Tick, held: [FragmentId]) 
   claim if survey != old @started { identical(self, old self) }
 
   if survey == @started and @answered.add(node) { @census.add(node, held) }
+}
+
+// A home has answered without its fragment, so this survey can't find the version fully stored.
+pub fn Survey.has_ruled_out(self, version: Version) -> Bool {
+  @census.layout.indexes().any(index => {
+    @answered.has(index) and not @census.holds(index, FragmentId { version, index })
+  })
 }
 
 pub fn Survey.is_over(self, now: Tick) -> Bool {

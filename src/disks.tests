@@ -1,0 +1,21 @@
+// Looks at the real disks. This is written from the spec, and uses none of the nodes' own ways of
+// counting or comparing.
+import ./layout { NodeId }
+import ./simulation { Simulation }
+import ./versions { Version }
+
+pub fn rank(version: Version) -> (u32, Text, [u8; 32]) {
+  (version.revision, version.station, version.digest)
+}
+
+// How many different fragments of the version these nodes hold.
+pub fn count_on(world: Simulation, nodes: [NodeId], version: Version) -> Int {
+  var indexes = Set<Int>()
+  for node in nodes {
+    for id, _ in world.cluster.nodes[node].disk {
+      if id.version == version { indexes.add(id.index) }
+    }
+  }
+
+  indexes.size
+}

@@ -1,0 +1,34 @@
+// Evidence is outdated for only a few ticks, so these tests try a fault at every tick in turn.
+import random
+import ./promises { broken_promises }
+import ./script
+import ./simulation { Simulation }
+
+// Homes 0 to 2, of which two are needed, and substitutes 3 to 6.
+const shape = "cluster data=2 parity=1 substitutes=4"
+
+fn check_at_each_tick(setup: Str, fault: Str) {
+  opening = script.parse("{shape}; {setup}".replace("; ", "\n"))
+  ending = script.parse("{shape}; {fault}".replace("; ", "\n"))
+  var world = Simulation(opening.layout, opening.seed), rng = random.new(1)
+  for step in opening.steps { world.apply(step) }
+  for _ in 0..125 {
+    var fork = copy world
+    for step in ending.steps { fork.apply(step) }
+    expect broken_promises(fork, edit rng) == []
+    world.apply(:wait(1))
+  }
+}
+
+// While node 6 is down, every survey lasts as long as it can.
+test "a report is true whenever homes fail, as parked fragments return to them" {
+  restart = each("restart 0 1", "restart 0 1 6")
+  fault = each("wipe 0", "wipe 0 1", "crash 0 1", "partition 0 1", "partition 2 3 4")
+  check_at_each_tick("crash 0 1 6; upload a 1 s; settle; {restart}", fault)
+}
+
+test "a report is true whenever homes fail, as a newer version replaces a parked one" {
+  restart = each("restart 0 1 2", "restart 0 1 2 6")
+  fault = each("wipe 0", "wipe 0 1", "crash 0 1", "partition 0 1")
+  check_at_each_tick("crash 0 1 2 6; upload a 1 s; settle; wait 5; {restart}; upload a 2 s", fault)
+}
