@@ -1,6 +1,9 @@
 // Watches the real disks at every tick of a storm. The watcher is written from the spec, and uses
 // none of the nodes' own ways of counting or comparing.
+import ./disks { rank }
 import ./margins
+import ./outlook { Outlook }
+import ./promises { broken_promises }
 import ./simulation { Event, Simulation }
 import ./versions { FragmentId, Version }
 
@@ -26,10 +29,6 @@ fn Watcher.copies(self) -> List<Held> {
   @world.cluster.nodes.flat_map(node => node.disk.map((id, _) => Held { node: node.id, id }))
 }
 
-fn rank(version: Version) -> (u32, Text, [u8; 32]) {
-  (version.revision, version.station, version.digest)
-}
-
 fn Watcher.best(self, scene: Str, copies: [Held]) -> Version? {
   recoverable = @world.uploaded.keys().filter(version => {
     indexes = copies.filter(held => held.id.version == version).map(held => held.id.index)
@@ -42,6 +41,10 @@ fn Watcher.best(self, scene: Str, copies: [Held]) -> Version? {
 fn Watcher.was_just_at_home(self, version: Version, index: Int) -> Bool {
   @last_at_home.get(FragmentId { version, index }) is some(seen)
     and @world.cluster.now - seen <= evidence_ticks
+}
+
+fn Watcher.has_just_lost_disk(self) -> Bool {
+  @last_wipe is some(wiped) and @world.cluster.now - wiped <= evidence_ticks
 }
 
 fn Watcher.may_drop(self, held: Held) -> Bool {
@@ -72,7 +75,7 @@ fn Watcher.check_change(self, earlier: [Held], later: [Held]) {
   for held in earlier { expect later.has(held) or @may_drop(held) }
 
   // Only a lost disk can set a scene back.
-  if @last_wipe is some(wiped) and @world.cluster.now - wiped <= evidence_ticks { return }
+  if @has_just_lost_disk() { return }
   for scene in scenes {
     was = @best(scene, earlier) else continue
     expect @best(scene, later) is some(best) and rank(best) >= rank(was)
@@ -128,16 +131,55 @@ test "nothing is dropped too soon in a storm, and the nodes converge after it" (
 
 test "a version outlives as many lost nodes as its margin says, whenever they're lost" (seed: u64) {
   var watcher = Watcher(seed), rng = random.new(seed)
-  watcher.run(incidents(watcher.layout, seed, 20).filter(step => step is not :wipe(_)))
-  found = watcher.world.cluster.census(watcher.world.cluster.running())
-  for scene, version in found.newest_recoverable() {
-    margin = margins.margin(found, version) else panic("a recoverable version has a margin")
+  watcher.run(incidents(watcher.layout, seed, 20))
+  running = Outlook(watcher.world.cluster, watcher.world.cluster.running())
+  for scene, version in running.found.newest_recoverable() {
+    margin = running.margin(version)
+    if margin is none and watcher.has_just_lost_disk() { continue }
     var fork = copy watcher
-    for id in rng.sample(fork.layout.nodes(), margin.nodes) {
+    for id in rng.sample(fork.layout.nodes(), margin?.nodes else 0) {
       fork.run([:wait(u32(rng.below(50))), :wipe([id])])
     }
 
     fork.run(recovery(fork.layout))
     expect fork.best(scene, fork.copies()) is some(best) and rank(best) >= rank(version)
+  }
+}
+
+// A storm in which each crash or wipe takes a run of nodes, at times more than the parity covers.
+fn heavy_incidents(layout: Layout, seed: u64, count: u32) -> List<Step> {
+  var rng = random.stream(seed, 2)
+  incidents(layout, seed, count).map(step => match step {
+    :crash([:node(first)]) =>
+      Step.crash(run_from(first, layout, edit rng).map(id => Address.node(id)))
+    :wipe([first]) => :wipe(run_from(first, layout, edit rng))
+    :restart(_) => :restart(layout.nodes().filter(_ => rng.chance(0.9)))
+    else => step
+  })
+}
+
+fn run_from(first: NodeId, layout: Layout, edit rng: random.Rng) -> List<NodeId> {
+  copy layout.nodes()[first..].first_items(rng.between(1, layout.parity + 1))
+}
+
+test "a report in a storm is true, even just after disks are wiped" (seed: u64) {
+  var watcher = Watcher(seed), rng = random.new(seed)
+  for step in heavy_incidents(watcher.layout, seed, 30) {
+    watcher.run([step])
+    expect broken_promises(watcher.world, edit rng) == []
+
+    var fork = copy watcher.world
+    fork.apply(:wipe(run_from(rng.below(watcher.layout.needed), watcher.layout, edit rng)))
+    expect broken_promises(fork, edit rng) == []
+  }
+}
+
+// A report that promised nothing would always be true.
+test "once the evidence is fresh again, a margin counts all that's on the disks" (seed: u64) {
+  var watcher = Watcher(seed)
+  watcher.run(heavy_incidents(watcher.layout, seed, 20) + [:wipe([0]), :wait(evidence_ticks + 1)])
+  running = Outlook(watcher.world.cluster, watcher.world.cluster.running())
+  for _, version in running.found.newest_recoverable() {
+    expect running.margin(version) == margins.margin(running.found, version)
   }
 }
