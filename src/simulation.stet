@@ -76,7 +76,7 @@ pub fn Simulation.finish_jobs(edit self) {
 pub fn Simulation.take_events(edit self) -> List<(Tick, Event)> { replace(edit @events, []) }
 
 // The same upload always has the same bytes, so repeating one resumes it.
-fn made_up_bytes(scene: Str, revision: u32, station: Str, size: Size) -> List<u8> {
+pub fn made_up_bytes(scene: Str, revision: u32, station: Str, size: Size) -> List<u8> {
   var rng = random.new(sha256("{scene} {revision} {station} {size}").load_le64(0))
   rng.bytes(size)
 }

@@ -1,32 +1,47 @@
 // Watches the real disks at every tick of a storm. The watcher is written from the spec, and uses
 // none of the nodes' own ways of counting or comparing.
 import ./disks { rank }
+import ./erasure { Payload }
 import ./margins
+import ./node { Repair }
 import ./outlook { Outlook }
 import ./promises { broken_promises }
-import ./simulation { Event, Simulation }
+import ./simulation { Event, Simulation, made_up_bytes }
 import ./versions { FragmentId, Version }
 
 // How old a node's evidence can be when it acts.
 const evidence_ticks = 40
 
-data Held { node: Int, id: FragmentId }
+data Held { node: Int, id: FragmentId, payload: Payload }
 
 type Watcher {
   world: Simulation,
   layout: Layout,
+  payloads: Map<FragmentId, Payload> = Map(),  // What each upload's fragments should be.
   last_at_home: Map<FragmentId, Int> = Map(),
   last_wipe: Int? = none,
 }
 
-fn Watcher.new(seed: u64) -> Watcher {
-  var rng = random.new(seed)
-  layout = Layout { needed: rng.between(1, 4), parity: rng.below(3), substitutes: rng.below(3) }
+fn Watcher.new(layout: Layout, seed: u64) -> Watcher {
   Watcher { world: Simulation(layout, seed), layout }
 }
 
+fn small_layout(seed: u64) -> Layout {
+  var rng = random.new(seed)
+  Layout { needed: rng.between(1, 4), parity: rng.below(3), substitutes: rng.below(3) }
+}
+
+fn wide_layout(seed: u64) -> Layout {
+  var rng = random.new(seed)
+  Layout { needed: rng.between(1, 16), parity: rng.between(0, 8), substitutes: rng.between(0, 16) }
+}
+
 fn Watcher.copies(self) -> List<Held> {
-  @world.cluster.nodes.flat_map(node => node.disk.map((id, _) => Held { node: node.id, id }))
+  @world.cluster.nodes.flat_map(node => node.disk.map((id, payload) => Held {
+    node: node.id,
+    id,
+    payload,
+  }))
 }
 
 fn Watcher.best(self, scene: Str, copies: [Held]) -> Version? {
@@ -72,7 +87,11 @@ fn Watcher.wait(edit self, ticks: Int) {
 }
 
 fn Watcher.check_change(self, earlier: [Held], later: [Held]) {
-  for held in earlier { expect later.has(held) or @may_drop(held) }
+  for held in earlier {
+    expect @world.cluster.nodes[held.node].disk.has(held.id) or @may_drop(held)
+  }
+
+  for held in later { expect @payloads.get(held.id) == held.payload }
 
   // Only a lost disk can set a scene back.
   if @has_just_lost_disk() { return }
@@ -86,8 +105,28 @@ fn Watcher.check_change(self, earlier: [Held], later: [Held]) {
 fn Watcher.run(edit self, steps: [Step]) {
   for step in steps {
     if step is :wipe(_) { @last_wipe = @world.cluster.now }
-    if step is :wait(ticks) { @wait(ticks) } else { @world.apply(step) }
+    if step is :upload(new) { @note_upload(new) }
+    match step {
+      :wait(ticks) => @wait(ticks)
+      :settle => @settle()
+      else => @world.apply(step)
+    }
   }
+}
+
+fn Watcher.note_upload(edit self, new: NewUpload) {
+  bytes = made_up_bytes(new.scene, new.revision, new.station, new.size)
+  for fragment in Version.of(new.scene, new.revision, new.station, bytes).split(@layout, bytes) {
+    @payloads[fragment.id] = fragment.payload
+  }
+}
+
+// Settles a copy to learn how long that takes, so that those ticks are watched too.
+fn Watcher.settle(edit self) {
+  var fork = copy @world
+  fork.apply(:settle)
+  expect fork.take_events().last() is some((_, :settled))
+  @wait(fork.cluster.now - @world.cluster.now)
 }
 
 fn Watcher.check_converged(self, scene: Str, events: [Event]) {
@@ -113,24 +152,47 @@ fn Watcher.check_payloads(self, version: Version) {
   expect payloads == version.split(@layout, bytes).map(fragment => fragment.payload)
 }
 
-test "nothing is dropped too soon in a storm, and the nodes converge after it" (seed: u64) {
-  var watcher = Watcher(seed)
-  watcher.run(incidents(watcher.layout, seed, 40))
-  ending = recovery(watcher.layout)
+// Returns the repairs that the nodes made.
+fn watch_storm(layout: Layout, seed: u64, steps: [Step]) -> List<Repair> {
+  var watcher = Watcher(layout, seed)
+  watcher.run(steps)
+  ending = recovery(layout)
   at = ending.find(:settle) else panic("a recovery settles")
-  watcher.run(ending[..at])
-  watcher.wait(200)
-  watcher.run([:settle])
-  expect watcher.world.take_events().last() is some((_, :settled))
+  watcher.run(ending[..at] + [:wait(200), :settle])
+  history = watcher.world.take_events()
 
   watcher.run(ending[at + 1..])
   watcher.world.finish_jobs()
   events = watcher.world.take_events().map(((_, event)) => event)
   for scene in scenes { watcher.check_converged(scene, events) }
+  history.filter_map(((_, event)) => if event is :repaired(_, repair) {
+    some(repair)
+  } else {
+    none
+  })
+}
+
+test "nothing is dropped too soon in a storm, and the nodes converge after it" (seed: u64) {
+  layout = small_layout(seed)
+  _ = watch_storm(layout, seed, incidents(layout, seed, 40))
+}
+
+test "the same holds in a wide cluster, where many nodes fail at once" (seed: u64) {
+  layout = wide_layout(seed)
+  _ = watch_storm(layout, seed, heavy_incidents(layout, seed, 40))
+}
+
+test "the same holds in the widest cluster" {
+  set_time_limit(120s)
+  layout = Layout { needed: 200, parity: 56, substitutes: 16 }
+  repairs = watch_storm(layout, 1, heavy_incidents(layout, 1, 25))
+  expect repairs.any(repair => repair is :discarded(_, _))
+  expect repairs.any(repair => repair is :returned(_))
+  expect repairs.any(repair => repair is :rebuilt(_))
 }
 
 test "a version outlives as many lost nodes as its margin says, whenever they're lost" (seed: u64) {
-  var watcher = Watcher(seed), rng = random.new(seed)
+  var watcher = Watcher(small_layout(seed), seed), rng = random.new(seed)
   watcher.run(incidents(watcher.layout, seed, 20))
   running = Outlook(watcher.world.cluster, watcher.world.cluster.running())
   for scene, version in running.found.newest_recoverable() {
@@ -162,21 +224,30 @@ fn run_from(first: NodeId, layout: Layout, edit rng: random.Rng) -> List<NodeId>
   copy layout.nodes()[first..].first_items(rng.between(1, layout.parity + 1))
 }
 
-test "a report in a storm is true, even just after disks are wiped" (seed: u64) {
-  var watcher = Watcher(seed), rng = random.new(seed)
-  for step in heavy_incidents(watcher.layout, seed, 30) {
-    watcher.run([step])
-    expect broken_promises(watcher.world, edit rng) == []
+fn check_reports(layout: Layout, seed: u64, count: u32) {
+  var world = Simulation(layout, seed), rng = random.new(seed)
+  for step in heavy_incidents(layout, seed, count) {
+    world.apply(step)
+    expect broken_promises(world, edit rng) == []
 
-    var fork = copy watcher.world
-    fork.apply(:wipe(run_from(rng.below(watcher.layout.needed), watcher.layout, edit rng)))
+    var fork = copy world
+    fork.apply(:wipe(run_from(rng.below(layout.needed), layout, edit rng)))
     expect broken_promises(fork, edit rng) == []
   }
 }
 
+test "a report in a storm is true, even just after disks are wiped" (seed: u64) {
+  check_reports(small_layout(seed), seed, 30)
+}
+
+test "so is a report on a wide cluster" (seed: u64) {
+  set_time_limit(120s)
+  check_reports(wide_layout(seed), seed, 12)
+}
+
 // A report that promised nothing would always be true.
 test "once the evidence is fresh again, a margin counts all that's on the disks" (seed: u64) {
-  var watcher = Watcher(seed)
+  var watcher = Watcher(small_layout(seed), seed)
   watcher.run(heavy_incidents(watcher.layout, seed, 20) + [:wipe([0]), :wait(evidence_ticks + 1)])
   running = Outlook(watcher.world.cluster, watcher.world.cluster.running())
   for _, version in running.found.newest_recoverable() {
