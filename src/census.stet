@@ -37,6 +37,10 @@ pub fn Census.at_home(self) -> List<FragmentId> {
 
 // Every version of which some node holds a fragment.
 pub fn Census.versions(self) -> List<Version> {
+  claim every id: FragmentId {
+    if @has_copy(id) { result.has(id.version) }
+  }
+
   Set.of(@holders.map((id, _) => id.version)).into_list()
 }
 
@@ -51,7 +55,20 @@ pub fn Census.distinct_fragments(self, version: Version) -> Int {
   @layout.indexes().count(index => @has_copy(FragmentId { version, index }))
 }
 
+pub spec fn Census.has_enough(self, version: Version) -> Bool {
+  opaque
+
+  claim if result {
+    any index: Index { @has_copy(FragmentId { version, index }) }
+  }
+
+  range_list(0, @layout.needed + @layout.parity).count(index => @someone_holds(version, index))
+    >= @layout.needed
+}
+
 pub fn Census.is_recoverable(self, version: Version) -> Bool {
+  claim result == @has_enough(version)
+
   @distinct_fragments(version) >= @layout.needed
 }
 
@@ -64,14 +81,33 @@ pub fn Census.is_fully_stored(self, version: Version) -> Bool {
   @layout.indexes().all(index => @holds(index, FragmentId { version, index }))
 }
 
+pub spec fn Census.is_newest_recoverable(self, version: Version) -> Bool {
+  @has_enough(version) and every other: Version {
+    if other.is_newer_than(version) { not @has_enough(other) }
+  }
+}
+
 // The newest recoverable version of each scene that has one.
 pub fn Census.newest_recoverable(self) -> Map<Text, Version> {
+  claim every scene, version in result {
+    version.scene == scene and @is_newest_recoverable(version)
+  }
+
+  claim every version: Version {
+    if @has_enough(version) { result.has(version.scene) }
+  }
+
   versions.newest_by_scene(@versions().filter(version => @is_recoverable(version)))
 }
 
 // The newest fully stored version of each scene that has one.
 pub fn Census.newest_fully_stored(self) -> Map<Text, Version> {
-  claim every _, version in result { @is_fully_stored(version) }
+  claim every scene, version in result { version.scene == scene and @is_fully_stored(version) }
+  claim every version: Version {
+    if @is_fully_stored(version) {
+      result.get(version.scene) is some(best) and not version.is_newer_than(best)
+    }
+  }
 
   versions.newest_by_scene(@versions().filter(version => @is_fully_stored(version)))
 }

@@ -33,6 +33,9 @@ pub fn Version.is_newer_than(self, other: Version) -> Bool {
   }
 
   claim if @scene == other.scene and @revision > other.revision { result }
+  claim if @scene == other.scene and @revision == other.revision {
+    if @station > other.station or (@station == other.station and @digest > other.digest) { result }
+  }
 
   @scene == other.scene and self > other
 }
@@ -43,6 +46,11 @@ pub proof fn newer_has_no_cycles(a: Version, b: Version, c: Version) {
   claim if a.is_newer_than(b) and b.is_newer_than(c) { a.is_newer_than(c) }
 }
 
+// So competing uploads always have a winner.
+pub proof fn one_is_newer(a: Version, b: Version) {
+  claim if a.scene == b.scene { a == b or a.is_newer_than(b) or b.is_newer_than(a) }
+}
+
 pub fn Version.split(self, layout: Layout, bytes: [u8]) -> List<Fragment> {
   erasure.encode(layout, bytes).map(piece => {
     Fragment { id: FragmentId { version: self, index: piece.index }, payload: piece.payload }
@@ -51,6 +59,9 @@ pub fn Version.split(self, layout: Layout, bytes: [u8]) -> List<Fragment> {
 
 pub fn newest_by_scene(candidates: [Version]) -> Map<Text, Version> {
   claim every scene, version in result { candidates.has(version) and version.scene == scene }
+  claim every version in candidates {
+    result.get(version.scene) is some(best) and not version.is_newer_than(best)
+  }
 
   var newest = Map<Text, Version>()
   for version in candidates {
