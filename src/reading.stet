@@ -12,14 +12,34 @@ const read_ticks = 5 * survey_ticks
 type Stage = surveying(Survey) | fetching(retrieval: Retrieval, until: Tick)
 
 pub type Reading { pub readonly scene: Text, layout: Layout, stage: Stage, deadline: Tick }
+  claim if @stage.chosen() is some(version) { version.scene == @scene }
+  claim every method { @scene == old @scene }
+
+// The version that's being fetched.
+spec fn Stage.chosen(self) -> Version? {
+  if self is :fetching(fetching, _) { fetching.assembly.version } else { none }
+}
 
 pub type Outcome = found(version: Version, bytes: List<u8>) | unreadable
 
 pub fn Reading.new(layout: Layout, scene: Str, now: Tick) -> Reading {
+  claim result.scene == scene
+
   Reading { scene, layout, stage: :surveying(Survey(layout, now)), deadline: now + read_ticks }
 }
 
 pub fn Reading.receive(edit self, sender: NodeId, reply: Reply) {
+  claim @stage.chosen() == (old @stage).chosen()
+
+  // The survey counts every fragment of the scene that a node says it holds.
+  claim if old @stage is :surveying(asked)
+      and reply is :holdings(started, held)
+      and asked.awaits(sender, started) {
+    @stage is :surveying(asking) and every id in held {
+      if id.version.scene == @scene { asking.census.holds(sender, id) }
+    }
+  }
+
   match reply {
     :holdings(started, held) => if edit @stage is :surveying(asking) {
       asking.record(sender, started, held.filter(id => id.version.scene == @scene))
@@ -33,7 +53,13 @@ pub fn Reading.receive(edit self, sender: NodeId, reply: Reply) {
 
 // Returns none while the read is still going on.
 pub fn Reading.outcome(self, now: Tick) -> Outcome? {
-  claim if result is some(:found(version, bytes)) { version.describes(bytes) }
+  claim if result is some(:found(version, bytes)) {
+    version.describes(bytes) and version.scene == @scene and @stage.chosen() == version
+  }
+
+  claim if @stage is :fetching(fetching, _) and fetching.assembly.is_complete() {
+    result is some(:found(_, _))
+  }
 
   if @stage is :fetching(fetching, _) and fetching.assembly.bytes() is some(bytes) {
     return :found(fetching.assembly.version, bytes)
@@ -43,6 +69,19 @@ pub fn Reading.outcome(self, now: Tick) -> Outcome? {
 }
 
 pub fn Reading.tick(edit self, now: Tick) -> List<Call> {
+  // As a survey ends, the read picks the newest version that it found enough of, if there is one.
+  claim if old @stage is :surveying(asking) and asking.is_over(now) {
+    if @stage.chosen() is some(version) {
+      asking.census.is_newest_recoverable(version)
+    } else {
+      every version: Version {
+        if version.scene == @scene { not asking.census.has_enough(version) }
+      }
+    }
+  } else {
+    @stage.chosen() is none or @stage.chosen() == (old @stage).chosen()
+  }
+
   if @next_stage(now) is some(next) { @stage = next }
   match @stage {
     :surveying(asking) => asking.calls(now)

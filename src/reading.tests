@@ -35,3 +35,11 @@ test "a read that nobody answers gives up" {
   reading = Reading(small, "alps", 0)
   expect reading.outcome(199) is none and reading.outcome(200) == :unreadable
 }
+
+test "a read takes nothing of another scene, even if that's all there is" {
+  var reading = Reading(small, "nile", 0)
+  reading.hear(0, [1])
+  expect reading.tick(40).all(call => call.request == :list_holdings(40))
+  for home in 0..3 { reading.receive(home, :fetched(alps_fragment(1, home))) }
+  expect reading.outcome(200) == :unreadable
+}

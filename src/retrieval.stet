@@ -10,6 +10,8 @@ data Source { node: NodeId, id: FragmentId }
 pub type Retrieval { pub assembly: Assembly, sources: List<Source>, started: Tick }
 
 pub fn Retrieval.new(census: Census, version: Version, now: Tick) -> Retrieval {
+  claim result.assembly.version == version
+
   sources = census.layout.indexes().flat_map(index => {
     id = FragmentId { version, index }
     census.holders_of(id).map(node => Source { node, id })

@@ -19,6 +19,15 @@ pub fn Station.receive(edit self, sender: NodeId, reply: Reply) {
 }
 
 pub fn Station.tick(edit self, now: Tick) -> Output {
+  // A read ends with a version of the scene that was asked for.
+  claim every job in result.finished {
+    if job is :read(scene, :found(version, bytes)) {
+      version.scene == scene
+        and version.describes(bytes)
+        and any asked in old @reads { asked.scene == scene }
+    }
+  }
+
   var output = Output {}
   for job in @uploads {
     output.calls += job.calls(now)

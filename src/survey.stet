@@ -15,6 +15,8 @@ pub type Survey {
 }
 
 pub fn Survey.new(layout: Layout, now: Tick) -> Survey {
+  claim every node: NodeId { result.awaits(node, now) }
+
   Survey { started: now, census: Census(layout) }
 }
 
@@ -27,9 +29,16 @@ pub fn Survey.calls(self, now: Tick) -> List<Call> {
   silent.map(node => Call { to: node, request: :list_holdings(@started) })
 }
 
+pub spec fn Survey.awaits(self, node: NodeId, survey: Tick) -> Bool {
+  survey == @started and not @answered.has(node)
+}
+
 pub fn Survey.record(edit self, node: NodeId, survey: Tick, held: [FragmentId]) {
   // An answer to another survey is no evidence, since that disk may have been lost since.
   claim if survey != old @started { identical(self, old self) }
+  claim if (old self).awaits(node, survey) {
+    every id in held { @census.holds(node, id) }
+  }
 
   if survey == @started and @answered.add(node) { @census.add(node, held) }
 }
