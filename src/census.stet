@@ -82,6 +82,7 @@ pub fn Census.is_fully_stored(self, version: Version) -> Bool {
 }
 
 pub spec fn Census.is_newest_recoverable(self, version: Version) -> Bool {
+  opaque
   @has_enough(version) and every other: Version {
     if other.is_newer_than(version) { not @has_enough(other) }
   }
@@ -95,6 +96,10 @@ pub fn Census.newest_recoverable(self) -> Map<Text, Version> {
 
   claim every version: Version {
     if @has_enough(version) { result.has(version.scene) }
+  }
+
+  claim every version: Version {
+    if @is_newest_recoverable(version) { result.get(version.scene) == version }
   }
 
   versions.newest_by_scene(@versions().filter(version => @is_recoverable(version)))
