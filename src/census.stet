@@ -78,6 +78,8 @@ pub fn Census.is_fully_stored(self, version: Version) -> Bool {
     @holds(home, FragmentId { version, index: home })
   }
 
+  claim if result { @has_enough(version) }
+
   @layout.indexes().all(index => @holds(index, FragmentId { version, index }))
 }
 

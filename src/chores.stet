@@ -52,6 +52,11 @@ pub spec fn must_rebuild(
 pub fn plan(node: NodeId, held: [FragmentId], census: Census) -> List<Chore> {
   claim every chore in result { is_safe(chore, node, census) }
 
+  // Whatever is discarded, it's never the best that a scene has.
+  claim every chore in result {
+    if chore is :discard(id, _) { not census.is_newest_recoverable(id.version) }
+  }
+
   // Nothing that's due is left undone.
   claim every id in held { deals_with(result, id, node, census) }
   claim every version: Version {

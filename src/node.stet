@@ -1,5 +1,6 @@
 // A storage node. It knows only its own disk and what others tell it, and it does no input or
 // output, so whoever runs it carries its calls and replies.
+import ./census { Census }
 import ./chores
 import ./erasure { Payload }
 import ./layout { Index, Layout, NodeId }
@@ -19,6 +20,7 @@ pub type Node {
   rebuilds: Map<Version, Retrieval> = Map(),
 }
   claim if @survey is some(current) { current.census.layout == @layout }
+  claim every version, rebuild in @rebuilds { rebuild.assembly.version == version }
   claim every method { @id == old @id and @layout == old @layout }
 
   // Whatever a node is sent, it drops a fragment only on the evidence of its current survey.
@@ -40,6 +42,30 @@ pub spec fn Node.has_confirmed_all(self, version: Version) -> Bool {
 pub spec fn Node.may_drop(self, id: FragmentId) -> Bool {
   (id.index != @id and @has_confirmed(id)) or any newer: Version {
     newer.is_newer_than(id.version) and @has_confirmed_all(newer)
+  }
+}
+
+// The node has dropped all that it may, and is sending home whatever else is parked on it.
+spec fn Node.has_tidied(self, earlier: Node, calls: [Call]) -> Bool {
+  every id, _ in @disk {
+    not earlier.may_drop(id) and (id.index == @id or sends_home(calls, id))
+  }
+}
+
+// It's rebuilding what it lacks of each scene's newest recoverable version, and of no other.
+spec fn Node.rebuilds_newest(self, census: Census) -> Bool {
+  every version: Version {
+    if @rebuilds.has(version) {
+      census.is_newest_recoverable(version)
+    } else {
+      not chores.must_rebuild(version, @id, @disk.keys(), census)
+    }
+  }
+}
+
+spec fn sends_home(calls: [Call], id: FragmentId) -> Bool {
+  any call in calls {
+    call.to == id.index and call.request is :store(fragment) and fragment.id == id
   }
 }
 
@@ -123,6 +149,10 @@ pub fn Node.tick(edit self, now: Tick) -> Output {
     }
   }
 
+  claim if old @survey is some(ended) and ended.is_over(now) {
+    @has_tidied(old self, result.calls) and @rebuilds_newest(ended.census)
+  }
+
   var output = Output {}
   @continue_rebuilds(now, edit output)
   @finish_survey(now, edit output)
@@ -144,11 +174,30 @@ fn Node.continue_rebuilds(edit self, now: Tick, edit output: Output) {
 
 // Acts as soon as the survey is over, so that its evidence is as fresh as it can be.
 fn Node.finish_survey(edit self, now: Tick, edit output: Output) {
+  claim if old @survey is some(ended) and ended.is_over(now) {
+    @has_tidied(old self, output.calls) and @rebuilds_newest(ended.census)
+  }
+
   finished = @survey else return
   if not finished.is_over(now) { return }
 
   @rebuilds.clear()  // Any that's still needed starts again, from the holders that were just found.
-  for chore in chores.plan(@id, @disk.keys(), finished.census) {
+  planned = chores.plan(@id, @disk.keys(), finished.census)
+  for at, chore in planned {
+    invariant every id, _ in @disk { (old @disk).has(id) }
+    invariant every id, _ in old @disk {
+      if id.index == @id and finished.census.is_newest_recoverable(id.version) { @disk.has(id) }
+    }
+
+    invariant every version, _ in @rebuilds { planned.has(:rebuild(version)) }
+    invariant every done in planned[..at] {
+      match done {
+        :discard(id, _) | :release(id) => not @disk.has(id)
+        :send_home(id) => sends_home(output.calls, id)
+        :rebuild(version) => @rebuilds.has(version)
+      }
+    }
+
     match chore {
       :discard(id, newer) => {
         @disk.swap_remove(id)
