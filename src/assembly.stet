@@ -1,5 +1,5 @@
 // The only place where fragments are put together, whether for a read or for a rebuild.
-import ./erasure { Piece }
+import ./erasure
 import ./layout { DataCount, Index, Layout }
 import ./versions { Fragment, FragmentId, Version }
 
@@ -31,6 +31,10 @@ pub fn Assembly.wants(self, id: FragmentId) -> Bool {
 // Ignores a fragment that's of no use.
 pub fn Assembly.add(edit self, fragment: Fragment) {
   claim @version == old @version
+  claim @fragments == old @fragments or @fragments == old @fragments + [fragment]
+  claim if fragment.id.version == @version {
+    @fragments.size == @needed or any had in @fragments { had.id == fragment.id }
+  }
 
   if @wants(fragment.id) { @fragments.push(fragment) }
 }
@@ -41,18 +45,16 @@ pub fn Assembly.bytes(self) -> List<u8>? {
   claim if result is some(bytes) { @version.describes(bytes) }
 
   if not @is_complete() { return none }
-  bytes = erasure.decode(@pieces(), @version.size)
+  bytes = erasure.decode(versions.pieces(@fragments), @version.size)
   if not @version.describes(bytes) { panic("a version's fragments don't decode to its bytes") }
   bytes
 }
 
 // Returns any of the version's fragments, once there are enough others.
 pub fn Assembly.rebuild(self, index: Index) -> Fragment? {
-  if not @is_complete() { return none }
-  id = FragmentId { version: @version, index }
-  Fragment { id, payload: erasure.payload_at(@pieces(), index) }
-}
+  claim (result is not none) == @is_complete()
+  claim if result is some(made) { made.id.version == @version and made.id.index == index }
 
-fn Assembly.pieces(self) -> List<Piece> {
-  @fragments.map(fragment => Piece { index: fragment.id.index, payload: fragment.payload })
+  if not @is_complete() { return none }
+  versions.rebuild(FragmentId { version: @version, index }, @fragments)
 }

@@ -2,7 +2,6 @@
 // output, so whoever runs it carries its calls and replies.
 import ./census { Census }
 import ./chores
-import ./erasure { Payload }
 import ./layout { Index, Layout, NodeId }
 import ./messages { Call, Reply, Request, Tick }
 import ./retrieval { Retrieval }
@@ -12,7 +11,7 @@ import ./versions { Fragment, FragmentId, Version }
 pub type Node {
   pub readonly id: NodeId,
   pub readonly layout: Layout,
-  pub readonly disk: Map<FragmentId, Payload> = Map(),
+  pub readonly disk: Map<FragmentId, Fragment> = Map(),
 
   // A crash loses the rest.
   survey: Survey? = none,
@@ -23,10 +22,22 @@ pub type Node {
   claim every version, rebuild in @rebuilds { rebuild.assembly.version == version }
   claim every method { @id == old @id and @layout == old @layout }
 
+  // A fragment is kept under its own name, and only a store or a rebuild writes one.
+  claim every id, kept in @disk { kept.id == id }
+  claim every method except [answer] {
+    every id, kept in @disk { (old @disk).get(id) == kept or (old self).can_rebuild(kept) }
+  }
+
   // Whatever a node is sent, it drops a fragment only on the evidence of its current survey.
   claim every method except [lose_disk] {
     every id, _ in old @disk { @disk.has(id) or (old self).may_drop(id) }
   }
+
+spec fn Node.can_rebuild(self, fragment: Fragment) -> Bool {
+  fragment.id.index == @id
+    and @rebuilds.get(fragment.id.version) is some(rebuild)
+    and rebuild.assembly.rebuild(fragment.id.index) == fragment
+}
 
 // The fragment's home has told the current survey that it holds the fragment.
 pub spec fn Node.has_confirmed(self, id: FragmentId) -> Bool {
@@ -47,8 +58,8 @@ pub spec fn Node.may_drop(self, id: FragmentId) -> Bool {
 
 // The node has dropped all that it may, and is sending home whatever else is parked on it.
 spec fn Node.has_tidied(self, earlier: Node, calls: [Call]) -> Bool {
-  every id, _ in @disk {
-    not earlier.may_drop(id) and (id.index == @id or sends_home(calls, id))
+  every id, kept in @disk {
+    not earlier.may_drop(id) and (id.index == @id or sends_home(calls, kept))
   }
 }
 
@@ -63,9 +74,9 @@ spec fn Node.rebuilds_newest(self, census: Census) -> Bool {
   }
 }
 
-spec fn sends_home(calls: [Call], id: FragmentId) -> Bool {
+spec fn sends_home(calls: [Call], fragment: Fragment) -> Bool {
   any call in calls {
-    call.to == id.index and call.request is :store(fragment) and fragment.id == id
+    call.to == fragment.id.index and call.request == :store(fragment)
   }
 }
 
@@ -113,12 +124,31 @@ pub fn Node.answer(edit self, request: Request) -> Reply? {
 
   claim if result is some(:stored(id)) { @disk.has(id) }
 
+  // A store keeps exactly what was sent, and no request changes anything else.
+  claim if request is :store(sent)
+      and (sent.id.index == @id or @id >= @layout.needed + @layout.parity) {
+    result == :stored(sent.id) and @disk.get(sent.id) == sent and every other: FragmentId {
+      other == sent.id or @disk.get(other) == (old @disk).get(other)
+    }
+  } else {
+    identical(@disk, old @disk)
+  }
+
+  // A fetch gives exactly what's kept.
+  claim if request is :fetch(id) {
+    if @disk.get(id) is some(kept) { result == :fetched(kept) } else { result is none }
+  }
+
+  claim if request is :list_holdings(survey) {
+    result is some(:holdings(answered, held)) and answered == survey and held == @disk.keys()
+  }
+
   match request {
     :list_holdings(survey) => :holdings(survey, @disk.keys())
-    :fetch(id) => :fetched(Fragment { id, payload: try @disk.get(id) })
+    :fetch(id) => :fetched(try @disk.get(id))
     :store(fragment) => {
       if @layout.is_home(@id) and fragment.id.index != @id { return none }
-      @disk[fragment.id] = fragment.payload
+      @disk[fragment.id] = fragment
       :stored(fragment.id)
     }
   }
@@ -161,10 +191,17 @@ pub fn Node.tick(edit self, now: Tick) -> Output {
 }
 
 fn Node.continue_rebuilds(edit self, now: Tick, edit output: Output) {
+  // A rebuild that has enough fragments is written.
+  claim every version, rebuild in old @rebuilds {
+    if rebuild.assembly.is_complete() {
+      any id, _ in @disk { id.version == version and id.index == @id }
+    }
+  }
+
   for _, rebuild in @rebuilds {
     output.calls += rebuild.calls(now)
     if rebuild.assembly.rebuild(Index(@id)) is some(fragment) {
-      @disk[fragment.id] = fragment.payload
+      @disk[fragment.id] = fragment
       output.repairs.push(:rebuilt(fragment.id))
     }
   }
@@ -184,7 +221,7 @@ fn Node.finish_survey(edit self, now: Tick, edit output: Output) {
   @rebuilds.clear()  // Any that's still needed starts again, from the holders that were just found.
   planned = chores.plan(@id, @disk.keys(), finished.census)
   for at, chore in planned {
-    invariant every id, _ in @disk { (old @disk).has(id) }
+    invariant every id, kept in @disk { (old @disk).get(id) == kept }
     invariant every id, _ in old @disk {
       if id.index == @id and finished.census.is_newest_recoverable(id.version) { @disk.has(id) }
     }
@@ -193,7 +230,7 @@ fn Node.finish_survey(edit self, now: Tick, edit output: Output) {
     invariant every done in planned[..at] {
       match done {
         :discard(id, _) | :release(id) => not @disk.has(id)
-        :send_home(id) => sends_home(output.calls, id)
+        :send_home(id) => (old @disk).get(id) is some(kept) and sends_home(output.calls, kept)
         :rebuild(version) => @rebuilds.has(version)
       }
     }
@@ -207,10 +244,7 @@ fn Node.finish_survey(edit self, now: Tick, edit output: Output) {
         @disk.swap_remove(id)
         output.repairs.push(:returned(id))
       }
-      :send_home(id) => {
-        fragment = Fragment { id, payload: @disk[id] }
-        output.calls.push(Call { to: id.index, request: :store(fragment) })
-      }
+      :send_home(id) => output.calls.push(Call { to: id.index, request: :store(@disk[id]) })
       :rebuild(version) => @rebuilds[version] = Retrieval(finished.census, version, now + 1)
     }
   }

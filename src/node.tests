@@ -56,7 +56,7 @@ test "a home rebuilds its fragment from the others" {
   node.receive(1, :fetched(alps_fragment(1, 1)))
   node.receive(2, :fetched(alps_fragment(1, 2)))
   expect node.tick(42).repairs == [:rebuilt(alps_id(1, 0))]
-  expect node.disk[alps_id(1, 0)] == alps_fragment(1, 0).payload
+  expect node.disk[alps_id(1, 0)] == alps_fragment(1, 0)
 }
 
 test "a substitute keeps a fragment that it has sent home until it's seen there" {

@@ -17,6 +17,8 @@ pub type Upload {
 }
 
 pub fn Upload.new(layout: Layout, version: Version, bytes: [u8], now: Tick) -> Upload {
+  proved require version.describes(bytes)
+
   Upload {
     receipt: Receipt { version },
     layout,

@@ -1,7 +1,7 @@
 // What identifies an upload, and each of its fragments.
 import codec
 import sha256 { sha256 }
-import ./erasure { Payload }
+import ./erasure { Payload, Piece }
 import ./layout { Index, Layout }
 
 // Versions compare field by field, in this order. The digest keeps two uploads of different bytes
@@ -15,7 +15,10 @@ pub Version is Shown {
 }
 
 pub data FragmentId { version: Version, index: Index }
-pub data Fragment { id: FragmentId, payload: Payload }
+
+// Only `split` and `rebuild` make one, and nothing changes one. So wherever a fragment is sent or
+// kept, its bytes stay with the name that they were made under.
+pub type Fragment { pub readonly id: FragmentId, pub readonly payload: Payload }
 
 pub fn Version.of(scene: Str, revision: u32, station: Str, bytes: [u8]) -> Version {
   claim result.describes(bytes)
@@ -52,9 +55,35 @@ pub proof fn one_is_newer(a: Version, b: Version) {
 }
 
 pub fn Version.split(self, layout: Layout, bytes: [u8]) -> List<Fragment> {
+  proved require @describes(bytes)
+  claim result.size == layout.needed + layout.parity
+  claim every index, fragment in result {
+    fragment.id.version == self
+      and fragment.id.index == index
+      and fragment.payload == erasure.encode(layout, bytes)[index].payload
+  }
+
   erasure.encode(layout, bytes).map(piece => {
     Fragment { id: FragmentId { version: self, index: piece.index }, payload: piece.payload }
   })
+}
+
+// `known` has to be just enough different fragments. An Assembly sees to that, and package.stet
+// allows no other caller.
+pub fn rebuild(id: FragmentId, known: [Fragment]) -> Fragment {
+  proved require every fragment in known { fragment.id.version == id.version }
+  claim result.id == id and result.payload == erasure.payload_at(pieces(known), id.index)
+
+  Fragment { id, payload: erasure.payload_at(pieces(known), id.index) }
+}
+
+pub fn pieces(fragments: [Fragment]) -> List<Piece> {
+  claim result.size == fragments.size
+  claim every at, piece in result {
+    piece.index == fragments[at].id.index and piece.payload == fragments[at].payload
+  }
+
+  fragments.map(fragment => Piece { index: fragment.id.index, payload: fragment.payload })
 }
 
 pub fn newest_by_scene(candidates: [Version]) -> Map<Text, Version> {
