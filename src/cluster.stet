@@ -32,6 +32,9 @@ pub type Cluster {
   // So whatever crashes, and whatever the network does, no fragment leaves a disk too soon.
   claim every method except [wipe] { @has_kept_what_is_needed(old self) }
 
+  // Nor is a fragment that a report counts on lost, short of a wipe or a newer version.
+  claim every method except [wipe, deliver] { @has_kept_secure(old self) }
+
 spec fn is_truthful(message: Message, reached_home: SpecSet<FragmentId>) -> Bool {
   if message is :reply(sender, _, reply) {
     every id: FragmentId {
@@ -53,14 +56,52 @@ spec fn Cluster.has_kept_what_is_needed(self, earlier: Cluster) -> Bool {
 
 // The copy was parked and its home has had the fragment, or all of a newer version has been stored.
 spec fn Cluster.can_spare(self, holder: Int, id: FragmentId) -> Bool {
-  (holder != id.index and @reached_home.has(id))
-    or any newer: Version { newer.is_newer_than(id.version) and @has_stored_all(newer) }
+  (holder != id.index and @reached_home.has(id)) or @has_replaced(id.version)
+}
+
+spec fn Cluster.has_replaced(self, version: Version) -> Bool {
+  any newer: Version { newer.is_newer_than(version) and @has_stored_all(newer) }
 }
 
 spec fn Cluster.has_stored_all(self, version: Version) -> Bool {
   every index in 0..@layout.needed + @layout.parity {
     @reached_home.has(FragmentId { version, index })
   }
+}
+
+spec fn Cluster.has_kept_secure(self, earlier: Cluster) -> Bool {
+  every holder: NodeId {
+    every id: FragmentId {
+      if earlier.is_secure(holder, id) { @is_secure(holder, id) or @has_replaced(id.version) }
+    }
+  }
+}
+
+// The fragment is on its home's disk, or else this holder has it and no word that it's at home.
+pub spec fn Cluster.is_secure(self, holder: NodeId, id: FragmentId) -> Bool {
+  @is_on(id.index, id) or (@is_on(holder, id) and not @has_word(holder, id))
+}
+
+pub spec fn Cluster.is_on(self, holder: NodeId, id: FragmentId) -> Bool {
+  holder < @nodes.size and @nodes[holder].disk.has(id)
+}
+
+pub spec fn Cluster.has_word(self, holder: NodeId, id: FragmentId) -> Bool {
+  (holder < @nodes.size and @nodes[holder].has_confirmed(id)) or any message: Message {
+    @network.carries(message) and @brings_word(message, holder, id)
+  }
+}
+
+spec fn Cluster.brings_word(self, message: Message, holder: NodeId, id: FragmentId) -> Bool {
+  message is :reply(sender, :node(to), :holdings(survey, held))
+    and sender == id.index
+    and to == holder
+    and held.has(id)
+    and @is_open(holder, survey)
+}
+
+spec fn Cluster.is_open(self, holder: NodeId, survey: Tick) -> Bool {
+  holder < @nodes.size and not @nodes[holder].has_closed(survey, @now)
 }
 
 spec fn note_disk(reached_home: SpecSet<FragmentId>, member: Node) -> SpecSet<FragmentId> {
@@ -91,7 +132,16 @@ pub fn Cluster.crash(edit self, id: NodeId) {
 
 pub fn Cluster.restart(edit self, id: NodeId) { @down.swap_remove(id) }
 
-pub fn Cluster.wipe(edit self, id: NodeId) { @nodes[id].lose_disk() }
+pub fn Cluster.wipe(edit self, wiped: NodeId) {
+  // It puts in danger only what was on that disk.
+  claim every holder: NodeId {
+    every id: FragmentId {
+      if (old self).is_secure(holder, id) { @is_secure(holder, id) or (old self).is_on(wiped, id) }
+    }
+  }
+
+  @nodes[wiped].lose_disk()
+}
 
 pub fn Cluster.send(edit self, sender: Address, take calls: List<Call>) {
   for call in take calls { @network.send(:call(sender, call), @now) }
@@ -101,8 +151,24 @@ pub fn Cluster.tick(edit self) -> Activity {
   @now += 1
   var activity = Activity {}
   arrived = @network.arrivals(@now)
-  for message in arrived { @deliver(message, edit activity) }
-  for id in @running() { @tick_node(id, edit activity) }
+  for message in arrived {
+    invariant every holder: NodeId {
+      every id: FragmentId {
+        if (old self).is_secure(holder, id) and not @is_on(id.index, id) {
+          @is_secure(holder, id) and every other in arrived { not @brings_word(other, holder, id) }
+        }
+      }
+    }
+
+    @deliver(message, edit activity)
+  }
+
+  for id in @running() {
+    invariant @has_kept_secure(old self)
+
+    @tick_node(id, edit activity)
+  }
+
   activity
 }
 
@@ -115,6 +181,26 @@ fn Cluster.tick_node(edit self, id: NodeId, edit activity: Activity) {
 
 fn Cluster.deliver(edit self, message: Message, edit activity: Activity) {
   proved require is_truthful(message, @reached_home)
+  claim every holder: NodeId {
+    every survey: Tick {
+      if @is_open(holder, survey) { (old self).is_open(holder, survey) }
+    }
+  }
+
+  claim every holder: NodeId {
+    every id: FragmentId {
+      if (old self).is_on(holder, id) { @is_on(holder, id) }
+    }
+  }
+
+  // Any new word that a fragment is at home is true.
+  claim every holder: NodeId {
+    every id: FragmentId {
+      if @has_word(holder, id) and not @is_on(id.index, id) {
+        (old self).has_word(holder, id) or (old self).brings_word(message, holder, id)
+      }
+    }
+  }
 
   match message {
     :call(sender, call) => {
@@ -138,6 +224,13 @@ pub fn Cluster.side(self, is_cut_off: Bool) -> List<NodeId> {
 
 // What's really on these nodes' disks. This is for reports, and no node or station can see it.
 pub fn Cluster.census(self, ids: [NodeId]) -> Census {
+  claim result.layout == @layout
+  claim every holder: NodeId {
+    every id: FragmentId {
+      result.holds(holder, id) == (ids.has(holder) and @is_on(holder, id))
+    }
+  }
+
   var found = Census(@layout)
   for id in ids { found.add(id, @nodes[id].disk.keys()) }
   found
@@ -146,9 +239,31 @@ pub fn Cluster.census(self, ids: [NodeId]) -> Census {
 // For each node, the fragments that their homes have confirmed to its survey, even in an answer
 // that's still on its way. This too is only for reports.
 pub fn Cluster.confirmations(self) -> Census {
+  claim every holder: NodeId {
+    every id: FragmentId { result.holds(holder, id) == @has_word(holder, id) }
+  }
+
   var told = Census(@layout)
-  for member in @nodes { told.add(member.id, member.confirmed()) }
-  for item in @network.in_flight {
+  for at, member in @nodes {
+    invariant every holder: NodeId {
+      every id: FragmentId {
+        told.holds(holder, id) == (holder < at and @nodes[holder].has_confirmed(id))
+      }
+    }
+
+    told.add(member.id, member.confirmed())
+  }
+
+  spec heard = told
+  for at, item in @network.in_flight {
+    invariant every holder: NodeId {
+      every id: FragmentId {
+        told.holds(holder, id)
+          == (heard.holds(holder, id)
+            or any i in 0..at { @brings_word(@network.in_flight[i].message, holder, id) })
+      }
+    }
+
     :reply(home, :node(to), :holdings(survey, held)) = item.message else continue
     if not @nodes[to].has_closed(survey, @now) { told.add(to, held.filter(id => id.index == home)) }
   }

@@ -90,6 +90,8 @@ pub data Output { calls: List<Call> = [], repairs: List<Repair> = [] }
 pub fn Node.new(layout: Layout, id: NodeId) -> Node { Node { id, layout } }
 
 pub fn Node.confirmed(self) -> List<FragmentId> {
+  claim every id: FragmentId { result.has(id) == @has_confirmed(id) }
+
   if @survey is some(current) { current.census.at_home() } else { [] }
 }
 
@@ -181,6 +183,10 @@ pub fn Node.tick(edit self, now: Tick) -> Output {
 
   claim if old @survey is some(ended) and ended.is_over(now) {
     @has_tidied(old self, result.calls) and @rebuilds_newest(ended.census)
+  }
+
+  claim every started: Tick {
+    if (old self).has_closed(started, now) { @has_closed(started, now) }
   }
 
   var output = Output {}

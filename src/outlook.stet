@@ -18,12 +18,40 @@ pub type Outlook {
   shortfalls: Map<Version, Int>,
 }
 
+// A reachable home has the fragment, or else the copy's holder has no word that one does.
+spec fn will_last(cluster: Cluster, reachable: [NodeId], holder: NodeId, id: FragmentId) -> Bool {
+  is_at_home = reachable.has(id.index) and cluster.is_on(id.index, id)
+  cluster.is_on(holder, id) and (is_at_home or not cluster.has_word(holder, id))
+}
+
 // The outlook for a reader who can reach just these nodes.
 pub fn Outlook.new(cluster: Cluster, reachable: [NodeId]) -> Outlook {
+  claim result.lasting.layout == cluster.layout
+  claim every node: NodeId {
+    every id: FragmentId {
+      result.lasting.holds(node, id)
+        == (reachable.has(node) and will_last(cluster, reachable, node, id))
+    }
+  }
+
+  // The cluster's claims say that a secure fragment is kept.
+  claim every node: NodeId {
+    every id: FragmentId {
+      if result.lasting.holds(node, id) { cluster.is_secure(node, id) }
+    }
+  }
+
   found = cluster.census(reachable)
   told = cluster.confirmations()
   var lasting = Census(cluster.layout)
-  for node in reachable {
+  for at, node in reachable {
+    invariant every holder: NodeId {
+      every id: FragmentId {
+        lasting.holds(holder, id)
+          == (reachable[..at].has(holder) and will_last(cluster, reachable, holder, id))
+      }
+    }
+
     held = cluster.nodes[node].disk.keys()
     lasting.add(node, held.filter(id => found.holds(id.index, id) or not told.holds(node, id)))
   }
@@ -57,6 +85,11 @@ pub fn Outlook.keeps(self, version: Version) -> Bool {
 }
 
 pub fn Outlook.margin(self, version: Version) -> Margin? {
+  claim (result is not none) == @keeps(version)
+  claim if result is some(spare) {
+    0 <= spare.fragments <= @lasting.distinct_fragments(version) - @lasting.layout.needed
+  }
+
   if not @keeps(version) { return none }
   own = try margins.margin(@lasting, version)
   limit = @spare_if_replaced(version)
