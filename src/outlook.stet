@@ -60,19 +60,33 @@ pub fn Outlook.new(cluster: Cluster, reachable: [NodeId]) -> Outlook {
 }
 
 fn shortfalls(cluster: Cluster, found: Census, told: Census) -> Map<Version, Int> {
+  claim every member in cluster.nodes {
+    every version in told.versions() {
+      if member.may_find_fully_stored(version) {
+        outdated(version, found, told).count(id => told.holds(member.id, id))
+          <= (result.get(version) else 0)
+      }
+    }
+  }
+
   var worst = Map<Version, Int>()
   for version in told.versions() {
-    ids = cluster.layout.indexes().map(index => FragmentId { version, index })
-    missing = ids.filter(id => told.has_copy(id) and not found.holds(id.index, id))
+    missing = outdated(version, found, told)
     for member in cluster.nodes {
-      outdated = missing.count(id => told.holds(member.id, id))
-      if outdated > (worst.get(version) else 0) and member.may_find_fully_stored(version) {
-        worst[version] = outdated
+      shortfall = missing.count(id => told.holds(member.id, id))
+      if shortfall > (worst.get(version) else 0) and member.may_find_fully_stored(version) {
+        worst[version] = shortfall
       }
     }
   }
 
   worst
+}
+
+// The version's fragments that some node has been told are at home, but that aren't found there.
+fn outdated(version: Version, found: Census, told: Census) -> List<FragmentId> {
+  ids = found.layout.indexes().map(index => FragmentId { version, index })
+  ids.filter(id => told.has_copy(id) and not found.holds(id.index, id))
 }
 
 pub fn Outlook.leaves_out(self, node: NodeId, id: FragmentId) -> Bool {
@@ -98,6 +112,14 @@ pub fn Outlook.margin(self, version: Version) -> Margin? {
 
 // A version may be discarded for any newer one, and can then lose no more than that one can.
 fn Outlook.spare_if_replaced(self, version: Version) -> Int {
+  claim every newer, shortfall in @shortfalls {
+    if newer.is_newer_than(version) { result <= @found.layout.parity - shortfall }
+  }
+
+  claim result == @found.layout.parity or any newer, shortfall in @shortfalls {
+    newer.is_newer_than(version) and result == @found.layout.parity - shortfall
+  }
+
   var worst = 0
   for newer, shortfall in @shortfalls {
     if newer.is_newer_than(version) { worst = max(worst, shortfall) }

@@ -39,6 +39,7 @@ test rows_before_release {
   "wipe 1"                             => ["readable 5 of 6 1 fragment or 1 node #.#### (1) on node 7, 2 on node 8"]
   "crash 0 1 2"                        => ["out of reach 3 of 6 - xxx### (1) on node 7, (2) on node 8"]
   "partition 1 2"                      => ["readable 4 of 6 0 fragments or 0 nodes #xx### (1) on node 7, (2) on node 8"]
+  "partition 7"                        => ["readable 6 of 6 2 fragments or 2 nodes ###### (1) on node 7, 2 on node 8"]
   "wipe 0 1 2; crash 7 8; restart 7 8" => ["readable 5 of 6 1 fragment or 1 node ...### 1 on node 7, 2 on node 8"]
 }
 
