@@ -236,12 +236,16 @@ pub fn Cluster.census(self, ids: [NodeId]) -> Census {
   found
 }
 
+pub spec fn Cluster.has_confirmations(self, told: Census) -> Bool {
+  every holder: NodeId {
+    every id: FragmentId { told.holds(holder, id) == @has_word(holder, id) }
+  }
+}
+
 // For each node, the fragments that their homes have confirmed to its survey, even in an answer
 // that's still on its way. This too is only for reports.
 pub fn Cluster.confirmations(self) -> Census {
-  claim every holder: NodeId {
-    every id: FragmentId { result.holds(holder, id) == @has_word(holder, id) }
-  }
+  claim @has_confirmations(result)
 
   var told = Census(@layout)
   for at, member in @nodes {

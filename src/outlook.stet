@@ -24,8 +24,10 @@ spec fn will_last(cluster: Cluster, reachable: [NodeId], holder: NodeId, id: Fra
   cluster.is_on(holder, id) and (is_at_home or not cluster.has_word(holder, id))
 }
 
-// The outlook for a reader who can reach just these nodes.
-pub fn Outlook.new(cluster: Cluster, reachable: [NodeId]) -> Outlook {
+// The outlook for a reader who can reach just these nodes. `told` is the cluster's confirmations,
+// which are slow to gather, so a report's outlooks share them.
+pub fn Outlook.new(cluster: Cluster, told: Census, reachable: [NodeId]) -> Outlook {
+  proved require cluster.has_confirmations(told)
   claim result.lasting.layout == cluster.layout
   claim every node: NodeId {
     every id: FragmentId {
@@ -42,7 +44,6 @@ pub fn Outlook.new(cluster: Cluster, reachable: [NodeId]) -> Outlook {
   }
 
   found = cluster.census(reachable)
-  told = cluster.confirmations()
   var lasting = Census(cluster.layout)
   for at, node in reachable {
     invariant every holder: NodeId {

@@ -20,10 +20,11 @@ pub fn report(world: Simulation) -> Text {
   }
 
   if world.uploaded.is_empty() { return "{title}\nNothing has been uploaded." }
+  told = cluster.confirmations()
   views = Views {
-    everywhere: Outlook(cluster, cluster.layout.nodes()),
-    main_side: Outlook(cluster, cluster.side(is_cut_off: false)),
-    cut_side: Outlook(cluster, cluster.side(is_cut_off: true)),
+    everywhere: Outlook(cluster, told, cluster.layout.nodes()),
+    main_side: Outlook(cluster, told, cluster.side(is_cut_off: false)),
+    cut_side: Outlook(cluster, told, cluster.side(is_cut_off: true)),
   }
 
   var rows: List<List<Text>> = [headings]

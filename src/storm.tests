@@ -191,10 +191,14 @@ test "the same holds in the widest cluster" {
   expect repairs.any(repair => repair is :rebuilt(_))
 }
 
+fn Watcher.outlook(self) -> Outlook {
+  Outlook(@world.cluster, @world.cluster.confirmations(), @world.cluster.running())
+}
+
 test "a version outlives as many lost nodes as its margin says, whenever they're lost" (seed: u64) {
   var watcher = Watcher(small_layout(seed), seed), rng = random.new(seed)
   watcher.run(incidents(watcher.layout, seed, 20))
-  running = Outlook(watcher.world.cluster, watcher.world.cluster.running())
+  running = watcher.outlook()
   for scene, version in running.found.newest_recoverable() {
     margin = running.margin(version)
     if margin is none and watcher.has_just_lost_disk() { continue }
@@ -249,7 +253,7 @@ test "so is a report on a wide cluster" (seed: u64) {
 test "once the evidence is fresh again, a margin counts all that's on the disks" (seed: u64) {
   var watcher = Watcher(small_layout(seed), seed)
   watcher.run(heavy_incidents(watcher.layout, seed, 20) + [:wipe([0]), :wait(evidence_ticks + 1)])
-  running = Outlook(watcher.world.cluster, watcher.world.cluster.running())
+  running = watcher.outlook()
   for _, version in running.found.newest_recoverable() {
     expect running.margin(version) == margins.margin(running.found, version)
   }
