@@ -57,14 +57,24 @@ pub fn Outlook.new(cluster: Cluster, told: Census, reachable: [NodeId]) -> Outlo
     lasting.add(node, held.filter(id => found.holds(id.index, id) or not told.holds(node, id)))
   }
 
-  Outlook { found, lasting, shortfalls: shortfalls(cluster, found, told) }
+  running = cluster.census(cluster.running())
+  Outlook { found, lasting, shortfalls: shortfalls(cluster, told, reachable, found, running) }
 }
 
-fn shortfalls(cluster: Cluster, found: Census, told: Census) -> Map<Version, Int> {
+// A node behind the cut can do this side harm only after the cut heals, so what it's been told is
+// compared with all the running nodes.
+fn shortfalls(
+  cluster: Cluster,
+  told: Census,
+  reachable: [NodeId],
+  found: Census,
+  running: Census,
+) -> Map<Version, Int> {
   claim every member in cluster.nodes {
     every version in told.versions() {
       if member.may_find_fully_stored(version) {
-        outdated(version, found, told).count(id => told.holds(member.id, id))
+        outdated(version, if reachable.has(member.id) { found } else { running }, told)
+            .count(id => told.holds(member.id, id))
           <= (result.get(version) else 0)
       }
     }
@@ -72,8 +82,10 @@ fn shortfalls(cluster: Cluster, found: Census, told: Census) -> Map<Version, Int
 
   var worst = Map<Version, Int>()
   for version in told.versions() {
-    missing = outdated(version, found, told)
+    missing_here = outdated(version, found, told)
+    missing_if_healed = outdated(version, running, told)
     for member in cluster.nodes {
+      missing = if reachable.has(member.id) { missing_here } else { missing_if_healed }
       shortfall = missing.count(id => told.holds(member.id, id))
       if shortfall > (worst.get(version) else 0) and member.may_find_fully_stored(version) {
         worst[version] = shortfall

@@ -3,7 +3,7 @@ import random
 import ./disks { count_on, rank }
 import ./layout { NodeId }
 import ./report { report }
-import ./simulation { Simulation }
+import ./simulation { Simulation, Step }
 import ./versions { Version }
 
 // By then, every survey that was under way has been acted on.
@@ -44,6 +44,12 @@ fn Promise.is_kept_in_calm(self, take world: Simulation) -> Bool {
   @has_to_spare(world, @fragments, [])
 }
 
+fn Promise.is_kept_in_recovery(self, take world: Simulation) -> Bool {
+  everyone = world.cluster.layout.nodes()
+  for step in [Step.partition([]), :restart(everyone), :wait(aftermath_ticks)] { world.apply(step) }
+  Promise { ..self, among: everyone }.has_to_spare(world, @fragments, [])
+}
+
 // Each loss is a wipe or a crash, at once or after a while, of a node that holds the most.
 fn Promise.is_kept_in_losses(self, take world: Simulation, edit rng: random.Rng) -> Bool {
   var left = copy @among, crashed = List<NodeId>()
@@ -70,6 +76,7 @@ pub fn broken_promises(world: Simulation, edit rng: random.Rng) -> List<Text> {
   for row in report(world).lines() {
     promise = promise_in(world, row) else continue
     is_kept = promise.is_kept_in_calm(world)
+      and promise.is_kept_in_recovery(world)
       and (promise.nodes == 0 or promise.is_kept_in_losses(world, edit rng))
     if not is_kept { broken.push("tick {world.cluster.now}: {row}") }
   }

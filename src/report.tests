@@ -60,3 +60,9 @@ test "a newer version that can't pass for fully stored takes nothing from a marg
   expect rows_before_discard("wipe 0 1", sent: 2)
     == ["readable 3 of 3 1 fragment or 1 node ... parked", "gone 0 of 3 - ..."]
 }
+
+test "a newer version behind a lasting cut takes nothing from a margin" {
+  commands = "partition 0 1 t; upload a 1 s; upload a 2 t; settle; wait 20"
+  expect rows_after(commands)[0]
+    == "readable 6 of 6 2 fragments or 2 nodes ..#### 0 on node 6, 1 on node 7"
+}

@@ -251,10 +251,22 @@ test "so is a report on a wide cluster" (seed: u64) {
 
 // A report that promised nothing would always be true.
 test "once the evidence is fresh again, a margin counts all that's on the disks" (seed: u64) {
-  var watcher = Watcher(small_layout(seed), seed)
-  watcher.run(heavy_incidents(watcher.layout, seed, 20) + [:wipe([0]), :wait(evidence_ticks + 1)])
-  running = watcher.outlook()
-  for _, version in running.found.newest_recoverable() {
-    expect running.margin(version) == margins.margin(running.found, version)
+  layout = small_layout(seed)
+  var world = Simulation(layout, seed)
+  for step in heavy_incidents(layout, seed, 40) {
+    world.apply(step)
+    var fork = copy world
+    fork.apply(:wait(evidence_ticks + 1))
+    cluster = fork.cluster
+    for reachable in [
+      cluster.side(is_cut_off: false),
+      cluster.side(is_cut_off: true),
+      cluster.running(),
+    ] {
+      view = Outlook(cluster, cluster.confirmations(), reachable)
+      for _, version in view.found.newest_recoverable() {
+        expect view.margin(version) == margins.margin(view.found, version)
+      }
+    }
   }
 }
