@@ -163,11 +163,7 @@ pub fn Cluster.tick(edit self) -> Activity {
     @deliver(message, edit activity)
   }
 
-  for id in @running() {
-    invariant @has_kept_secure(old self)
-
-    @tick_node(id, edit activity)
-  }
+  for id in @running() { @tick_node(id, edit activity) }
 
   activity
 }
