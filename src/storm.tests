@@ -249,14 +249,23 @@ test "so is a report on a wide cluster" (seed: u64) {
   check_reports(wide_layout(seed), seed, 12)
 }
 
-// A report that promised nothing would always be true.
-test "once the evidence is fresh again, a margin counts all that's on the disks" (seed: u64) {
+// A discard outdates a home's answers, just as a fault does.
+fn wait_for_fresh_evidence(edit world: Simulation) {
+  loop {
+    world.apply(:wait(evidence_ticks + 1))
+    if world.take_events().all(((_, event)) => event is not :repaired(_, :discarded(_, _))) {
+      return
+    }
+  }
+}
+
+fn check_fresh_margins(seed: u64) {
   layout = small_layout(seed)
   var world = Simulation(layout, seed)
   for step in heavy_incidents(layout, seed, 40) {
     world.apply(step)
     var fork = copy world
-    fork.apply(:wait(evidence_ticks + 1))
+    wait_for_fresh_evidence(edit fork)
     cluster = fork.cluster
     for reachable in [
       cluster.side(is_cut_off: false),
@@ -269,4 +278,13 @@ test "once the evidence is fresh again, a margin counts all that's on the disks"
       }
     }
   }
+}
+
+// A report that promised nothing would always be true.
+test "once the evidence is fresh again, a margin counts all that's on the disks" (seed: u64) {
+  check_fresh_margins(seed)
+}
+
+test "that holds where a discard comes long after the last fault" {
+  check_fresh_margins(219043332111)
 }
