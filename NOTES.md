@@ -19,7 +19,8 @@
 - A read gives up after 200 ticks. An upload tries a fragment's home for 24 ticks, and then each substitute for as long.
 - Repeating an upload with the same scene, revision, station and size sends the same bytes, and so resumes it.
 - An upload that's older than a fully stored version is acknowledged, and then discarded.
-- A node acts on answers that are up to 40 ticks old. So a disk that's lost just after it answered may still count toward a discard or a release. The effect is that of losing the disk just afterward, and a report made in that time allows for it.
+- A node acts on answers that are up to 40 ticks old. So a disk that's lost just after it answered may still count toward a discard or a release. The effect is that of losing the disk just afterward.
+- A report assumes that nodes will act on every answer that's no longer true. So for up to 40 ticks after a fault or a discard, it may promise less than turns out to be kept.
 - In a partition, a version's counts are for the side that its state names, or else for the side that has more of it.
 - Only a scene's newest recoverable version is rebuilt. Parked fragments of any version that's still kept are sent home.
 - Disks and messages can be lost, but are never corrupted, and a fragment is written whole or not at all.

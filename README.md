@@ -32,9 +32,9 @@ A read surveys the nodes too, and fetches the newest version that it finds enoug
 | Column | Meaning |
 |-|-|
 | VERSION | The scene, revision, station and the start of the bytes' SHA-256. A scene's newest is last. |
-| STATE | `readable`; `readable behind the cut`, so only by a station that's cut off with it; `out of reach` until nodes restart or reconnect; `at risk`, if nodes may be about to drop what it needs, on the word of a disk that's since been wiped; `partial`, with too few fragments anywhere; or `gone`, with none. |
+| STATE | `readable`; `readable behind the cut`, so only by a station that's cut off with it; `out of reach` until nodes restart or reconnect; `at risk`, if nodes may be about to drop what it needs, on answers that are no longer true; `partial`, with too few fragments anywhere; or `gone`, with none. |
 | FRAGMENTS | How many different fragments can be reached, leaving out copies in parentheses. |
-| CAN LOSE | How many more losses, at worst, leave it readable, or else a newer version that replaces it. A substitute may take several fragments with it. A second copy of a fragment adds nothing. If nodes may discard it for a newer version that has just lost fragments, it can lose no more than that one. |
+| CAN LOSE | How many more losses, at worst, leave it readable, or else a newer version that replaces it. A substitute may take several fragments with it. A second copy of a fragment adds nothing. If a node may still take a newer version for fully stored, each fragment which that one has just lost counts against the parity. |
 | HOMES | For each home, `#` if it has its fragment, `x` if it has but can't be reached, and `.` if it hasn't. |
 | PARKED | The fragments on each substitute. One in parentheses counts for nothing, as it may be about to be released: its home confirmed it, and has since been wiped, crashed or been cut off. |
 
@@ -59,15 +59,22 @@ Each line is a command, and `#` starts a comment. Time passes only in `wait` and
 ## What's proved, checked and tested
 
 **Proved**
-- Whatever crashes, and however messages are lost, repeated or delayed, a fragment leaves a disk in only three ways: the disk is wiped, every fragment of a newer version of that scene has reached its home, or the copy was parked and the fragment has reached its home. "Has reached" allows for a disk that was wiped afterward. That the evidence is at most 40 ticks old is only tested.
-- The fragments that a read or a rebuild collects all belong to one version, and no two are copies of each other.
-- The count of a version's fragments counts each once, however many nodes hold it.
-- Versions can't be newer than each other in a circle.
+- **Nothing goes too soon.** Whatever crashes, and however messages are lost, repeated or delayed, a fragment leaves a disk in only three ways: the disk is wiped, every fragment of a newer version of that scene has reached its home, or the copy was parked and the fragment has reached its home. "Has reached" allows for a disk that was wiped afterward. That the evidence is at most 40 ticks old is only tested.
+- **Nothing is left undone.** As its survey ends, a node drops all that the survey lets it, sends home whatever else is parked on it, and starts each rebuild that's due. A rebuild that has enough fragments is written. That surveys keep coming, and fetches get their answers, is only tested.
+- **The newest is picked.** A read or a rebuild takes the newest version that its survey found enough of, and a read always takes one if there is one. The survey may have missed nodes.
+- **A read gives a version of the scene that was asked for.**
+- **Bytes stay with their name.** A node keeps exactly the fragment that it acknowledges, gives exactly that back or sends it home, and writes nothing else but its own rebuilt fragments. A fragment is made only by encoding its version's own bytes, or from other fragments of that version, and the compiler lets nothing change it after that. That a rebuild's arithmetic gives the original bytes is only tested.
+- **Versions aren't mixed, and copies count once.** The fragments that a read or a rebuild collects all belong to one version, and no two are copies of each other. The count of a version's fragments counts each once, however many nodes hold it.
+- **The fragments behind a margin last.** Each one that's counted stays with its holder or its home, until a disk that has it is wiped, or all of a newer version has reached its homes. The fragments that a version can lose are never more than it has to spare of those. That enough of the newer version is left is only tested.
+- **Uploads have one winner.** Of two versions of a scene, one is newer, and never in a circle.
 
-**Checked on every read:** the bytes have the size and SHA-256 of the version that was asked for, and the simulation compares them with the upload too. A mismatch would stop the program.
+These are about calls that return. None says that the program can't stop with a panic.
+
+**Checked on every read:** the bytes have the size and SHA-256 of the version that was picked, and the simulation compares them with the upload too. A mismatch would stop the program.
 
 **Only tested**
 - The parity arithmetic, for every choice of fragments in small layouts and some in the widest.
-- That the nodes converge on the newest recoverable version once faults stop, that a read then finds it, and that only a lost disk sets a scene back. Tests watch the disks at every tick of random storms.
-- The number of nodes that a version can lose, against trying every set of nodes, and by wiping that many after storms.
+- That the nodes converge on the newest recoverable version once faults stop, that a read then finds it, that every fragment on a disk matches its upload, and that only a lost disk sets a scene back. Tests watch the disks at every tick of random storms, with up to 24 fragments and 16 substitutes, and of one storm with 256 and 16.
+- That the printed report is true. Tests read it during storms, and after faults at every tick of a release or a discard. They then wipe or crash as many nodes as it allows, and look for the version or a newer one on the disks. Another checks that a margin is no lower than the disks warrant, once the nodes' answers are up to date.
+- The number of nodes that a version can lose, against trying every set of nodes in small layouts.
 - Uploads, scripts and the rest of the report.
