@@ -60,8 +60,8 @@ Each line is a command, and `#` starts a comment. Time passes only in `wait` and
 
 **Proved**
 - **Nothing goes too soon.** Whatever crashes, and however messages are lost, repeated or delayed, a fragment leaves a disk in only three ways: the disk is wiped, every fragment of a newer version of that scene has reached its home, or the copy was parked and the fragment has reached its home. "Has reached" allows for a disk that was wiped afterward. That the evidence is at most 40 ticks old is only tested.
-- **Nothing is left undone.** As its survey ends, a node drops all that the survey lets it, sends home whatever else is parked on it, and starts each rebuild that's due. A rebuild that has enough fragments is written. That surveys keep coming, and fetches get their answers, is only tested.
-- **The newest is picked.** A read or a rebuild takes the newest version that its survey found enough of, and a read always takes one if there is one. The survey may have missed nodes.
+- **Nothing is left undone.** As its survey ends, a node drops all that the survey lets it, sends home whatever else is parked on it, and starts each rebuild that's due. That surveys keep coming and ending, and that a rebuild then finishes, is only tested.
+- **The newest is picked.** A read or a rebuild takes the newest version that its survey found enough of, and a read always picks one if there is one. The survey may have missed nodes, and fetching the version is only tested.
 - **A read gives a version of the scene that was asked for.**
 - **Bytes stay with their name.** A node keeps exactly the fragment that it acknowledges, gives exactly that back or sends it home, and writes nothing else but its own rebuilt fragments. A fragment is made only by encoding its version's own bytes, or from other fragments of that version, and the compiler lets nothing change it after that. That a rebuild's arithmetic gives the original bytes is only tested.
 - **Versions aren't mixed, and copies count once.** The fragments that a read or a rebuild collects all belong to one version, and no two are copies of each other. The count of a version's fragments counts each once, however many nodes hold it.
