@@ -26,6 +26,11 @@ test "a version that's readable on both sides of a cut has the counts of the mai
     == ["readable 1 of 4 0 fragments or 0 nodes xxx#"]
 }
 
+test "a repeated upload that parks a second copy takes nothing from a margin" {
+  expect rows_after("crash 0 1; upload a 1 s; settle; crash 7; upload a 1 s; settle; restart 7")
+    == ["readable 6 of 6 2 fragments or 2 nodes ..#### 0 1 on node 6, 1 on node 7"]
+}
+
 // Nodes 7 and 8 have heard that fragments 1 and 2 are home, and will release them at the next tick.
 fn rows_before_release(commands: Str) -> List<Text> {
   outage = "cluster substitutes=4; crash 0 1 2 9; upload alps 1 kiruna; settle"
