@@ -34,7 +34,7 @@ A read surveys the nodes too, and fetches the newest version that it finds enoug
 | VERSION | The scene, revision, station and the start of the bytes' SHA-256. A scene's newest is last. |
 | STATE | `readable`; `readable behind the cut`, so only by a station that's cut off with it; `out of reach` until nodes restart or reconnect; `at risk`, if nodes may be about to drop what it needs, on answers that are no longer true; `partial`, with too few fragments anywhere; or `gone`, with none. |
 | FRAGMENTS | How many different fragments can be reached, leaving out copies in parentheses. |
-| CAN LOSE | How many more losses, at worst, leave it readable, or else a newer version that replaces it. A substitute may take several fragments with it. A second copy of a fragment adds nothing. If a node may still take a newer version for fully stored, each fragment which that one has just lost counts against the parity. |
+| CAN LOSE | How many more losses, at worst, leave it readable, or else a newer version that replaces it. A substitute takes with it every fragment that only it holds. A second copy is never a spare fragment, and one loss may take both once the home has the fragment back. If a node may still take a newer version for fully stored, each fragment which that one has just lost counts against the parity. |
 | HOMES | For each home, `#` if it has its fragment, `x` if it has but can't be reached, and `.` if it hasn't. |
 | PARKED | The fragments on each substitute. One in parentheses counts for nothing, as it may be about to be released: its home confirmed it, and has since been wiped, crashed or been cut off. |
 

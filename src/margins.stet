@@ -3,7 +3,8 @@ import ./census { Census }
 import ./versions { FragmentId, Version }
 
 // Both counts are for the worst case, and `nodes` is lower where a substitute holds several
-// fragments. A second copy of a fragment adds to neither, since the nodes will drop it.
+// fragments that no other node does. However many copies of a fragment are parked, one loss may
+// take it, since they're all dropped once its home has it.
 pub data Margin { fragments: Int, nodes: Int }
 
 // Returns none if the version can't be recovered even now.
@@ -17,8 +18,9 @@ pub fn margin(census: Census, version: Version) -> Margin? {
   if spare < 0 { return none }
 
   ids = census.layout.indexes().map(index => FragmentId { version, index })
-  away = ids.filter(id => not census.holds(id.index, id)).map(id => substitutes_with(census, id))
-  Margin { fragments: spare, nodes: fewest_nodes_holding(spare + 1, away) - 1 }
+  parked = ids.filter(id => census.has_copy(id) and not census.holds(id.index, id))
+  away = parked.map(id => substitutes_with(census, id))
+  Margin { fragments: spare, nodes: fewest_nodes_taking(spare + 1, away) - 1 }
 }
 
 // Returns a bit for each substitute that holds the fragment.
@@ -31,16 +33,17 @@ fn substitutes_with(census: Census, id: FragmentId) -> u32 {
   bits
 }
 
-// The fewest nodes that hold `goal` different fragments. `away` has the substitutes of each
-// fragment that isn't at home. After choosing some substitutes, any other fragment takes one node.
-fn fewest_nodes_holding(goal: Int, away: [u32]) -> Int {
+// The fewest nodes whose loss takes `goal` different fragments. `away` has the substitutes of each
+// fragment that's only parked. Losing some substitutes takes the fragments that only they hold, and
+// any other fragment takes one more node.
+fn fewest_nodes_taking(goal: Int, away: [u32]) -> Int {
   var in_use: u32 = 0
   for holders in away { in_use |= holders }
 
   var fewest = goal
   for choice in 0..=in_use {
     chosen = u32(choice)
-    held = away.count(holders => holders & chosen != 0)
+    held = away.count(holders => holders & chosen == holders)
     fewest = min(fewest, chosen.count_ones() + max(goal - held, 0))
   }
 
