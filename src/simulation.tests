@@ -43,6 +43,17 @@ test "an upload that's cut too short leaves the old version readable, and can be
   expect world.version_count() == 1
 }
 
+test "a repeated upload isn't satisfied by late answers to the first one" {
+  late = Step.set_faults(Faults { late: 100 })
+  var world = after([late, uploading(1, "troll"), :wait(250), :set_faults(Faults {})])
+  outage: List<Step> = [:wipe(small.nodes()), :crash([:node(0), :node(1), :node(2)])]
+  for step in outage + [uploading(1, "troll")] { world.apply(step) }
+  world.finish_jobs()
+  version = world.uploaded.keys()[0]
+  expect world.take_events().last() is some((_, :uploaded(receipt)))
+    and receipt == Receipt { version, at_home: 0, parked: 3 }
+}
+
 test "a station that crashes forgets its upload" {
   var world = after([uploading(1, "troll"), :crash([:station("troll")]), :settle])
   expect world.read_back() is none
