@@ -54,6 +54,41 @@ test "a repeated upload isn't satisfied by late answers to the first one" {
     and receipt == Receipt { version, at_home: 0, parked: 3 }
 }
 
+fn Simulation.indexes_on(self, nodes: [NodeId]) -> List<Int> {
+  nodes.flat_map(node => @cluster.nodes[node].disk.map((id, _) => Int(id.index)))
+}
+
+test "an upload counts only fragments that were on a disk while it ran" (seed: u64) {
+  var world = Simulation(small, seed), rng = random.new(seed)
+  for _ in 0..10 {
+    faults = Faults { loss: rng.below(50), duplicates: rng.below(101), late: rng.below(101) }
+    wiped = small.nodes().filter(_ => rng.chance(0.7))
+    crashed = small.nodes().filter(_ => rng.chance(0.5)).map(id => Address.node(id))
+    steps: List<Step> = [
+      :set_faults(faults),
+      :restart(small.nodes()),
+      :wipe(wiped),
+      :crash(crashed),
+    ]
+    for step in steps + [uploading(1, "troll")] { world.apply(step) }
+
+    var at_home = Set<Int>(), parked = Set<Int>()
+    while not world.stations.is_empty() {
+      at_home.extend(world.indexes_on([0, 1, 2]))
+      parked.extend(world.indexes_on([3, 4]))
+      world.tick()
+    }
+
+    for (_, event) in world.take_events() {
+      // A copy may be released in the very tick that it's parked.
+      if event is :repaired(_, :returned(id)) { parked.add(id.index) }
+      :uploaded(receipt) = event else continue
+      expect receipt.at_home <= at_home.size
+      expect receipt.at_home + receipt.parked <= at_home.union(parked).size
+    }
+  }
+}
+
 test "a station that crashes forgets its upload" {
   var world = after([uploading(1, "troll"), :crash([:station("troll")]), :settle])
   expect world.read_back() is none
