@@ -284,7 +284,7 @@ pub fn Cluster.is_settled(self) -> Bool {
 }
 
 fn Cluster.brings_new_fragment(self, message: Message) -> Bool {
-  message is :call(sender, Call { to, request: :store(fragment) })
+  message is :call(sender, Call { to, request: :store(_, fragment) })
     and @network.connects(sender, :node(to))
     and not @down.has(to)
     and not @nodes[to].disk.has(fragment.id)

@@ -5,7 +5,7 @@ import ./samples { alps_fragment, small }
 fn cluster_with(copies: [(NodeId, u32, Index)]) -> Cluster {
   var cluster = Cluster(small, 1)
   calls = copies.map(((to, revision, index)) => {
-    Call { to, request: :store(alps_fragment(revision, index)) }
+    Call { to, request: :store(0, alps_fragment(revision, index)) }
   })
 
   cluster.send(:station("troll"), calls)

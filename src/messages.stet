@@ -8,11 +8,16 @@ pub type Tick = Int where it >= 0
 
 pub const retry_ticks = 8
 
-pub type Request = list_holdings(survey: Tick) | store(Fragment) | fetch(FragmentId)
+// A survey or an upload is named by the tick that it started at, and replies repeat that name. A
+// reply to an earlier one is no evidence, since that disk may have been lost since.
+pub type Request =
+  | list_holdings(survey: Tick)
+  | store(upload: Tick, fragment: Fragment)
+  | fetch(FragmentId)
 
 pub type Reply =
   | holdings(survey: Tick, held: List<FragmentId>)
-  | stored(FragmentId)
+  | stored(upload: Tick, id: FragmentId)
   | fetched(Fragment)
 
 pub spec fn Reply.lists(self, id: FragmentId) -> Bool {

@@ -76,7 +76,7 @@ spec fn Node.rebuilds_newest(self, census: Census) -> Bool {
 
 spec fn sends_home(calls: [Call], fragment: Fragment) -> Bool {
   any call in calls {
-    call.to == fragment.id.index and call.request == :store(fragment)
+    call.to == fragment.id.index and call.request is :store(_, sent) and sent == fragment
   }
 }
 
@@ -124,12 +124,12 @@ pub fn Node.answer(edit self, request: Request) -> Reply? {
     }
   }
 
-  claim if result is some(:stored(id)) { @disk.has(id) }
+  claim if result is some(:stored(_, id)) { @disk.has(id) }
 
   // A store keeps exactly what was sent, and no request changes anything else.
-  claim if request is :store(sent)
+  claim if request is :store(upload, sent)
       and (sent.id.index == @id or @id >= @layout.needed + @layout.parity) {
-    result == :stored(sent.id) and @disk.get(sent.id) == sent and every other: FragmentId {
+    result == :stored(upload, sent.id) and @disk.get(sent.id) == sent and every other: FragmentId {
       other == sent.id or @disk.get(other) == (old @disk).get(other)
     }
   } else {
@@ -148,10 +148,10 @@ pub fn Node.answer(edit self, request: Request) -> Reply? {
   match request {
     :list_holdings(survey) => :holdings(survey, @disk.keys())
     :fetch(id) => :fetched(try @disk.get(id))
-    :store(fragment) => {
+    :store(upload, fragment) => {
       if @layout.is_home(@id) and fragment.id.index != @id { return none }
       @disk[fragment.id] = fragment
-      :stored(fragment.id)
+      :stored(upload, fragment.id)
     }
   }
 }
@@ -170,7 +170,7 @@ pub fn Node.receive(edit self, sender: NodeId, reply: Reply) {
     :fetched(fragment) => if edit @rebuilds.get(fragment.id.version) is some(rebuild) {
       rebuild.assembly.add(fragment)
     }
-    :stored(_) => {}  // A parked copy is released by the next survey that finds it at home.
+    :stored(_, _) => {}  // A parked copy is released by the next survey that finds it at home.
   }
 }
 
@@ -250,7 +250,7 @@ fn Node.finish_survey(edit self, now: Tick, edit output: Output) {
         @disk.swap_remove(id)
         output.repairs.push(:returned(id))
       }
-      :send_home(id) => output.calls.push(Call { to: id.index, request: :store(@disk[id]) })
+      :send_home(id) => output.calls.push(Call { to: id.index, request: :store(now, @disk[id]) })
       :rebuild(version) => @rebuilds[version] = Retrieval(finished.census, version, now + 1)
     }
   }

@@ -3,7 +3,7 @@ import ./samples { alps, alps_fragment, alps_id, small }
 // A node that holds fragment 0 of each revision, and began a survey at tick 0.
 fn surveying(id: NodeId, revisions: [u32]) -> Node {
   var node = Node(small, id)
-  for revision in revisions { _ = node.answer(:store(alps_fragment(revision, 0))) }
+  for revision in revisions { _ = node.answer(:store(0, alps_fragment(revision, 0))) }
   _ = node.tick(0)
   node
 }
@@ -14,7 +14,7 @@ fn Node.hear(edit self, home: Index, started: Tick, revision: u32) {
 
 test "a stored fragment outlasts a crash, but not a lost disk" {
   var node = Node(small, 0)
-  expect node.answer(:store(alps_fragment(1, 0))) == :stored(alps_id(1, 0))
+  expect node.answer(:store(7, alps_fragment(1, 0))) == :stored(7, alps_id(1, 0))
   node.crash()
   expect node.answer(:fetch(alps_id(1, 0))) == :fetched(alps_fragment(1, 0))
   node.lose_disk()
@@ -23,7 +23,7 @@ test "a stored fragment outlasts a crash, but not a lost disk" {
 
 test "a home refuses another home's fragment" {
   var node = Node(small, 0)
-  expect node.answer(:store(alps_fragment(1, 1))) is none
+  expect node.answer(:store(0, alps_fragment(1, 1))) is none
   expect node.disk.is_empty()
 }
 
@@ -61,7 +61,7 @@ test "a home rebuilds its fragment from the others" {
 
 test "a substitute keeps a fragment that it has sent home until it's seen there" {
   var node = surveying(3, [1])
-  expect node.tick(40).calls.has(Call { to: 0, request: :store(alps_fragment(1, 0)) })
+  expect node.tick(40).calls.has(Call { to: 0, request: :store(40, alps_fragment(1, 0)) })
   expect node.disk.has(alps_id(1, 0))
   node.hear(0, 40, revision: 1)
   expect node.tick(80).repairs == [:returned(alps_id(1, 0))]

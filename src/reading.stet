@@ -47,7 +47,7 @@ pub fn Reading.receive(edit self, sender: NodeId, reply: Reply) {
     :fetched(fragment) => if edit @stage is :fetching(fetching, _) {
       fetching.assembly.add(fragment)
     }
-    :stored(_) => {}
+    :stored(_, _) => {}
   }
 }
 

@@ -13,8 +13,8 @@ pub fn Station.is_idle(self) -> Bool { @uploads.is_empty() and @reads.is_empty()
 
 pub fn Station.receive(edit self, sender: NodeId, reply: Reply) {
   for edit job in @reads { job.receive(sender, reply) }
-  if reply is :stored(id) {
-    for edit job in @uploads { job.acknowledge(sender, id) }
+  if reply is :stored(started, id) {
+    for edit job in @uploads { job.acknowledge(sender, started, id) }
   }
 }
 

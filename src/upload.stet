@@ -32,10 +32,17 @@ pub fn Upload.stop_after(edit self, count: Size) { @pending.truncate(count) }
 
 pub fn Upload.calls(self, now: Tick) -> List<Call> {
   if @is_over(now) or not messages.is_time_to_send(@started, now) { return [] }
-  @pending.map(fragment => Call { to: @target(fragment.id.index, now), request: :store(fragment) })
+  @pending.map(fragment => Call {
+    to: @target(fragment.id.index, now),
+    request: :store(@started, fragment),
+  })
 }
 
-pub fn Upload.acknowledge(edit self, sender: NodeId, id: FragmentId) {
+pub fn Upload.acknowledge(edit self, sender: NodeId, upload: Tick, id: FragmentId) {
+  // An answer to another upload neither counts, nor stops a fragment from being sent again.
+  claim if upload != old @started { identical(self, old self) }
+
+  if upload != @started { return }
   at = @pending.find_where(fragment => fragment.id == id) else return
   @pending.remove(at)
   if sender == id.index { @receipt.at_home += 1 } else { @receipt.parked += 1 }

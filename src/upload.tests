@@ -17,9 +17,9 @@ test "with no substitutes, an upload gives up after the homes" {
 
 test "a fragment counts once, however often it's acknowledged" {
   var sending = Upload(small, alps(1), contents(1), 0)
-  for sender in [0, 0, 3] { sending.acknowledge(sender, alps_id(1, 0)) }
-  sending.acknowledge(4, alps_id(1, 1))
-  sending.acknowledge(2, alps_id(2, 2))
+  for sender in [0, 0, 3] { sending.acknowledge(sender, 0, alps_id(1, 0)) }
+  sending.acknowledge(4, 0, alps_id(1, 1))
+  sending.acknowledge(2, 0, alps_id(2, 2))
   expect sending.receipt == Receipt { version: alps(1), at_home: 1, parked: 1 }
   expect sending.targets(8) == [2]
 }
