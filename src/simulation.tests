@@ -120,3 +120,13 @@ test "a wide cluster converges even while most messages are lost" {
 
   expect world.take_events().last() is some((..=1000, :settled))
 }
+
+test "wiped homes are rebuilt even while most messages are lost" {
+  var world = Simulation(Layout { needed: 16, parity: 4 }, 1)
+  lossy = Step.set_faults(Faults { loss: 60 })
+  for step in [uploading(1, "troll"), :settle, lossy, :wipe([0, 1, 2, 3]), :settle] {
+    world.apply(step)
+  }
+
+  expect world.take_events().last() is some((..=1500, :settled))
+}
