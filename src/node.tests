@@ -59,6 +59,26 @@ test "a home rebuilds its fragment from the others" {
   expect node.disk[alps_id(1, 0)] == alps_fragment(1, 0)
 }
 
+// In each round, homes 1 and 2 may answer the survey, and each one's fragment may then get through.
+test "a home rebuilds once it's been sent enough, over any number of surveys" (
+  rounds: List<(Bool, [Bool; 2])>,
+) {
+  var node = surveying(0, []), given = Set<Int>()
+  for at, (is_answered, gets_through) in rounds {
+    started = at * survey_ticks
+    homes: List<Index> = if is_answered { [1, 2] } else { [] }
+    for home in homes { node.hear(home, started, revision: 1) }
+    _ = node.tick(started + survey_ticks)
+    for home in homes.filter(index => gets_through[index - 1]) {
+      node.receive(home, :fetched(alps_fragment(1, home)))
+      given.add(home)
+    }
+
+    _ = node.tick(started + survey_ticks + 1)
+    expect node.disk.values() == if given.size == 2 { [alps_fragment(1, 0)] } else { [] }
+  }
+}
+
 test "a substitute keeps a fragment that it has sent home until it's seen there" {
   var node = surveying(3, [1])
   expect node.tick(40).calls.has(Call { to: 0, request: :store(40, alps_fragment(1, 0)) })

@@ -31,6 +31,29 @@ test "a read whose version is replaced halfway starts again, and doesn't mix the
   expect reading.outcome(122) == :found(alps(2), contents(2))
 }
 
+// In each round, homes 0 and 1 may answer the survey, and each one's fragment may then get through.
+test "a read has its bytes once it's been sent enough, over any number of surveys" (
+  rounds: List<(Bool, [Bool; 2])>,
+) {
+  var reading = Reading(small, "alps", 0), given = Set<Int>(), now = 0
+  for (is_answered, gets_through) in rounds {
+    if is_answered { reading.hear(now, [1]) }
+    now += survey_ticks
+    _ = reading.tick(now)
+    if not is_answered { continue }
+    for home in 0..2 {
+      if not gets_through[home] { continue }
+      reading.receive(home, :fetched(alps_fragment(1, home)))
+      given.add(home)
+    }
+
+    expect (reading.outcome(now) == :found(alps(1), contents(1))) == (given.size == 2)
+    if given.size == 2 { return }
+    now += survey_ticks
+    _ = reading.tick(now)
+  }
+}
+
 test "a read that nobody answers gives up" {
   reading = Reading(small, "alps", 0)
   expect reading.outcome(199) is none and reading.outcome(200) == :unreadable
