@@ -4,7 +4,7 @@ import ./census { Census }
 import ./chores
 import ./layout { Index, Layout, NodeId }
 import ./messages { Call, Reply, Request, Tick }
-import ./retrieval { Retrieval }
+import ./retrieval { Retrieval, Stalled }
 import ./survey { Survey, survey_ticks }
 import ./versions { Fragment, FragmentId, Version }
 
@@ -17,6 +17,7 @@ pub type Node {
   survey: Survey? = none,
   next_survey: Tick = 0,
   rebuilds: Map<Version, Retrieval> = Map(),
+  stalled: Stalled = Stalled(),
 }
   claim if @survey is some(current) { current.census.layout == @layout }
   claim every version, rebuild in @rebuilds { rebuild.assembly.version == version }
@@ -108,6 +109,7 @@ pub fn Node.crash(edit self) {
   @survey = none
   @next_survey = 0
   @rebuilds.clear()
+  @stalled = Stalled()
 }
 
 pub fn Node.lose_disk(edit self) {
@@ -224,7 +226,11 @@ fn Node.finish_survey(edit self, now: Tick, edit output: Output) {
   finished = @survey else return
   if not finished.is_over(now) { return }
 
-  @rebuilds.clear()  // Any that's still needed starts again, from the holders that were just found.
+  // Any rebuild that's still needed is resumed, from the holders that were just found.
+  for _, rebuild in @rebuilds { @stalled.keep(rebuild) }
+  @stalled.forget_unneeded(finished.census)
+  @rebuilds.clear()
+
   planned = chores.plan(@id, @disk.keys(), finished.census)
   for at, chore in planned {
     invariant every id, kept in @disk { (old @disk).get(id) == kept }
@@ -251,7 +257,8 @@ fn Node.finish_survey(edit self, now: Tick, edit output: Output) {
         output.repairs.push(:returned(id))
       }
       :send_home(id) => output.calls.push(Call { to: id.index, request: :store(now, @disk[id]) })
-      :rebuild(version) => @rebuilds[version] = Retrieval(finished.census, version, now + 1)
+      :rebuild(version) =>
+        @rebuilds[version] = Retrieval(finished.census, version, @stalled, now + 1)
     }
   }
 

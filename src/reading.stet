@@ -1,9 +1,9 @@
 // A ground station's read of one scene. It surveys the nodes, and fetches the newest version that
-// it finds enough of. If that stalls, perhaps because the version has just been replaced, it starts
-// again and keeps nothing that it had fetched.
+// it finds enough of. If that stalls, perhaps because the version has just been replaced, it
+// surveys again.
 import ./layout { Layout, NodeId }
 import ./messages { Call, Reply, Tick }
-import ./retrieval { Retrieval }
+import ./retrieval { Retrieval, Stalled }
 import ./survey { Survey, survey_ticks }
 import ./versions { Version }
 
@@ -11,7 +11,13 @@ const read_ticks = 5 * survey_ticks
 
 type Stage = surveying(Survey) | fetching(retrieval: Retrieval, until: Tick)
 
-pub type Reading { pub readonly scene: Text, layout: Layout, stage: Stage, deadline: Tick }
+pub type Reading {
+  pub readonly scene: Text,
+  layout: Layout,
+  stage: Stage,
+  deadline: Tick,
+  stalled: Stalled = Stalled(),
+}
   claim if @stage.chosen() is some(version) { version.scene == @scene }
   claim every method { @scene == old @scene }
 
@@ -82,7 +88,11 @@ pub fn Reading.tick(edit self, now: Tick) -> List<Call> {
     @stage.chosen() is none or @stage.chosen() == (old @stage).chosen()
   }
 
-  if @next_stage(now) is some(next) { @stage = next }
+  if @next_stage(now) is some(next) {
+    if @stage is :fetching(fetching, _) { @stalled.keep(fetching) }
+    @stage = next
+  }
+
   match @stage {
     :surveying(asking) => asking.calls(now)
     :fetching(fetching, _) => fetching.calls(now)
@@ -94,7 +104,7 @@ fn Reading.next_stage(self, now: Tick) -> Stage? {
     :surveying(asking) => {
       if not asking.is_over(now) { return none }
       if asking.census.newest_recoverable().get(@scene) is some(version) {
-        return :fetching(Retrieval(asking.census, version, now), now + survey_ticks)
+        return :fetching(Retrieval(asking.census, version, @stalled, now), now + survey_ticks)
       }
     }
     :fetching(_, until) => if now < until { return none }

@@ -9,7 +9,12 @@ data Source { node: NodeId, id: FragmentId }
 
 pub type Retrieval { pub assembly: Assembly, sources: List<Source>, started: Tick }
 
-pub fn Retrieval.new(census: Census, version: Version, now: Tick) -> Retrieval {
+// What earlier attempts fetched. Where many messages are lost, no one attempt may fetch enough, so
+// the next at the same version goes on from the last.
+pub type Stalled { assemblies: Map<Version, Assembly> = Map() }
+  claim every version, assembly in @assemblies { assembly.version == version }
+
+pub fn Retrieval.new(census: Census, version: Version, stalled: Stalled, now: Tick) -> Retrieval {
   claim result.assembly.version == version
 
   sources = census.layout.indexes().flat_map(index => {
@@ -17,11 +22,29 @@ pub fn Retrieval.new(census: Census, version: Version, now: Tick) -> Retrieval {
     census.holders_of(id).map(node => Source { node, id })
   })
 
-  Retrieval { assembly: Assembly(census.layout, version), sources, started: now }
+  assembly = stalled.assemblies.get(version) else Assembly(census.layout, version)
+  Retrieval { assembly, sources, started: now }
 }
 
 pub fn Retrieval.calls(self, now: Tick) -> List<Call> {
   if not messages.is_time_to_send(@started, now) { return [] }
   wanted = @sources.filter(source => @assembly.wants(source.id))
   wanted.map(source => Call { to: source.node, request: :fetch(source.id) })
+}
+
+pub fn Stalled.new() -> Stalled { Stalled {} }
+
+pub fn Stalled.keep(edit self, attempt: Retrieval) {
+  @assemblies[attempt.assembly.version] = attempt.assembly
+}
+
+// A survey may miss a version's holders, so it's forgotten only once it or a newer one is fully
+// stored.
+pub fn Stalled.forget_unneeded(edit self, census: Census) {
+  if @assemblies.is_empty() { return }
+  fully_stored = census.newest_fully_stored()
+  @assemblies.retain((version, _) => {
+    best = fully_stored.get(version.scene) else return true
+    version.is_newer_than(best)
+  })
 }
