@@ -99,6 +99,20 @@ test "a version can be read from substitutes alone" {
   expect world.read_back() == "1/troll"
 }
 
+test "a read succeeds even if two versions in turn are discarded under it" {
+  var world = Simulation(Layout {}, 18)
+  opening: List<Step> = [:crash([:node(6)]), uploading(1, "troll"), :settle, :wait(39)]
+  race: List<Step> = [
+    :read("alps", "desk"),
+    uploading(2, "troll"),
+    :wait(80),
+    uploading(3, "troll"),
+  ]
+  for step in opening + race { world.apply(step) }
+  world.finish_jobs()
+  expect world.take_events().any(((_, event)) => event is :read("desk", _))
+}
+
 test "settling waits for fragments that are still on their way" {
   late = Step.set_faults(Faults { late: 100 })
   world = after([late, uploading(1, "troll"), :wait(1), :crash([:station("troll")]), :settle])
