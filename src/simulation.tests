@@ -113,6 +113,28 @@ test "a read succeeds even if two versions in turn are discarded under it" {
   expect world.take_events().any(((_, event)) => event is :read("desk", _))
 }
 
+// Uploads and reads begin near the start of a survey, which is where they race with discards.
+test "while the homes are up and no message is lost, no upload makes a read fail" (seed: u64) {
+  var rng = random.new(seed)
+  layout = Layout { needed: rng.between(1, 4), parity: rng.below(3), substitutes: 1 }
+  var world = Simulation(layout, seed)
+  if rng.chance(0.8) { world.apply(:crash([:node(layout.fragment_count())])) }
+  for step in [uploading(1, "troll"), :settle, :wait(survey_ticks - 2)] { world.apply(step) }
+  for revision in 2..12 {
+    var steps: List<Step> = [
+      :read("alps", "desk"),
+      uploading(u32(revision), "troll"),
+      :wait(1),
+      :wait(1),
+    ]
+    rng.shuffle(edit steps)
+    for step in steps + [:wait(survey_ticks - 2)] { world.apply(step) }
+  }
+
+  world.finish_jobs()
+  expect world.take_events().count(((_, event)) => event is :read(_, _)) == 10
+}
+
 test "settling waits for fragments that are still on their way" {
   late = Step.set_faults(Faults { late: 100 })
   world = after([late, uploading(1, "troll"), :wait(1), :crash([:station("troll")]), :settle])
