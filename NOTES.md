@@ -16,7 +16,8 @@
 
 ## Other rules
 - A read takes the newest version that it finds enough of. During an outage that may be older than one that an earlier read returned.
-- A read gives up after 200 ticks. An upload tries a fragment's home for 24 ticks, and then each substitute for as long.
+- A read gives up after 200 ticks. They start again whenever it moves on to a version that's newer than any it has tried.
+- An upload tries a fragment's home for 24 ticks, and then each substitute for as long.
 - Repeating an upload with the same scene, revision, station and size sends the same bytes, and so resumes it. It counts only its own acknowledgments.
 - An upload that's older than a fully stored version is acknowledged, and then discarded.
 - A node acts on answers that are up to 40 ticks old. So a disk that's lost just after it answered may still count toward a discard or a release. The effect is that of losing the disk just afterward.

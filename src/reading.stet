@@ -90,6 +90,13 @@ pub fn Reading.tick(edit self, now: Tick) -> List<Call> {
 
   if @next_stage(now) is some(next) {
     if @stage is :fetching(fetching, _) { @stalled.keep(fetching) }
+
+    // The versions that stalled may have been discarded for this one, so it gets a read's full
+    // time.
+    if next is :fetching(newer, _) and @stalled.is_overtaken_by(newer.assembly.version) {
+      @deadline = now + read_ticks
+    }
+
     @stage = next
   }
 

@@ -59,6 +59,25 @@ test "a read that nobody answers gives up" {
   expect reading.outcome(199) is none and reading.outcome(200) == :unreadable
 }
 
+// When a read gives up, if its surveys find these revisions in rotation, and no fetch is answered.
+fn gives_up_at(revisions: [u32]) -> Tick? {
+  var reading = Reading(small, "alps", 0)
+  for now in 0..1000 {
+    if reading.outcome(now) == :unreadable { return now }
+    _ = reading.tick(now)
+    reading.hear(now, [revisions[now / 80 % revisions.size]])
+  }
+
+  none
+}
+
+test gives_up_at {
+  [1]       => 200
+  [2, 1]    => 200
+  [1, 2]    => 320
+  [1, 2, 3] => 400
+}
+
 test "a read takes nothing of another scene, even if that's all there is" {
   var reading = Reading(small, "nile", 0)
   reading.hear(0, [1])

@@ -38,6 +38,10 @@ pub fn Stalled.keep(edit self, attempt: Retrieval) {
   @assemblies[attempt.assembly.version] = attempt.assembly
 }
 
+pub fn Stalled.is_overtaken_by(self, newer: Version) -> Bool {
+  not @assemblies.is_empty() and @assemblies.all((version, _) => newer.is_newer_than(version))
+}
+
 // A survey may miss a version's holders, so it's forgotten only once it or a newer one is fully
 // stored.
 pub fn Stalled.forget_unneeded(edit self, census: Census) {
