@@ -141,6 +141,21 @@ test "settling waits for fragments that are still on their way" {
   expect world.cluster.census(small.nodes()).newest_fully_stored().has("alps")
 }
 
+// Settles, and returns what happens after that.
+fn Simulation.sequel_to_settling(edit self) -> List<(Tick, Event)> {
+  @apply(:settle)
+  expect @take_events().last() is some((_, :settled))
+  @wait(5 * survey_ticks)
+  @take_events()
+}
+
+test "settling waits for a rebuild that an earlier survey called for" {
+  var world = Simulation(Layout {}, 1)
+  outage: List<Step> = [uploading(1, "troll"), :settle, :wipe([0]), :crash([:node(5)]), :wait(5)]
+  for step in outage + [uploading(2, "troll")] { world.apply(step) }
+  expect world.sequel_to_settling() == []
+}
+
 test "settling gives up if no message gets through" {
   var world =
     after([uploading(1, "troll"), :settle, :wipe([0]), :set_faults(Faults { loss: 100 }), :settle])
