@@ -156,6 +156,25 @@ test "settling waits for a rebuild that an earlier survey called for" {
   expect world.sequel_to_settling() == []
 }
 
+test "if no message is lost or late, nothing happens once the nodes have settled" (seed: u64) {
+  var rng = random.new(seed)
+  layout = Layout {
+    needed: rng.between(1, 3),
+    parity: rng.between(1, 4),
+    substitutes: rng.below(3),
+  }
+
+  var world = Simulation(layout, seed)
+  for revision in 1..10 {
+    id = NodeId(rng.below(layout.node_count()))
+    faults: List<Step> = [:wipe([id]), :crash([:node(id)]), :restart([id]), :partition([:node(id)])]
+    world.apply(faults[rng.below(faults.size)])
+    world.wait(rng.below(10))
+    world.apply(uploading(u32(revision), "troll", u32(rng.between(1, layout.fragment_count()))))
+    expect world.sequel_to_settling() == []
+  }
+}
+
 test "settling gives up if no message gets through" {
   var world =
     after([uploading(1, "troll"), :settle, :wipe([0]), :set_faults(Faults { loss: 100 }), :settle])
