@@ -24,7 +24,7 @@
 - A report assumes that nodes will act on every answer that's no longer true. So for up to 40 ticks after a fault or a discard, it may promise less than turns out to be kept.
 - In a partition, a version's counts are for the side that its state names, or else for the side that has more of it.
 - A read or a rebuild that stalls keeps what it has fetched, and uses it if it picks the same version again.
-- A home rebuilds only the newest version of a scene that its survey found enough of. Parked fragments of any version that's still kept are sent home.
+- A home rebuilds only the newest version of a scene that its survey found enough of. While messages are lost or late, that may be an older one, even after a `settle`. Parked fragments of any version that's still kept are sent home.
 - Disks and messages can be lost, but are never corrupted, and a fragment is written whole or not at all.
 - A version has at most 256 fragments, which is all that the parity code can tell apart. A cluster has at most 16 substitutes, since the report tries every subset of them.
 - A script's numbers go up to 4,294,967,295. A name is an ASCII letter, and then letters, digits, `-`, `_` or `.`. Every fragment is kept in memory.

@@ -2,9 +2,10 @@
 import ./census { Census }
 import ./chores
 import ./layout { Layout, NodeId }
-import ./messages { Call, Reply, Tick }
+import ./messages { Call, Reply, Tick, retry_ticks }
 import ./network { Address, Faults, Message, Network }
 import ./node { Node, Repair }
+import ./survey { survey_ticks }
 import ./versions { FragmentId, Version }
 
 pub type Cluster {
@@ -274,7 +275,23 @@ pub fn Cluster.confirmations(self) -> Census {
 // Says whether the running nodes have done all that they can, on each side of any partition.
 pub fn Cluster.is_settled(self) -> Bool {
   if @network.in_flight.any(item => @brings_new_fragment(item.message)) { return false }
+  @has_no_chores() and not @is_about_to_repair()
+}
 
+// A node may be acting on answers from before the last change, which the disks don't show. So this
+// runs a copy for long enough to end a survey, and then a rebuild.
+fn Cluster.is_about_to_repair(self) -> Bool {
+  if @nodes.all(member => member.is_idle()) { return false }
+
+  var ahead = copy self
+  for _ in 0..survey_ticks + retry_ticks {
+    if not ahead.tick().repairs.is_empty() { return true }
+  }
+
+  false
+}
+
+fn Cluster.has_no_chores(self) -> Bool {
   [true, false].all(is_cut_off => {
     side = @side(is_cut_off)
     found = @census(side)

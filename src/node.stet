@@ -105,6 +105,8 @@ pub fn Node.has_closed(self, started: Tick, now: Tick) -> Bool {
   started < now and @survey?.started != started
 }
 
+pub fn Node.is_idle(self) -> Bool { @survey is none and @rebuilds.is_empty() }
+
 pub fn Node.crash(edit self) {
   @survey = none
   @next_survey = 0
