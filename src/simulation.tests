@@ -200,3 +200,30 @@ test "wiped homes are rebuilt even while most messages are lost" {
 
   expect world.take_events().last() is some((..=1500, :settled))
 }
+
+// Stores this many scenes, and starts a read of each. Returns how many fragments are listed in the
+// answers to those reads, all of which may be in memory at once.
+fn fragments_listed_to_readers(scene_count: Int, station_count: Int) -> Int {
+  var world = Simulation(small, 1), listed = 0
+  for at in 0..scene_count {
+    world.apply(:upload(NewUpload { scene: "s{at}", revision: 1, station: "troll", size: 9 }))
+  }
+
+  world.apply(:settle)
+  for at in 0..scene_count { world.apply(:read("s{at}", "desk{at % station_count}")) }
+  while not world.stations.is_empty() {
+    for item in world.cluster.network.in_flight {
+      :reply(_, :station(_), :holdings(_, held)) = item.message else continue
+      if item.due == world.cluster.now + 1 { listed += held.size }
+    }
+
+    world.tick()
+  }
+
+  expect world.take_events().count(((_, event)) => event is :read(_, _)) == scene_count
+  listed
+}
+
+test "reading 200 scenes at once lists only their 600 fragments" {
+  expect fragments_listed_to_readers(200, 1) == 600
+}
