@@ -227,3 +227,9 @@ fn fragments_listed_to_readers(scene_count: Int, station_count: Int) -> Int {
 test "reading 200 scenes at once lists only their 600 fragments" {
   expect fragments_listed_to_readers(200, 1) == 600
 }
+
+type Few = Int where 1 <= it <= 20
+
+test "what a read is sent doesn't grow with other scenes or readers" (scenes: Few, stations: Few) {
+  expect fragments_listed_to_readers(scenes, stations) == scenes * fragments_listed_to_readers(1, 1)
+}
