@@ -94,7 +94,7 @@ pub spec fn Cluster.has_word(self, holder: NodeId, id: FragmentId) -> Bool {
 }
 
 spec fn Cluster.brings_word(self, message: Message, holder: NodeId, id: FragmentId) -> Bool {
-  message is :reply(sender, :node(to), :holdings(survey, held))
+  message is :reply(sender, :node(to), :holdings(survey, _, held))
     and sender == id.index
     and to == holder
     and held.has(id)
@@ -265,7 +265,7 @@ pub fn Cluster.confirmations(self) -> Census {
       }
     }
 
-    :reply(home, :node(to), :holdings(survey, held)) = item.message else continue
+    :reply(home, :node(to), :holdings(survey, _, held)) = item.message else continue
     if not @nodes[to].has_closed(survey, @now) { told.add(to, held.filter(id => id.index == home)) }
   }
 

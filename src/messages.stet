@@ -11,17 +11,17 @@ pub const retry_ticks = 8
 // A survey or an upload is named by the tick that it started at, and replies repeat that name. A
 // reply to an earlier one is no evidence, since that disk may have been lost since.
 pub type Request =
-  | list_holdings(survey: Tick)
+  | list_holdings(survey: Tick, scene: Text?)  // With no scene, it asks about all of them.
   | store(upload: Tick, fragment: Fragment)
   | fetch(FragmentId)
 
 pub type Reply =
-  | holdings(survey: Tick, held: List<FragmentId>)
+  | holdings(survey: Tick, scene: Text?, held: List<FragmentId>)
   | stored(upload: Tick, id: FragmentId)
   | fetched(Fragment)
 
 pub spec fn Reply.lists(self, id: FragmentId) -> Bool {
-  self is :holdings(_, held) and held.has(id)
+  self is :holdings(_, _, held) and held.has(id)
 }
 
 pub data Call { to: NodeId, request: Request }

@@ -1,5 +1,5 @@
 fn ping(sender: Address, to: NodeId) -> Message {
-  :call(sender, Call { to, request: :list_holdings(0) })
+  :call(sender, Call { to, request: :list_holdings(0, none) })
 }
 
 // Sends 1,000 messages, and counts those that arrive on time and those that arrive late.

@@ -145,12 +145,18 @@ pub fn Node.answer(edit self, request: Request) -> Reply? {
     if @disk.get(id) is some(kept) { result == :fetched(kept) } else { result is none }
   }
 
-  claim if request is :list_holdings(survey) {
-    result is some(:holdings(answered, held)) and answered == survey and held == @disk.keys()
+  // A list has all that's kept of the scenes that were asked about.
+  claim if request is :list_holdings(survey, scene) {
+    result is some(:holdings(answered, about, held))
+      and answered == survey
+      and about == scene
+      and every id: FragmentId {
+        held.has(id) == (@disk.has(id) and (scene is none or scene == id.version.scene))
+      }
   }
 
   match request {
-    :list_holdings(survey) => :holdings(survey, @disk.keys())
+    :list_holdings(survey, scene) => :holdings(survey, scene, @holdings_of(scene))
     :fetch(id) => :fetched(try @disk.get(id))
     :store(upload, fragment) => {
       if @layout.is_home(@id) and fragment.id.index != @id { return none }
@@ -158,6 +164,11 @@ pub fn Node.answer(edit self, request: Request) -> Reply? {
       :stored(upload, fragment.id)
     }
   }
+}
+
+fn Node.holdings_of(self, scene: Text?) -> List<FragmentId> {
+  name = scene else return @disk.keys()
+  @disk.filter_map((id, _) => if id.version.scene == name { some(id) } else { none })
 }
 
 pub fn Node.receive(edit self, sender: NodeId, reply: Reply) {
@@ -168,8 +179,8 @@ pub fn Node.receive(edit self, sender: NodeId, reply: Reply) {
   }
 
   match reply {
-    :holdings(started, held) => if edit @survey is some(current) {
-      current.record(sender, started, held)
+    :holdings(started, scene, held) => if edit @survey is some(current) {
+      current.record(sender, started, scene, held)
     }
     :fetched(fragment) => if edit @rebuilds.get(fragment.id.version) is some(rebuild) {
       rebuild.assembly.add(fragment)
@@ -270,7 +281,7 @@ fn Node.finish_survey(edit self, now: Tick, edit output: Output) {
 fn Node.continue_survey(edit self, now: Tick, edit output: Output) {
   if @survey is none and now >= @next_survey {
     var fresh = Survey(@layout, now)
-    fresh.record(@id, now, @disk.keys())
+    fresh.record(@id, now, none, @disk.keys())
     @survey = fresh
     @next_survey = now + survey_ticks
   }

@@ -9,7 +9,7 @@ fn surveying(id: NodeId, revisions: [u32]) -> Node {
 }
 
 fn Node.hear(edit self, home: Index, started: Tick, revision: u32) {
-  @receive(home, :holdings(started, [alps_id(revision, home)]))
+  @receive(home, :holdings(started, none, [alps_id(revision, home)]))
 }
 
 test "a stored fragment outlasts a crash, but not a lost disk" {

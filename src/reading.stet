@@ -19,6 +19,7 @@ pub type Reading {
   stalled: Stalled = Stalled(),
 }
   claim if @stage.chosen() is some(version) { version.scene == @scene }
+  claim if @stage is :surveying(asking) { asking.scene == @scene }
   claim every method { @scene == old @scene }
 
 // The version that's being fetched.
@@ -31,7 +32,12 @@ pub type Outcome = found(version: Version, bytes: List<u8>) | unreadable
 pub fn Reading.new(layout: Layout, scene: Str, now: Tick) -> Reading {
   claim result.scene == scene
 
-  Reading { scene, layout, stage: :surveying(Survey(layout, now)), deadline: now + read_ticks }
+  Reading {
+    scene,
+    layout,
+    stage: :surveying(Survey(layout, now, scene)),
+    deadline: now + read_ticks,
+  }
 }
 
 pub fn Reading.receive(edit self, sender: NodeId, reply: Reply) {
@@ -39,16 +45,16 @@ pub fn Reading.receive(edit self, sender: NodeId, reply: Reply) {
 
   // The survey counts every fragment of the scene that a node says it holds.
   claim if old @stage is :surveying(asked)
-      and reply is :holdings(started, held)
-      and asked.awaits(sender, started) {
+      and reply is :holdings(started, scene, held)
+      and asked.awaits(sender, started, scene) {
     @stage is :surveying(asking) and every id in held {
       if id.version.scene == @scene { asking.census.holds(sender, id) }
     }
   }
 
   match reply {
-    :holdings(started, held) => if edit @stage is :surveying(asking) {
-      asking.record(sender, started, held.filter(id => id.version.scene == @scene))
+    :holdings(started, scene, held) => if edit @stage is :surveying(asking) {
+      asking.record(sender, started, scene, held)
     }
     :fetched(fragment) => if edit @stage is :fetching(fetching, _) {
       fetching.assembly.add(fragment)
@@ -117,5 +123,5 @@ fn Reading.next_stage(self, now: Tick) -> Stage? {
     :fetching(_, until) => if now < until { return none }
   }
 
-  :surveying(Survey(@layout, now))
+  :surveying(Survey(@layout, now, @scene))
 }

@@ -213,7 +213,7 @@ fn fragments_listed_to_readers(scene_count: Int, station_count: Int) -> Int {
   for at in 0..scene_count { world.apply(:read("s{at}", "desk{at % station_count}")) }
   while not world.stations.is_empty() {
     for item in world.cluster.network.in_flight {
-      :reply(_, :station(_), :holdings(_, held)) = item.message else continue
+      :reply(_, :station(_), :holdings(_, _, held)) = item.message else continue
       if item.due == world.cluster.now + 1 { listed += held.size }
     }
 

@@ -1,4 +1,4 @@
-// One attempt to ask every node what it holds.
+// One attempt to ask every node what it holds, of one scene or of all.
 import ./census { Census }
 import ./layout { Layout, NodeId }
 import ./messages { Call, Tick }
@@ -10,14 +10,15 @@ pub const survey_ticks = 5 * messages.retry_ticks
 // and a late answer to an old survey could then pass for a fresh one.
 pub type Survey {
   pub readonly started: Tick,
+  pub readonly scene: Text?,
   pub readonly census: Census,
   answered: Set<NodeId> = Set(),
 }
 
-pub fn Survey.new(layout: Layout, now: Tick) -> Survey {
-  claim every node: NodeId { result.awaits(node, now) }
+pub fn Survey.new(layout: Layout, now: Tick, scene: Text? = none) -> Survey {
+  claim every node: NodeId { result.awaits(node, now, scene) }
 
-  Survey { started: now, census: Census(layout) }
+  Survey { started: now, scene, census: Census(layout) }
 }
 
 // A confirmation needs every home's answer within one survey, so once the first answers are
@@ -26,21 +27,21 @@ pub fn Survey.calls(self, now: Tick) -> List<Call> {
   waited = now - @started
   if 0 < waited < messages.retry_ticks or waited % 2 != 0 { return [] }
   silent = @census.layout.nodes().filter(node => not @answered.has(node))
-  silent.map(node => Call { to: node, request: :list_holdings(@started) })
+  silent.map(node => Call { to: node, request: :list_holdings(@started, @scene) })
 }
 
-pub spec fn Survey.awaits(self, node: NodeId, survey: Tick) -> Bool {
-  survey == @started and not @answered.has(node)
+pub spec fn Survey.awaits(self, node: NodeId, survey: Tick, scene: Text?) -> Bool {
+  survey == @started and scene == @scene and not @answered.has(node)
 }
 
-pub fn Survey.record(edit self, node: NodeId, survey: Tick, held: [FragmentId]) {
+pub fn Survey.record(edit self, node: NodeId, survey: Tick, scene: Text?, held: [FragmentId]) {
   // An answer to another survey is no evidence, since that disk may have been lost since.
-  claim if survey != old @started { identical(self, old self) }
-  claim if (old self).awaits(node, survey) {
+  claim if survey != old @started or scene != old @scene { identical(self, old self) }
+  claim if (old self).awaits(node, survey, scene) {
     every id in held { @census.holds(node, id) }
   }
 
-  if survey == @started and @answered.add(node) { @census.add(node, held) }
+  if survey == @started and scene == @scene and @answered.add(node) { @census.add(node, held) }
 }
 
 // A home has answered without its fragment, so this survey can't find the version fully stored.

@@ -3,12 +3,12 @@ import ./samples { alps_id, small }
 test "a survey asks again only those who haven't answered, and ends when all have" {
   var asking = Survey(small, 100)
   expect asking.calls(100).map(call => call.to) == [0, 1, 2, 3, 4]
-  for node in [0, 2, 2, 2, 3] { asking.record(node, 100, []) }
+  for node in [0, 2, 2, 2, 3] { asking.record(node, 100, none, []) }
   expect asking.calls(107).is_empty()
   expect asking.calls(108).map(call => call.to) == [1, 4]
   expect not asking.is_over(108)
 
-  for node in [1, 4] { asking.record(node, 100, []) }
+  for node in [1, 4] { asking.record(node, 100, none, []) }
   expect asking.is_over(108)
 }
 
@@ -18,7 +18,8 @@ test "a survey gives up on silent nodes" {
 
 test "only an answer to this survey counts" {
   var asking = Survey(small, 100)
-  asking.record(0, 60, [alps_id(1, 0)])
-  asking.record(0, 100, [alps_id(2, 0)])
+  asking.record(0, 60, none, [alps_id(1, 0)])
+  asking.record(0, 100, "nile", [])
+  asking.record(0, 100, none, [alps_id(2, 0)])
   expect not asking.census.holds(0, alps_id(1, 0)) and asking.census.holds(0, alps_id(2, 0))
 }
