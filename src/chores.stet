@@ -87,6 +87,7 @@ pub fn plan(node: NodeId, held: [FragmentId], census: Census) -> List<Chore> {
 
   if not census.layout.is_home(node) { return chores }
   newest = census.newest_recoverable()
+  kept = Set.of(held)
   for _, version in newest {
     invariant every id in held { deals_with(chores, id, node, census) }
     invariant every other: Version {
@@ -96,7 +97,7 @@ pub fn plan(node: NodeId, held: [FragmentId], census: Census) -> List<Chore> {
 
     // A parked copy will be sent here, which is cheaper than rebuilding it.
     own = FragmentId { version, index: node }
-    if not census.has_copy(own) and not held.has(own) { chores.push(:rebuild(version)) }
+    if not census.has_copy(own) and not kept.has(own) { chores.push(:rebuild(version)) }
   }
 
   chores

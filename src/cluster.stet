@@ -113,10 +113,11 @@ spec fn note_disk(reached_home: SpecSet<FragmentId>, member: Node) -> SpecSet<Fr
   reached_home.union(SpecSet.of(member.disk.keys()).filter(id => id.index == member.id))
 }
 
-pub data Delivery { station: Text, sender: NodeId, reply: Reply }
-
 // What came of one tick.
-pub data Activity { deliveries: List<Delivery> = [], repairs: List<(NodeId, Repair)> = [] }
+pub data Activity {
+  replies: Map<Text, List<(NodeId, Reply)>> = Map(),  // By the station that they're for.
+  repairs: List<(NodeId, Repair)> = [],
+}
 
 pub fn Cluster.new(layout: Layout, seed: u64) -> Cluster {
   Cluster { layout, nodes: layout.nodes().map(id => Node(layout, id)), network: Network(seed) }
@@ -208,7 +209,7 @@ fn Cluster.deliver(edit self, message: Message, edit activity: Activity) {
     }
     :reply(sender, :node(id), reply) => if not @down.has(id) { @nodes[id].receive(sender, reply) }
     :reply(sender, :station(station), reply) =>
-      activity.deliveries.push(Delivery { station, sender, reply })
+      activity.replies.get_or_insert(station, []).push((sender, reply))
   }
 }
 

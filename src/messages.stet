@@ -24,6 +24,15 @@ pub spec fn Reply.lists(self, id: FragmentId) -> Bool {
   self is :holdings(_, _, held) and held.has(id)
 }
 
+// Returns none for a list of all scenes.
+pub fn Reply.scene(self) -> Text? {
+  match self {
+    :holdings(_, scene, _) => scene
+    :stored(_, id) => id.version.scene
+    :fetched(fragment) => fragment.id.version.scene
+  }
+}
+
 pub data Call { to: NodeId, request: Request }
 
 // Says whether work that began at `started` should send its unanswered requests now.

@@ -124,9 +124,9 @@ fn Simulation.tick(edit self) {
 
   activity = @cluster.tick()
   for (id, repair) in activity.repairs { @events.push((@cluster.now, :repaired(id, repair))) }
-  for delivery in activity.deliveries {
-    edit busy = @stations.get(delivery.station) else continue
-    busy.receive(delivery.sender, delivery.reply)
+  for name, replies in activity.replies {
+    edit busy = @stations.get(name) else continue
+    busy.receive(replies)
   }
 }
 

@@ -11,10 +11,18 @@ pub data Output { calls: List<Call> = [], finished: List<Finished> = [] }
 
 pub fn Station.is_idle(self) -> Bool { @uploads.is_empty() and @reads.is_empty() }
 
-pub fn Station.receive(edit self, sender: NodeId, reply: Reply) {
-  for edit job in @reads { job.receive(sender, reply) }
-  if reply is :stored(started, id) {
-    for edit job in @uploads { job.acknowledge(sender, started, id) }
+// Takes a tick's replies together, so that each job needs to look only at those about its scene.
+pub fn Station.receive(edit self, replies: [(NodeId, Reply)]) {
+  by_scene =
+    replies.group_by(((_, reply)) => reply.scene() else panic("a station asks about one scene"))
+  for edit job in @reads {
+    for (sender, reply) in by_scene.get(job.scene) else [] { job.receive(sender, reply) }
+  }
+
+  for edit job in @uploads {
+    for (sender, reply) in by_scene.get(job.receipt.version.scene) else [] {
+      if reply is :stored(started, id) { job.acknowledge(sender, started, id) }
+    }
   }
 }
 

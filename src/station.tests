@@ -6,7 +6,7 @@ test "a station reports each job once, as it ends" {
     reads: [Reading(small, "nile", 0)],
   }
 
-  for home in 0..3 { troll.receive(home, :stored(0, alps_id(1, home))) }
+  for home in 0..3 { troll.receive([(home, :stored(0, alps_id(1, home)))]) }
   expect troll.tick(5).finished is [:upload(Receipt { at_home: 3, .. })]
   expect troll.tick(200).finished is [:read("nile", :unreadable)]
   expect troll.is_idle()
