@@ -31,3 +31,11 @@ test "a partition stops only the messages that cross it" {
 
   expect network.arrivals(max_usual_delay) == [ping(:station("troll"), 0), ping(:node(2), 1)]
 }
+
+test "a partition stops a reply too, if it's there as the reply arrives" {
+  var network = Network(1)
+  replies = [0, 1].map(node => Message.reply(node, :station("troll"), :holdings(0, none, [])))
+  for reply in replies { network.send(reply, 0) }
+  network.cut_off = Set.of([Address.node(0)])
+  expect network.arrivals(max_usual_delay) == [replies[1]]
+}

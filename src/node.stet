@@ -19,7 +19,7 @@ pub type Node {
   rebuilds: Map<Version, Retrieval> = Map(),
   stalled: Stalled = Stalled(),
 }
-  claim if @survey is some(current) { current.census.layout == @layout }
+  claim if @survey is some(current) { current.census.layout == @layout and current.scene is none }
   claim every version, rebuild in @rebuilds { rebuild.assembly.version == version }
   claim every method { @id == old @id and @layout == old @layout }
 
@@ -107,7 +107,13 @@ pub fn Node.has_closed(self, started: Tick, now: Tick) -> Bool {
 
 pub fn Node.is_idle(self) -> Bool { @survey is none and @rebuilds.is_empty() }
 
+spec fn Node.remembers_nothing(self) -> Bool {
+  @survey is none and @rebuilds.is_empty() and @stalled.is_empty()
+}
+
 pub fn Node.crash(edit self) {
+  claim @remembers_nothing() and identical(@disk, old @disk)
+
   @survey = none
   @next_survey = 0
   @rebuilds.clear()
@@ -115,6 +121,8 @@ pub fn Node.crash(edit self) {
 }
 
 pub fn Node.lose_disk(edit self) {
+  claim @remembers_nothing() and @disk.is_empty()
+
   @crash()
   @disk.clear()
 }

@@ -34,18 +34,20 @@ pub fn Retrieval.calls(self, now: Tick) -> List<Call> {
 
 pub fn Stalled.new() -> Stalled { Stalled {} }
 
+pub fn Stalled.is_empty(self) -> Bool { @assemblies.is_empty() }
+
 pub fn Stalled.keep(edit self, attempt: Retrieval) {
   @assemblies[attempt.assembly.version] = attempt.assembly
 }
 
 pub fn Stalled.is_overtaken_by(self, newer: Version) -> Bool {
-  not @assemblies.is_empty() and @assemblies.all((version, _) => newer.is_newer_than(version))
+  not @is_empty() and @assemblies.all((version, _) => newer.is_newer_than(version))
 }
 
 // A survey may miss a version's holders, so it's forgotten only once it or a newer one is fully
 // stored.
 pub fn Stalled.forget_unneeded(edit self, census: Census) {
-  if @assemblies.is_empty() { return }
+  if @is_empty() { return }
   fully_stored = census.newest_fully_stored()
   @assemblies.retain((version, _) => {
     best = fully_stored.get(version.scene) else return true

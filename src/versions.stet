@@ -22,11 +22,15 @@ pub type Fragment { pub readonly id: FragmentId, pub readonly payload: Payload }
 
 pub fn Version.of(scene: Str, revision: u32, station: Str, bytes: [u8]) -> Version {
   claim result.describes(bytes)
+  claim result.scene == scene and result.revision == revision and result.station == station
 
   Version { scene, revision, station, digest: sha256(bytes), size: bytes.size }
 }
 
 pub fn Version.describes(self, bytes: [u8]) -> Bool {
+  // The claims about reads and uploads all rest on this.
+  claim if result { bytes.size == @size and sha256(bytes) == @digest }
+
   bytes.size == @size and sha256(bytes) == @digest
 }
 

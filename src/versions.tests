@@ -14,3 +14,7 @@ test "a version of one scene is never newer than one of another" {
   nile = Version.of("nile", 2, "troll", "x")
   expect not alps.is_newer_than(nile) and not nile.is_newer_than(alps)
 }
+
+test "a version doesn't describe other bytes of the same size" {
+  expect not Version.of("alps", 1, "troll", "x").describes("y")
+}
