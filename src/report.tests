@@ -61,6 +61,12 @@ test rows_before_discard {
   "wipe 0 1; settle" => ["gone 0 of 3 - ...", "partial 1 of 3 - ..#"]
 }
 
+const stale_answers: Str = embed "../examples/stale-answers.txt"
+
+test "the example of stale answers loses its scene, as NOTES.md says" {
+  expect rows_after(stale_answers) == ["gone 0 of 3 - ...", "partial 1 of 3 - ..#"]
+}
+
 test "a newer version that can't pass for fully stored takes nothing from a margin" {
   expect rows_before_discard("wipe 0 1", sent: 2)
     == ["readable 3 of 3 1 fragment or 1 node ... parked", "gone 0 of 3 - ..."]
