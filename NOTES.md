@@ -2,12 +2,6 @@
 
 ## Open questions
 - **Does "confirmed fully stored" mean all at one moment?** It's taken to mean that every home said so within one survey, of up to 40 ticks. If more homes than the parity are wiped in that time, a scene can be lost to a version that was never readable, as in examples/stale-answers.txt. The alternative is a second survey which checks that no disk was replaced. That would delay each discard, and the same wipes just after it would still lose the scene.
-- **What is "fully stored"?** Taken to mean that every fragment, parity included, is on its own home node. A fragment parked on a substitute doesn't count. So while one home is down, no older version is discarded, and disks fill.
-- **Which of two competing uploads is newer?** Stations number their revisions, and the higher number wins, whenever it arrives. A tie goes to the station whose name sorts last, and then to the higher SHA-256. So a revision number that's far too high hides every later upload that's numbered below it, and a station's correction under the same number may lose to its original. The loser is acknowledged, and then discarded. The alternative is to refuse it, or to order uploads by time.
-- **When may an unfinished upload be cleared away?** Its other fragments may be on a node that's down, so it's kept until a newer version is fully stored, however long that takes.
-- **Does a version "survive" if a newer one replaces it?** Taken to be so in rule 6, since rule 5 has every older version discarded, whatever the report said of it.
-- **May a read go back in time?** It takes the newest version that it finds enough of, which during an outage may be older than one that an earlier read returned. The alternative is to fail whenever too few nodes answer to rule out a newer one.
-- **How bad a network must the nodes cope with?** Answers count only within their survey. So with `late=100` almost nothing is read or rebuilt, and with `loss=60` a cluster of 256 homes discards almost nothing, until the network improves. Longer surveys would help, but nodes would act on older answers.
 - **Should a script's unknown station be a mistake?** Any name is a station, so `crash node3` or a misspelled `partition kirunna` is accepted, and does nothing. The alternative is to refuse a name that no upload or read uses.
 
 ## Rules that must always hold
@@ -16,9 +10,14 @@
 3. Two copies of one fragment count as one toward recovery.
 4. A substitute keeps a parked fragment until its home says that it has it, or rule 2 lets it go.
 5. Once the faults stop, the newest recoverable version ends up whole on its home nodes, with nothing older and nothing parked. One that the report calls `at risk` may be lost first, to answers from before the last wipe.
-6. If the report says that a version survives N losses, it survives any N.
+6. If the report says that a version survives N losses, it survives any N. A version survives if a newer one replaces it.
 
 ## Other rules
+- A parked fragment doesn't count toward "fully stored". So while one home is down, no older version is discarded, and disks fill.
+- Of two uploads of a scene, the higher revision wins, then the station whose name sorts last, and then the higher SHA-256.
+- An unfinished upload stays until a newer version is fully stored, however long that takes.
+- A read in an outage may give an older version than an earlier read did.
+- A very bad network may stall reads, repairs and discards until it improves.
 - A read gives up after 200 ticks. They start again whenever it moves on to a version that's newer than any it has tried.
 - An upload tries a fragment's home for 24 ticks, and then each substitute for as long.
 - Repeating an upload with the same scene, revision, station and size sends the same bytes, and so resumes it. It counts only its own acknowledgments.

@@ -21,6 +21,12 @@ No node is in charge. Every 40 ticks each one *surveys* the others, asking what 
 
 A read surveys the nodes too, and fetches the newest version that it finds enough of.
 
+## What to watch for
+
+- **A correction needs a higher revision number.** The highest revision wins, whenever it arrives. A tie goes by station and then by SHA-256, so a correction under the same number may be acknowledged, and then discarded for its original.
+- **A read in an outage may give an older version than an earlier read did,** if it can't find enough of the newer one.
+- **A very bad network may stall reads, repairs and discards until it improves,** since answers count only within their survey. With `late=100` almost nothing is read or rebuilt, and with `loss=60` a cluster of 256 homes discards almost nothing.
+
 ## The report
 
     At tick 240; down: 0 2
