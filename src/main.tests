@@ -48,3 +48,34 @@ test "a run says so when a read fails, or the nodes can't settle" with scenarios
     expect output.contains("still not settled after 10000 ticks\n")
   })
 }
+
+fn run_quietly(commands: Str) -> CommandResult {
+  run_command("--quiet run -", input: commands.replace("; ", "\n"))
+}
+
+fn printing(lines: [Str]) -> CommandResult { CommandResult { stdout: lines.join("\n") + "\n" } }
+
+test "a version isn't discarded for one that its homes held only in turn" with scenarios {
+  commands = [
+    "cluster data=2 parity=1 substitutes=2; crash 0 1 2 4; upload alps 1 troll; wait 85",
+    "restart 0; upload alps 2 troll stop-after=1; wait 7; wipe 0; crash 0",
+    "partition 1 troll; restart 1; upload alps 2 troll stop-after=2; wait 4; heal; wait 5",
+    "wipe 1; crash 1",
+    "partition 2 troll; restart 2; upload alps 2 troll; wait 4; crash troll; heal; wait 395",
+  ].join("; ")
+
+  with_tool(() => {
+    expect run_quietly(commands) == printing([
+      "At tick 500; down: 0 1 4",
+      "VERSION              STATE     FRAGMENTS  CAN LOSE               HOMES  PARKED",
+      "alps/1/troll/ebeeeb  readable  3 of 3     1 fragment or 0 nodes  ..#    0 1 on node 3",
+      "alps/2/troll/1152e5  partial   1 of 3     -                      ..#",
+    ])
+    expect run_quietly("{commands}; restart 0 1 4; wait 500") == printing([
+      "At tick 1000",
+      "VERSION              STATE     FRAGMENTS  CAN LOSE              HOMES  PARKED",
+      "alps/1/troll/ebeeeb  readable  3 of 3     1 fragment or 1 node  ###",
+      "alps/2/troll/1152e5  partial   1 of 3     -                     ..#",
+    ])
+  })
+}

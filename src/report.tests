@@ -63,8 +63,9 @@ test rows_before_discard {
 
 const stale_answers: Str = embed "../examples/stale-answers.txt"
 
-test "the example of stale answers loses its scene, as NOTES.md says" {
-  expect rows_after(stale_answers) == ["gone 0 of 3 - ...", "partial 1 of 3 - ..#"]
+test "the example of stale answers keeps its scene" {
+  expect rows_after(stale_answers)
+    == ["readable 3 of 3 1 fragment or 0 nodes ..# 0 1 on node 3", "partial 1 of 3 - ..#"]
 }
 
 test "a newer version that can't pass for fully stored takes nothing from a margin" {
