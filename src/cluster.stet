@@ -17,6 +17,9 @@ pub type Cluster {
 
   // The fragments that have really been on their homes' disks. Only `note_disk` adds to it.
   reached_home: ProofOnly<SpecSet<FragmentId>> = proof_only(SpecSet()),
+
+  // For each past tick, the nodes as they were when it ended. Only `tick` adds to it.
+  history: ProofOnly<List<List<Node>>> = proof_only([]),
 }
   claim every at, member in @nodes { member.id == at and member.layout == @layout }
 
@@ -55,19 +58,26 @@ spec fn Cluster.has_kept_what_is_needed(self, earlier: Cluster) -> Bool {
     }
 }
 
-// The copy was parked and its home has had the fragment, or all of a newer version has been stored.
+// The copy was parked and its home has had the fragment, or a newer version has been whole.
 spec fn Cluster.can_spare(self, holder: Int, id: FragmentId) -> Bool {
   (holder != id.index and @reached_home.has(id)) or @has_replaced(id.version)
 }
 
 spec fn Cluster.has_replaced(self, version: Version) -> Bool {
-  any newer: Version { newer.is_newer_than(version) and @has_stored_all(newer) }
+  any newer: Version { newer.is_newer_than(version) and @has_been_whole(newer) }
 }
 
-spec fn Cluster.has_stored_all(self, version: Version) -> Bool {
-  every index in 0..@layout.needed + @layout.parity {
-    @reached_home.has(FragmentId { version, index })
+// At one moment, every fragment of the version was on its own home's disk.
+spec fn Cluster.has_been_whole(self, version: Version) -> Bool {
+  any moment: Int {
+    every index in 0..@layout.needed + @layout.parity {
+      was_at_home(@history, moment, FragmentId { version, index })
+    }
   }
+}
+
+spec fn was_at_home(history: [List<Node>], moment: Int, id: FragmentId) -> Bool {
+  history.get(moment) is some(nodes) and nodes.get(id.index) is some(home) and home.disk.has(id)
 }
 
 spec fn Cluster.has_kept_secure(self, earlier: Cluster) -> Bool {
@@ -150,6 +160,7 @@ pub fn Cluster.send(edit self, sender: Address, take calls: List<Call>) {
 }
 
 pub fn Cluster.tick(edit self) -> Activity {
+  @history = proof_only(@history + [@nodes])
   @now += 1
   var activity = Activity {}
   arrived = @network.arrivals(@now)

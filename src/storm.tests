@@ -19,6 +19,7 @@ type Watcher {
   layout: Layout,
   payloads: Map<FragmentId, Payload> = Map(),  // What each upload's fragments should be.
   last_at_home: Map<FragmentId, Int> = Map(),
+  last_whole: Map<Version, Int> = Map(),  // When all of a version was on its homes at once.
   last_wipe: Int? = none,
 }
 
@@ -58,6 +59,15 @@ fn Watcher.was_just_at_home(self, version: Version, index: Int) -> Bool {
     and @world.cluster.now - seen <= evidence_ticks
 }
 
+fn Watcher.is_whole(self, version: Version) -> Bool {
+  @layout.indexes()
+    .all(index => @world.cluster.nodes[index].disk.has(FragmentId { version, index }))
+}
+
+fn Watcher.was_just_whole(self, version: Version) -> Bool {
+  @last_whole.get(version) is some(seen) and @world.cluster.now - seen <= evidence_ticks
+}
+
 fn Watcher.has_just_lost_disk(self) -> Bool {
   @last_wipe is some(wiped) and @world.cluster.now - wiped <= evidence_ticks
 }
@@ -66,9 +76,7 @@ fn Watcher.may_drop(self, held: Held) -> Bool {
   dropped = held.id.version
   if held.node != held.id.index and @was_just_at_home(dropped, held.id.index) { return true }
   @world.uploaded.any(newer => {
-    newer.scene == dropped.scene
-      and rank(newer) > rank(dropped)
-      and @layout.indexes().all(index => @was_just_at_home(newer, index))
+    newer.scene == dropped.scene and rank(newer) > rank(dropped) and @was_just_whole(newer)
   })
 }
 
@@ -79,6 +87,10 @@ fn Watcher.wait(edit self, ticks: Int) {
     later = @copies()
     for held in later {
       if held.node == held.id.index { @last_at_home[held.id] = @world.cluster.now }
+    }
+
+    for version in @world.uploaded {
+      if @is_whole(version) { @last_whole[version] = @world.cluster.now }
     }
 
     if later != earlier { @check_change(earlier, later) }
@@ -189,6 +201,41 @@ test "the same holds in the widest cluster" {
   expect repairs.any(repair => repair is :discarded(_, _))
   expect repairs.any(repair => repair is :returned(_))
   expect repairs.any(repair => repair is :rebuilt(_))
+}
+
+fn uploading(revision: u32) -> Step {
+  :upload(NewUpload { scene: "alps", revision, station: "troll", size: 9 })
+}
+
+// A storm seldom wipes and fills disks within one survey. Here the homes take turns to be sent
+// their fragments of revision 2, to keep them for a moment or for longer than a survey, and to lose
+// them.
+fn turns_of_homes(layout: Layout, edit rng: random.Rng) -> List<Step> {
+  var steps = List<Step>()
+  for turn in 0..20 {
+    home = NodeId(turn % layout.fragment_count())
+    steps += [:partition([:node(home), :station("troll")]), :restart([home]), uploading(2)]
+    steps += [:wait(u32(rng.between(3, if rng.chance(0.5) { 5 } else { 50 })))]
+    steps += [:crash([:station("troll")]), :crash([:node(home)]), :restart([home])]
+    steps += [:partition([]), :wait(u32(rng.below(10)))]
+    if rng.chance(0.9) { steps.push(:wipe([home])) }
+    if rng.chance(0.9) { steps.push(:crash([:node(home)])) }
+  }
+
+  steps
+}
+
+test "nothing is dropped too soon, however often disks are wiped and filled again" (seed: u64) {
+  var rng = random.new(seed)
+  layout = Layout { needed: 2, parity: rng.below(2), substitutes: rng.between(1, 2) }
+  homes = layout.indexes().map(index => Address.node(index))
+  var steps: List<Step> = [:crash(homes), uploading(1), :wait(80)]
+  if rng.chance(0.5) {
+    faults = Faults { loss: rng.below(30), duplicates: rng.below(101), late: rng.below(30) }
+    steps.push(:set_faults(faults))
+  }
+
+  _ = watch_storm(layout, seed, steps + turns_of_homes(layout, edit rng))
 }
 
 fn Watcher.outlook(self) -> Outlook {
