@@ -1,12 +1,11 @@
 # Notes
 
 ## Open questions
-- **Does "confirmed fully stored" mean all at one moment?** It's taken to mean that every home said so within one survey, of up to 40 ticks. If more homes than the parity are wiped in that time, a scene can be lost to a version that was never readable, as in examples/stale-answers.txt. The alternative is a second survey which checks that no disk was replaced. That would delay each discard, and the same wipes just after it would still lose the scene.
 - **Should a script's unknown station be a mistake?** Any name is a station, so `crash node3` or a misspelled `partition kirunna` is accepted, and does nothing. The alternative is to refuse a name that no upload or read uses.
 
 ## Rules that must always hold
 1. A read gives me exactly the bytes of one uploaded version, never a mixture of two.
-2. No version is discarded until a newer one of the same scene is confirmed fully stored.
+2. No version is discarded until a newer one of the same scene is confirmed fully stored: at one moment before the discard, every fragment of it was on its own home's disk.
 3. Two copies of one fragment count as one toward recovery.
 4. A substitute keeps a parked fragment until its home says that it has it, or rule 2 lets it go.
 5. Once the faults stop, the newest recoverable version ends up whole on its home nodes, with nothing older and nothing parked. One that the report calls `at risk` may be lost first, to answers from before the last wipe.
@@ -21,6 +20,7 @@
 - A read gives up after 200 ticks. They start again whenever it moves on to a version that's newer than any it has tried.
 - An upload tries a fragment's home for 24 ticks, and then each substitute for as long.
 - Repeating an upload with the same scene, revision, station and size sends the same bytes, and so resumes it. It counts only its own acknowledgments.
+- A fragment counts toward "fully stored" once it has been on its home's disk for over 40 ticks. A crash or a repeated upload doesn't start them again, but a wipe does. The nodes' clocks have to run at one rate, though they needn't agree.
 - A node acts on answers that are up to 40 ticks old. So a disk that's lost just after it answered may still count toward a discard or a release. The effect is that of losing the disk just afterward.
 - A report assumes that nodes will act on every answer that's no longer true. So for up to 40 ticks after a fault or a discard, it may promise less than turns out to be kept.
 - A partition or a crash stops a message only as it arrives. One that's sent across a cut gets through if the cut heals first.

@@ -17,7 +17,7 @@ No node is in charge. Every 40 ticks each one *surveys* the others, asking what 
 
 - A home that lacks its fragment of a scene's newest recoverable version rebuilds it.
 - A substitute sends parked fragments home, and drops its copy once the home says that it has one.
-- Any node discards a fragment once every home says that it has its part of a newer version.
+- Any node discards a fragment once every home says that it has had its part of a newer version for longer than a survey lasts. All of that version was then at home at one moment, when the survey began. Disks that are lost after that moment can still lose the scene.
 
 A read surveys the nodes too, and fetches the newest version that it finds enough of.
 

@@ -25,24 +25,24 @@ alps/3/kiruna/6eae73  partial   3 of 6     -                       .#....  0 2 o
 
 > restart 0 2
 > settle
-    247  node 3 discarded fragment 3 of alps/1/kiruna/2a45d9, as alps/2/troll/1152e5 is fully stored
-    247  node 5 discarded fragment 5 of alps/1/kiruna/2a45d9, as alps/2/troll/1152e5 is fully stored
-    253  node 4 discarded fragment 4 of alps/1/kiruna/2a45d9, as alps/2/troll/1152e5 is fully stored
     255  node 6 released fragment 0 of alps/2/troll/1152e5, which is now at home
     255  node 6 released fragment 0 of alps/3/kiruna/6eae73, which is now at home
     255  node 6 released fragment 2 of alps/2/troll/1152e5, which is now at home
     255  node 6 released fragment 2 of alps/3/kiruna/6eae73, which is now at home
-    286  node 0 discarded fragment 0 of alps/1/kiruna/2a45d9, as alps/2/troll/1152e5 is fully stored
-    287  node 2 discarded fragment 2 of alps/1/kiruna/2a45d9, as alps/2/troll/1152e5 is fully stored
-    294  node 1 discarded fragment 1 of alps/1/kiruna/2a45d9, as alps/2/troll/1152e5 is fully stored
-    320  settled
+    295  node 3 discarded fragment 3 of alps/1/kiruna/2a45d9, as alps/2/troll/1152e5 is fully stored
+    295  node 4 discarded fragment 4 of alps/1/kiruna/2a45d9, as alps/2/troll/1152e5 is fully stored
+    296  node 5 discarded fragment 5 of alps/1/kiruna/2a45d9, as alps/2/troll/1152e5 is fully stored
+    333  node 0 discarded fragment 0 of alps/1/kiruna/2a45d9, as alps/2/troll/1152e5 is fully stored
+    333  node 1 discarded fragment 1 of alps/1/kiruna/2a45d9, as alps/2/troll/1152e5 is fully stored
+    333  node 2 discarded fragment 2 of alps/1/kiruna/2a45d9, as alps/2/troll/1152e5 is fully stored
+    360  settled
 > wipe 3
 > settle
-    350  node 3 rebuilt fragment 3 of alps/2/troll/1152e5
-    360  settled
+    380  node 3 rebuilt fragment 3 of alps/2/troll/1152e5
+    400  settled
 > read alps desk
-    378  desk read alps/2/troll/1152e5: 1,000 bytes, exactly as uploaded
-At tick 379
+    417  desk read alps/2/troll/1152e5: 1,000 bytes, exactly as uploaded
+At tick 418
 VERSION               STATE     FRAGMENTS  CAN LOSE                HOMES   PARKED
 alps/1/kiruna/2a45d9  gone      0 of 6     -                       ......
 alps/2/troll/1152e5   readable  6 of 6     2 fragments or 2 nodes  ######

@@ -1,8 +1,11 @@
 // Which nodes hold which fragments, and what that means for each version.
 import ./layout { Index, Layout, NodeId }
+import ./messages { Holding }
 import ./versions { FragmentId, Version }
 
-pub type Census { pub readonly layout: Layout, holders: Map<FragmentId, List<NodeId>> = Map() }
+pub type Census { pub readonly layout: Layout, holders: Map<FragmentId, Holders> = Map() }
+
+data Holders { nodes: List<NodeId> = [], is_recent_at_home: Bool = false }
 
 pub fn Census.new(layout: Layout) -> Census {
   claim result.layout == layout
@@ -13,6 +16,7 @@ pub fn Census.new(layout: Layout) -> Census {
   Census { layout }
 }
 
+// Adds what a node held when the census began.
 pub fn Census.add(edit self, node: NodeId, held: [FragmentId]) {
   claim @layout == old @layout
   claim every other: NodeId {
@@ -21,14 +25,42 @@ pub fn Census.add(edit self, node: NodeId, held: [FragmentId]) {
     }
   }
 
-  for id in held { @holders.get_or_insert(id, []).push_unique(node) }
+  for id in held {
+    @holders.get_or_insert(id, Holders {}).nodes.push_unique(node)
+  }
 }
 
-pub fn Census.holders_of(self, id: FragmentId) -> [NodeId] { @holders.get(id) else [] }
+// Adds what a node held some time after the census began.
+pub fn Census.add_answer(edit self, node: NodeId, held: [Holding]) {
+  claim @layout == old @layout
+  claim every other: NodeId {
+    every id: FragmentId {
+      @holds(other, id)
+        == ((old self).holds(other, id) or (other == node and messages.includes(held, id)))
+    }
+  }
+
+  for holding in held {
+    edit holders = @holders.get_or_insert(holding.id, Holders {})
+    holders.nodes.push_unique(node)
+    if holding.is_recent and holding.id.index == node { holders.is_recent_at_home = true }
+  }
+}
+
+pub fn Census.holders_of(self, id: FragmentId) -> [NodeId] {
+  if @holders.get(id) is some(holders) { holders.nodes } else { [] }
+}
 
 pub fn Census.holds(self, node: NodeId, id: FragmentId) -> Bool { @holders_of(id).has(node) }
 
 pub fn Census.has_copy(self, id: FragmentId) -> Bool { not @holders_of(id).is_empty() }
+
+// The fragment was already at home when the census began.
+pub fn Census.began_at_home(self, id: FragmentId) -> Bool {
+  @holders.get(id) is some(holders)
+    and holders.nodes.has(id.index)
+    and not holders.is_recent_at_home
+}
 
 // The fragments that their own homes hold.
 pub fn Census.at_home(self) -> List<FragmentId> {
@@ -72,15 +104,16 @@ pub fn Census.is_recoverable(self, version: Version) -> Bool {
   @distinct_fragments(version) >= @layout.needed
 }
 
-// A parked fragment doesn't count here, since one substitute may hold many, and lose them together.
+// Every fragment was at home at one moment, when the census began. A parked one doesn't count here,
+// since one substitute may hold many, and lose them together.
 pub fn Census.is_fully_stored(self, version: Version) -> Bool {
   claim result == every home in 0..@layout.needed + @layout.parity {
-    @holds(home, FragmentId { version, index: home })
+    @began_at_home(FragmentId { version, index: home })
   }
 
   claim if result { @has_enough(version) }
 
-  @layout.indexes().all(index => @holds(index, FragmentId { version, index }))
+  @layout.indexes().all(index => @began_at_home(FragmentId { version, index }))
 }
 
 pub spec fn Census.is_newest_recoverable(self, version: Version) -> Bool {

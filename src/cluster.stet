@@ -107,7 +107,7 @@ spec fn Cluster.brings_word(self, message: Message, holder: NodeId, id: Fragment
   message is :reply(sender, :node(to), :holdings(survey, _, held))
     and sender == id.index
     and to == holder
-    and held.has(id)
+    and messages.includes(held, id)
     and @is_open(holder, survey)
 }
 
@@ -214,11 +214,13 @@ fn Cluster.deliver(edit self, message: Message, edit activity: Activity) {
   match message {
     :call(sender, call) => {
       if @down.has(call.to) { return }
-      reply = @nodes[call.to].answer(call.request) else return
+      reply = @nodes[call.to].answer(call.request, @now) else return
       @reached_home = proof_only(note_disk(@reached_home, @nodes[call.to]))
       @network.send(:reply(call.to, sender, reply), @now)
     }
-    :reply(sender, :node(id), reply) => if not @down.has(id) { @nodes[id].receive(sender, reply) }
+    :reply(sender, :node(id), reply) => if not @down.has(id) {
+      @nodes[id].receive(sender, reply, @now)
+    }
     :reply(sender, :station(station), reply) =>
       activity.replies.get_or_insert(station, []).push((sender, reply))
   }
@@ -278,7 +280,8 @@ pub fn Cluster.confirmations(self) -> Census {
     }
 
     :reply(home, :node(to), :holdings(survey, _, held)) = item.message else continue
-    if not @nodes[to].has_closed(survey, @now) { told.add(to, held.filter(id => id.index == home)) }
+    if @nodes[to].has_closed(survey, @now) { continue }
+    told.add_answer(to, held.filter(holding => holding.id.index == home))
   }
 
   told

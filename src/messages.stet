@@ -15,13 +15,20 @@ pub type Request =
   | store(upload: Tick, fragment: Fragment)
   | fetch(FragmentId)
 
+// A recent fragment may have been written since the survey began. Any other was there already.
+pub data Holding { id: FragmentId, is_recent: Bool }
+
 pub type Reply =
-  | holdings(survey: Tick, scene: Text?, held: List<FragmentId>)
+  | holdings(survey: Tick, scene: Text?, held: List<Holding>)
   | stored(upload: Tick, id: FragmentId)
   | fetched(Fragment)
 
 pub spec fn Reply.lists(self, id: FragmentId) -> Bool {
-  self is :holdings(_, _, held) and held.has(id)
+  self is :holdings(_, _, held) and includes(held, id)
+}
+
+pub spec fn includes(held: [Holding], id: FragmentId) -> Bool {
+  any holding in held { holding.id == id }
 }
 
 // Returns none for a list of all scenes.

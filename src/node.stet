@@ -3,15 +3,17 @@
 import ./census { Census }
 import ./chores
 import ./layout { Index, Layout, NodeId }
-import ./messages { Call, Reply, Request, Tick }
+import ./messages { Call, Holding, Reply, Request, Tick }
 import ./retrieval { Retrieval, Stalled }
 import ./survey { Survey, survey_ticks }
 import ./versions { Fragment, FragmentId, Version }
 
+pub data OnDisk { fragment: Fragment, since: Tick }
+
 pub type Node {
   pub readonly id: NodeId,
   pub readonly layout: Layout,
-  pub readonly disk: Map<FragmentId, Fragment> = Map(),
+  pub readonly disk: Map<FragmentId, OnDisk> = Map(),
 
   // A crash loses the rest.
   survey: Survey? = none,
@@ -24,9 +26,11 @@ pub type Node {
   claim every method { @id == old @id and @layout == old @layout }
 
   // A fragment is kept under its own name, and only a store or a rebuild writes one.
-  claim every id, kept in @disk { kept.id == id }
+  claim every id, kept in @disk { kept.fragment.id == id }
   claim every method except [answer] {
-    every id, kept in @disk { (old @disk).get(id) == kept or (old self).can_rebuild(kept) }
+    every id, kept in @disk {
+      (old @disk).get(id) == kept or (old self).can_rebuild(kept.fragment)
+    }
   }
 
   // Whatever a node is sent, it drops a fragment only on the evidence of its current survey.
@@ -46,8 +50,8 @@ pub spec fn Node.has_confirmed(self, id: FragmentId) -> Bool {
 }
 
 pub spec fn Node.has_confirmed_all(self, version: Version) -> Bool {
-  every index in 0..@layout.needed + @layout.parity {
-    @has_confirmed(FragmentId { version, index })
+  @survey is some(current) and every index in 0..@layout.needed + @layout.parity {
+    current.census.began_at_home(FragmentId { version, index })
   }
 }
 
@@ -60,7 +64,7 @@ pub spec fn Node.may_drop(self, id: FragmentId) -> Bool {
 // The node has dropped all that it may, and is sending home whatever else is parked on it.
 spec fn Node.has_tidied(self, earlier: Node, calls: [Call]) -> Bool {
   every id, kept in @disk {
-    not earlier.may_drop(id) and (id.index == @id or sends_home(calls, kept))
+    not earlier.may_drop(id) and (id.index == @id or sends_home(calls, kept.fragment))
   }
 }
 
@@ -128,7 +132,7 @@ pub fn Node.lose_disk(edit self) {
 }
 
 // Returns none if the node lacks the fragment that's asked for, or is sent another home's.
-pub fn Node.answer(edit self, request: Request) -> Reply? {
+pub fn Node.answer(edit self, request: Request, now: Tick) -> Reply? {
   // A node never says that it holds what it doesn't.
   claim if result is some(reply) {
     every id: FragmentId {
@@ -141,16 +145,18 @@ pub fn Node.answer(edit self, request: Request) -> Reply? {
   // A store keeps exactly what was sent, and no request changes anything else.
   claim if request is :store(upload, sent)
       and (sent.id.index == @id or @id >= @layout.needed + @layout.parity) {
-    result == :stored(upload, sent.id) and @disk.get(sent.id) == sent and every other: FragmentId {
-      other == sent.id or @disk.get(other) == (old @disk).get(other)
-    }
+    result == :stored(upload, sent.id)
+      and @disk.get(sent.id)?.fragment == sent
+      and every other: FragmentId {
+        other == sent.id or @disk.get(other) == (old @disk).get(other)
+      }
   } else {
     identical(@disk, old @disk)
   }
 
   // A fetch gives exactly what's kept.
   claim if request is :fetch(id) {
-    if @disk.get(id) is some(kept) { result == :fetched(kept) } else { result is none }
+    if @disk.get(id) is some(kept) { result == :fetched(kept.fragment) } else { result is none }
   }
 
   // A list has all that's kept of the scenes that were asked about.
@@ -159,27 +165,44 @@ pub fn Node.answer(edit self, request: Request) -> Reply? {
       and answered == survey
       and about == scene
       and every id: FragmentId {
-        held.has(id) == (@disk.has(id) and (scene is none or scene == id.version.scene))
+        messages.includes(held, id)
+          == (@disk.has(id) and (scene is none or scene == id.version.scene))
       }
   }
 
   match request {
-    :list_holdings(survey, scene) => :holdings(survey, scene, @holdings_of(scene))
-    :fetch(id) => :fetched(try @disk.get(id))
+    :list_holdings(survey, scene) => :holdings(survey, scene, @holdings_of(scene, now))
+    :fetch(id) => :fetched((try @disk.get(id)).fragment)
     :store(upload, fragment) => {
       if @layout.is_home(@id) and fragment.id.index != @id { return none }
-      @disk[fragment.id] = fragment
+      write(edit @disk, fragment, now)
       :stored(upload, fragment.id)
     }
   }
 }
 
-fn Node.holdings_of(self, scene: Text?) -> List<FragmentId> {
-  name = scene else return @disk.keys()
-  @disk.filter_map((id, _) => if id.version.scene == name { some(id) } else { none })
+// A fragment that's already there keeps its age, or repeated uploads could put off a discard.
+fn write(edit disk: Map<FragmentId, OnDisk>, fragment: Fragment, now: Tick) {
+  since = disk.get(fragment.id)?.since else now
+  disk[fragment.id] = OnDisk { fragment, since }
 }
 
-pub fn Node.receive(edit self, sender: NodeId, reply: Reply) {
+fn Node.holdings_of(self, scene: Text?, now: Tick) -> List<Holding> {
+  name = scene else return @disk.map((_, kept) => kept.holding(now))
+  @disk.filter_map((id, kept) => if id.version.scene == name {
+    some(kept.holding(now))
+  } else {
+    none
+  })
+}
+
+// A fragment that has been here for longer than a survey lasts was here when the asker's survey
+// began. So the nodes' clocks don't have to agree on when that was.
+fn OnDisk.holding(self, now: Tick) -> Holding {
+  Holding { id: @fragment.id, is_recent: now - @since <= survey_ticks }
+}
+
+pub fn Node.receive(edit self, sender: NodeId, reply: Reply, now: Tick) {
   claim every id: FragmentId {
     if @has_confirmed(id) {
       (old self).has_confirmed(id) or (id.index == sender and reply.lists(id))
@@ -188,7 +211,8 @@ pub fn Node.receive(edit self, sender: NodeId, reply: Reply) {
 
   match reply {
     :holdings(started, scene, held) => if edit @survey is some(current) {
-      current.record(sender, started, scene, held)
+      // Any later, and a fragment that isn't recent might still be newer than the survey.
+      if now - started <= survey_ticks { current.record(sender, started, scene, held) }
     }
     :fetched(fragment) => if edit @rebuilds.get(fragment.id.version) is some(rebuild) {
       rebuild.assembly.add(fragment)
@@ -230,7 +254,7 @@ fn Node.continue_rebuilds(edit self, now: Tick, edit output: Output) {
   for _, rebuild in @rebuilds {
     output.calls += rebuild.calls(now)
     if rebuild.assembly.rebuild(Index(@id)) is some(fragment) {
-      @disk[fragment.id] = fragment
+      write(edit @disk, fragment, now)
       output.repairs.push(:rebuilt(fragment.id))
     }
   }
@@ -263,7 +287,8 @@ fn Node.finish_survey(edit self, now: Tick, edit output: Output) {
     invariant every done in planned[..at] {
       match done {
         :discard(id, _) | :release(id) => not @disk.has(id)
-        :send_home(id) => (old @disk).get(id) is some(kept) and sends_home(output.calls, kept)
+        :send_home(id) =>
+          (old @disk).get(id) is some(kept) and sends_home(output.calls, kept.fragment)
         :rebuild(version) => @rebuilds.has(version)
       }
     }
@@ -277,7 +302,8 @@ fn Node.finish_survey(edit self, now: Tick, edit output: Output) {
         @disk.swap_remove(id)
         output.repairs.push(:returned(id))
       }
-      :send_home(id) => output.calls.push(Call { to: id.index, request: :store(now, @disk[id]) })
+      :send_home(id) =>
+        output.calls.push(Call { to: id.index, request: :store(now, @disk[id].fragment) })
       :rebuild(version) =>
         @rebuilds[version] = Retrieval(finished.census, version, @stalled, now + 1)
     }
@@ -289,7 +315,10 @@ fn Node.finish_survey(edit self, now: Tick, edit output: Output) {
 fn Node.continue_survey(edit self, now: Tick, edit output: Output) {
   if @survey is none and now >= @next_survey {
     var fresh = Survey(@layout, now)
-    fresh.record(@id, now, none, @disk.keys())
+
+    // This is as of the next tick, when the others can first answer. So none of them can find a
+    // version fully stored that this survey won't, and discard the last one before it's asked.
+    fresh.record(@id, now, none, @holdings_of(none, now + 1))
     @survey = fresh
     @next_survey = now + survey_ticks
   }

@@ -12,7 +12,7 @@ fn check_at_each_tick(setup: Str, fault: Str) {
   ending = script.parse("{shape}; {fault}".replace("; ", "\n"))
   var world = Simulation(opening.layout, opening.seed), rng = random.new(1)
   for step in opening.steps { world.apply(step) }
-  for _ in 0..125 {
+  for _ in 0..205 {
     var fork = copy world
     for step in ending.steps { fork.apply(step) }
     expect broken_promises(fork, edit rng) == []

@@ -47,8 +47,8 @@ pub fn Reading.receive(edit self, sender: NodeId, reply: Reply) {
   claim if old @stage is :surveying(asked)
       and reply is :holdings(started, scene, held)
       and asked.awaits(sender, started, scene) {
-    @stage is :surveying(asking) and every id in held {
-      if id.version.scene == @scene { asking.census.holds(sender, id) }
+    @stage is :surveying(asking) and every holding in held {
+      if holding.id.version.scene == @scene { asking.census.holds(sender, holding.id) }
     }
   }
 

@@ -1,16 +1,19 @@
-import ./samples { alps, alps_fragment, alps_id, contents, small }
+import ./samples { alps, alps_fragment, alps_holding, alps_id, contents, small }
 
 // Homes 0 and 1 answer the survey that began at `started`, and say that they hold these revisions.
 fn Reading.hear(edit self, started: Tick, revisions: [u32]) {
   for home in 0..2 {
-    @receive(home, :holdings(started, @scene, revisions.map(revision => alps_id(revision, home))))
+    @receive(
+      home,
+      :holdings(started, @scene, revisions.map(revision => alps_holding(revision, home))),
+    )
   }
 }
 
 test "a read fetches the newest version that it finds enough of" {
   var reading = Reading(small, "alps", 0)
   reading.hear(0, [1, 2])
-  reading.receive(2, :holdings(0, "alps", [alps_id(3, 2)]))
+  reading.receive(2, :holdings(0, "alps", [alps_holding(3, 2)]))
   expect reading.tick(40).map(call => call.request)
     == [:fetch(alps_id(2, 0)), :fetch(alps_id(2, 1))]
 }

@@ -51,7 +51,8 @@ test rows_before_release {
 // Revision 1 is all parked, and its substitutes have heard of `sent` fragments of revision 2.
 fn rows_before_discard(commands: Str, sent: Int = 3) -> List<Text> {
   outage = "cluster data=2 parity=1 substitutes=4; crash 0 1 2 6; upload a 1 s; settle; wait 5"
-  rows = rows_after("{outage}; restart 0 1 2; upload a 2 s stop-after={sent}; wait 30; {commands}")
+  newer = "partition 3 4 5; restart 0 1 2; upload a 2 s stop-after={sent}; wait 50; heal"
+  rows = rows_after("{outage}; {newer}; wait 20; {commands}")
   rows.map(row => row.replace(" 0 on node 3, 1 on node 4, 2 on node 5", " parked"))
 }
 
@@ -63,9 +64,10 @@ test rows_before_discard {
 
 const stale_answers: Str = embed "../examples/stale-answers.txt"
 
+// Fragment 0 of revision 1 had gone home, and is wiped there.
 test "the example of stale answers keeps its scene" {
   expect rows_after(stale_answers)
-    == ["readable 3 of 3 1 fragment or 0 nodes ..# 0 1 on node 3", "partial 1 of 3 - ..#"]
+    == ["readable 2 of 3 0 fragments or 0 nodes ..# 1 on node 3", "partial 1 of 3 - ..#"]
 }
 
 test "a newer version that can't pass for fully stored takes nothing from a margin" {
@@ -77,4 +79,10 @@ test "a newer version behind a lasting cut takes nothing from a margin" {
   commands = "partition 0 1 t; upload a 1 s; upload a 2 t; settle; wait 20"
   expect rows_after(commands)[0]
     == "readable 6 of 6 2 fragments or 2 nodes ..#### 0 on node 6, 1 on node 7"
+}
+
+test "nor does one whose fragments were too recent to count" {
+  outage = "cluster data=2 parity=1 substitutes=4; crash 0 1 2 6; upload a 1 s; settle; wait 5"
+  expect rows_after("{outage}; restart 0 1 2; upload a 2 s; wait 30; wipe 0 1")[0]
+    == "readable 3 of 3 1 fragment or 1 node ... 0 on node 3, 1 on node 4, 2 on node 5"
 }

@@ -1,6 +1,7 @@
 // Versions for tests, on a small cluster. Nodes 0 to 2 are homes, and 3 and 4 are substitutes.
 import ./census { Census }
 import ./layout { Index, Layout, NodeId }
+import ./messages { Holding }
 import ./versions { Fragment, FragmentId, Version }
 
 pub const small = Layout { needed: 2, parity: 1, substitutes: 2 }
@@ -11,6 +12,10 @@ pub fn alps(revision: u32) -> Version { Version.of("alps", revision, "troll", co
 
 pub fn alps_id(revision: u32, index: Index) -> FragmentId {
   FragmentId { version: alps(revision), index }
+}
+
+pub fn alps_holding(revision: u32, index: Index, is_recent: Bool = false) -> Holding {
+  Holding { id: alps_id(revision, index), is_recent }
 }
 
 pub fn alps_fragment(revision: u32, index: Index) -> Fragment {

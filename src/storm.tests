@@ -41,7 +41,7 @@ fn Watcher.copies(self) -> List<Held> {
   @world.cluster.nodes.flat_map(node => node.disk.map((id, kept) => Held {
     node: node.id,
     id,
-    payload: kept.payload,
+    payload: kept.fragment.payload,
   }))
 }
 
@@ -157,7 +157,7 @@ fn Watcher.check_converged(self, scene: Str, events: [Event]) {
 // A read needn't touch every fragment, so this checks that each rebuilt one is right too.
 fn Watcher.check_payloads(self, version: Version) {
   payloads = @layout.indexes()
-    .map(index => @world.cluster.nodes[index].disk[FragmentId { version, index }].payload)
+    .map(index => @world.cluster.nodes[index].disk[FragmentId { version, index }].fragment.payload)
   padded = payloads[..@layout.needed].flat_map(payload => copy payload.value)
   bytes = padded[..version.size]
   expect version.describes(bytes)

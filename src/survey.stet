@@ -1,7 +1,7 @@
 // One attempt to ask every node what it holds, of one scene or of all.
 import ./census { Census }
 import ./layout { Layout, NodeId }
-import ./messages { Call, Tick }
+import ./messages { Call, Holding, Tick }
 import ./versions { FragmentId, Version }
 
 pub const survey_ticks = 5 * messages.retry_ticks
@@ -34,20 +34,23 @@ pub spec fn Survey.awaits(self, node: NodeId, survey: Tick, scene: Text?) -> Boo
   survey == @started and scene == @scene and not @answered.has(node)
 }
 
-pub fn Survey.record(edit self, node: NodeId, survey: Tick, scene: Text?, held: [FragmentId]) {
+pub fn Survey.record(edit self, node: NodeId, survey: Tick, scene: Text?, held: [Holding]) {
   // An answer to another survey is no evidence, since that disk may have been lost since.
   claim if survey != old @started or scene != old @scene { identical(self, old self) }
   claim if (old self).awaits(node, survey, scene) {
-    every id in held { @census.holds(node, id) }
+    every holding in held { @census.holds(node, holding.id) }
   }
 
-  if survey == @started and scene == @scene and @answered.add(node) { @census.add(node, held) }
+  if survey == @started and scene == @scene and @answered.add(node) {
+    @census.add_answer(node, held)
+  }
 }
 
-// A home has answered without its fragment, so this survey can't find the version fully stored.
+// A home has answered that its fragment is missing or recent, so this survey can't find the version
+// fully stored.
 pub fn Survey.has_ruled_out(self, version: Version) -> Bool {
   @census.layout.indexes().any(index => {
-    @answered.has(index) and not @census.holds(index, FragmentId { version, index })
+    @answered.has(index) and not @census.began_at_home(FragmentId { version, index })
   })
 }
 

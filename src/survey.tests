@@ -1,4 +1,4 @@
-import ./samples { alps_id, small }
+import ./samples { alps_holding, alps_id, small }
 
 test "a survey asks again only those who haven't answered, and ends when all have" {
   var asking = Survey(small, 100)
@@ -18,8 +18,8 @@ test "a survey gives up on silent nodes" {
 
 test "only an answer to this survey counts" {
   var asking = Survey(small, 100)
-  asking.record(0, 60, none, [alps_id(1, 0)])
+  asking.record(0, 60, none, [alps_holding(1, 0)])
   asking.record(0, 100, "nile", [])
-  asking.record(0, 100, none, [alps_id(2, 0)])
+  asking.record(0, 100, none, [alps_holding(2, 0)])
   expect not asking.census.holds(0, alps_id(1, 0)) and asking.census.holds(0, alps_id(2, 0))
 }
