@@ -10,6 +10,7 @@
 4. A substitute keeps a parked fragment until its home says that it has it, or rule 2 lets it go.
 5. Once the faults stop, the newest recoverable version ends up whole on its home nodes, with nothing older and nothing parked. One that the report calls `at risk` may be lost first, to answers from before the last wipe.
 6. If the report says that a version survives N losses, it survives any N. A version survives if a newer one replaces it.
+7. While every home is up and within reach, and no message is lost or late, each running node within reach discards the older versions within 200 ticks of rule 2's moment. A wipe delays a discard, and never prevents it for good.
 
 ## Other rules
 - A parked fragment doesn't count toward "fully stored". So while one home is down, no older version is discarded, and disks fill.

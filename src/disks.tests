@@ -2,7 +2,7 @@
 // counting or comparing.
 import ./layout { NodeId }
 import ./simulation { Simulation }
-import ./versions { Version }
+import ./versions { FragmentId, Version }
 
 pub fn rank(version: Version) -> (u32, Text, [u8; 32]) {
   (version.revision, version.station, version.digest)
@@ -18,4 +18,11 @@ pub fn count_on(world: Simulation, nodes: [NodeId], version: Version) -> Int {
   }
 
   indexes.size
+}
+
+// Every fragment of the version is on its own home's disk.
+pub fn is_whole(world: Simulation, version: Version) -> Bool {
+  cluster = world.cluster
+  cluster.layout.indexes()
+    .all(index => cluster.nodes[index].disk.has(FragmentId { version, index }))
 }

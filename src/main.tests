@@ -79,3 +79,19 @@ test "a version isn't discarded for one that its homes held only in turn" with s
     ])
   })
 }
+
+test "a substitute that's down doesn't hold up a discard, and a wipe only delays it"
+    with scenarios {
+  (commands, tick) = each(
+    ("wait 85; upload alps 2 troll; wait 203", 288),
+    ("wait 70; upload alps 2 troll; wait 25; wipe 0; wait 905", 1000),
+  )
+  with_tool(() => {
+    expect run_quietly("crash 7; upload alps 1 kiruna; {commands}") == printing([
+      "At tick {tick}; down: 7",
+      "VERSION               STATE     FRAGMENTS  CAN LOSE                HOMES   PARKED",
+      "alps/1/kiruna/2a45d9  gone      0 of 6     -                       ......",
+      "alps/2/troll/1152e5   readable  6 of 6     2 fragments or 2 nodes  ######",
+    ])
+  })
+}

@@ -1,3 +1,4 @@
+import ./disks { count_on, is_whole, rank }
 import ./samples { small }
 
 fn uploading(revision: u32, name: Str, stop_after: u32? = none) -> Step {
@@ -133,6 +134,53 @@ test "while the homes are up and no message is lost, no upload makes a read fail
 
   world.finish_jobs()
   expect world.take_events().count(((_, event)) => event is :read(_, _)) == 10
+}
+
+// Takes the steps, and expects at each tick that no running node has kept a version for 200 ticks
+// after a newer one was whole.
+fn check_discards_are_prompt(take world: Simulation, steps: [Step]) {
+  var first_whole = Map<Version, Tick>()
+  for step in steps + List.filled(300, Step.wait(1)) {
+    world.apply(step)
+    for newer in world.uploaded {
+      if is_whole(world, newer) and not first_whole.has(newer) {
+        first_whole[newer] = world.cluster.now
+      }
+
+      if first_whole.get(newer) is some(moment) and world.cluster.now == moment + 200 {
+        for older in world.uploaded.keys().filter(version => rank(version) < rank(newer)) {
+          expect count_on(world, world.cluster.running(), older) == 0
+        }
+      }
+    }
+  }
+
+  expect first_whole.any((version, _) => version.revision > 1)
+}
+
+// Uploads come at a steady pace, so that one which could upset a survey would upset them all.
+test "while the homes are up and no message is lost, a discard takes under 200 ticks" (seed: u64) {
+  var rng = random.new(seed)
+  layout = Layout { needed: rng.between(1, 3), parity: rng.below(3), substitutes: rng.below(3) }
+  var world = Simulation(layout, seed)
+  absent = layout.nodes().filter(_ => rng.chance(0.5))
+  opening: List<Step> = [:crash(absent.map(id => Address.node(id))), uploading(1, "troll"), :settle]
+  for step in opening + [:set_faults(Faults { duplicates: rng.below(101) })] { world.apply(step) }
+  for id in absent.filter(id => layout.is_home(id) or rng.chance(0.5)) {
+    world.wait(rng.below(20))
+    world.apply(:restart([id]))
+  }
+
+  pace = if rng.chance(0.5) { survey_ticks } else { rng.between(5, 60) }
+  is_repeated = rng.chance(0.5)
+  sent = u32(rng.between(layout.needed, layout.fragment_count()))
+  var steps = List<Step>()
+  for at in 0..300 / pace {
+    steps.push(uploading(if is_repeated { 2 } else { u32(2 + at) }, "troll", sent))
+    steps += List.filled(pace, Step.wait(1))
+  }
+
+  check_discards_are_prompt(world, steps)
 }
 
 test "settling waits for fragments that are still on their way" {

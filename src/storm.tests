@@ -1,6 +1,6 @@
 // Watches the real disks at every tick of a storm. The watcher is written from the spec, and uses
 // none of the nodes' own ways of counting or comparing.
-import ./disks { rank }
+import ./disks { is_whole, rank }
 import ./erasure { Payload }
 import ./margins
 import ./node { Repair }
@@ -59,11 +59,6 @@ fn Watcher.was_just_at_home(self, version: Version, index: Int) -> Bool {
     and @world.cluster.now - seen <= evidence_ticks
 }
 
-fn Watcher.is_whole(self, version: Version) -> Bool {
-  @layout.indexes()
-    .all(index => @world.cluster.nodes[index].disk.has(FragmentId { version, index }))
-}
-
 fn Watcher.was_just_whole(self, version: Version) -> Bool {
   @last_whole.get(version) is some(seen) and @world.cluster.now - seen <= evidence_ticks
 }
@@ -90,7 +85,7 @@ fn Watcher.wait(edit self, ticks: Int) {
     }
 
     for version in @world.uploaded {
-      if @is_whole(version) { @last_whole[version] = @world.cluster.now }
+      if is_whole(@world, version) { @last_whole[version] = @world.cluster.now }
     }
 
     if later != earlier { @check_change(earlier, later) }
