@@ -95,3 +95,28 @@ test "a substitute that's down doesn't hold up a discard, and a wipe only delays
     ])
   })
 }
+
+test "a fault on a station that nothing uses is refused" with scenarios {
+  (commands, line, name) = each(
+    ("upload alps 1 kiruna; settle; crash node3; read alps", 3, "node3"),
+    ("partition 0 kirunna; upload alps 1 kiruna; wait 400", 1, "kirunna"),
+    ("upload alps 1 kiruna; settle; partition desk; read alps troll", 3, "desk"),
+  )
+  stderr = "fragments: line {line}: '{name}' isn't a station that an upload or a read uses\n"
+  with_tool(() => {
+    expect run_command("run -", input: commands.replace("; ", "\n"))
+      == CommandResult { exit_code: 2, stderr }
+  })
+}
+
+test "a fault may name a station before it's used" with scenarios {
+  faults = "crash kiruna; partition desk troll"
+  with_tool(() => {
+    expect run_quietly("{faults}; upload alps 1 kiruna; read alps; read alps troll; wait 300; heal")
+      == printing([
+        "At tick 300",
+        "VERSION               STATE     FRAGMENTS  CAN LOSE                HOMES   PARKED",
+        "alps/1/kiruna/2a45d9  readable  6 of 6     2 fragments or 2 nodes  ######",
+      ])
+  })
+}
