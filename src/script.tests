@@ -41,3 +41,30 @@ test complaint {
   "network loss=101"           => "1: loss has to be from 0 to 100"
   "wait 4294967296"            => "1: '4294967296' isn't a number from 0 to 4294967295"
 }
+
+// `alps` is also the scene's name, which doesn't make it a station's.
+type Name = desk | troll | node3 | alps
+type Line = upload(Name) | read(Name?) | crash(Name, Name) | partition(Name) | comment(Name)
+
+test "a script is refused just if a fault names a station that nothing uses" (lines: List<Line>) {
+  var text = "", unknown = List<Text>()
+  for at, line in lines {
+    (words, named): (Text, List<Name>) = match line {
+      :upload(name) => ("upload alps 1 {name}", [])
+      :read(some(name)) => ("read alps {name}", [])
+      :read(none) => ("read alps", [])
+      :crash(first, second) => ("crash {first} 0 {second}", [first, second])
+      :partition(name) => ("partition 1 {name}", [name])
+      :comment(name) => ("# read alps {name}", [])
+    }
+
+    text += "{words}\n"
+    for name in named {
+      if lines.has(:upload(name)) or lines.has(:read(name)) { continue }
+      if name == :desk and lines.has(:read(none)) { continue }
+      unknown.push("{at + 1}: '{name}' isn't a station that an upload or a read uses")
+    }
+  }
+
+  expect complaint(text) == (unknown.first() else "accepted")
+}
