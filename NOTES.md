@@ -1,7 +1,7 @@
 # Notes
 
 ## Open questions
-- **Should a script's unknown station be a mistake?** Any name is a station, so `crash node3` or a misspelled `partition kirunna` is accepted, and does nothing. The alternative is to refuse a name that no upload or read uses.
+None.
 
 ## Rules that must always hold
 1. A read gives me exactly the bytes of one uploaded version, never a mixture of two.
@@ -32,3 +32,5 @@
 - Disks and messages can be lost, but are never corrupted, and a fragment is written whole or not at all.
 - A version has at most 256 fragments, which is all that the parity code can tell apart. A cluster has at most 16 substitutes, since the report tries every subset of them.
 - A script's numbers go up to 4,294,967,295. A name is an ASCII letter, and then letters, digits, `-`, `_` or `.`. Every fragment is kept in memory.
+- Unknown stations are looked for once the whole script has been read, so any other mistake is reported first.
+- A storm leaves out of its crashes and partitions any station that it never uses. A partition with nobody left in it becomes `heal`.

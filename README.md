@@ -62,6 +62,8 @@ Each line is a command, and `#` starts a comment. Time passes only in `wait` and
 | `settle` | Waits until the nodes have done all that they can, or gives up after 10,000 ticks. |
 | `report` | Prints the report. |
 
+A station that's named in `crash` or `partition` has to be one that an upload or a read uses somewhere in the script, earlier or later. Any other name is a mistake. Nodes go by number, so it's `crash 3`, and not `crash node3`.
+
 ## What's proved, checked and tested
 
 **Proved**

@@ -15,8 +15,9 @@ test "the example script prints its transcript" with scenarios {
 }
 
 test "a storm's printed script replays it exactly" with scenarios {
+  options =
+    each("storm --seed 7 --incidents 15 --data 3 --parity 1", "storm --seed 0 --incidents 5")
   with_tool(() => {
-    options = "storm --seed 7 --incidents 15 --data 3 --parity 1"
     direct = run_command(options)
     expect direct.exit_code == 0 and direct.stdout.contains("  settled")
     expect run_command("run -", input: run_command("{options} --print-script").stdout) == direct

@@ -1,7 +1,7 @@
 // Reads and writes the scripts that drive a simulation. README.md has the commands.
 import ./layout { Layout, NodeId, max_fragments, max_substitutes }
 import ./network { Address, Faults }
-import ./simulation { NewUpload, Step }
+import ./simulation { NewUpload, Step, stations_used }
 
 const default_size = 1000
 const default_reader = "desk"
@@ -13,6 +13,7 @@ data Mistake { message: Text }
 
 pub fn parse(text: Str) -> Script {
   var script = Script {}, is_first = true
+  var line_numbers = List<Int>()  // One for each step.
   for at, line in text.lines() {
     words = line.cut('#').0.words().list()
     command = words.first() else continue
@@ -20,10 +21,26 @@ pub fn parse(text: Str) -> Script {
       fail Invalid { line_number: at + 1, message: e.message }
     }
 
+    line_numbers.grow_to(script.steps.size, at + 1)
     is_first = false
   }
 
+  refuse_unknown_stations(script.steps, line_numbers)
   script
+}
+
+// A fault on a station that nothing uses would do nothing, and the drill would seem to pass.
+fn refuse_unknown_stations(steps: [Step], line_numbers: [Int]) {
+  used = stations_used(steps)
+  for at, step in steps {
+    :crash(addresses) | :partition(addresses) = step else continue
+    for address in addresses {
+      if address is :station(name) and not used.has(name) {
+        message = "'{name}' isn't a station that an upload or a read uses"
+        fail Invalid { line_number: line_numbers[at], message }
+      }
+    }
+  }
 }
 
 fn Script.add(edit self, command: Str, words: [Str], is_first: Bool) {

@@ -14,7 +14,7 @@ test "a script reads back as it was written" (layout: Layout, seed: u32) {
   script = Script {
     layout,
     seed,
-    steps: storm.incidents(layout, seed, 30) + storm.recovery(layout),
+    steps: storm.incidents(layout, seed, each(5, 30)) + storm.recovery(layout),
   }
 
   expect parse(script.text()) == script

@@ -29,6 +29,17 @@ pub type Step =
   | settle
   | report
 
+// The stations that upload or read in these steps.
+pub fn stations_used(steps: [Step]) -> Set<Text> {
+  var used = Set<Text>()
+  for step in steps {
+    if step is :upload(new) { used.add(new.station) }
+    if step is :read(_, name) { used.add(name) }
+  }
+
+  used
+}
+
 pub type Event =
   | uploaded(Receipt)
   | read(station: Text, version: Version)

@@ -2,7 +2,7 @@
 import random
 import ./layout { Layout, NodeId }
 import ./network { Address, Faults }
-import ./simulation { NewUpload, Step }
+import ./simulation { NewUpload, Step, stations_used }
 
 pub const scenes: List<Text> = ["alps", "nile"]
 const stations: List<Text> = ["awarua", "kiruna", "troll"]
@@ -18,7 +18,16 @@ pub fn incidents(layout: Layout, seed: u64, count: u32) -> List<Step> {
     if storm.rng.chance(0.7) { steps.push(:wait(u32(storm.rng.between(1, 60)))) }
   }
 
-  steps
+  used = stations_used(steps).union(stations_used(recovery(layout)))
+  steps.filter_map(step => without_unused_stations(step, used))
+}
+
+// A short storm may never use a station, and its script then mustn't name that one in a fault.
+fn without_unused_stations(step: Step, used: Set<Text>) -> Step? {
+  :crash(named) | :partition(named) = step else return step
+  known = named.filter(address => if address is :station(name) { used.has(name) } else { true })
+  if step is :partition(_) { return :partition(known) }
+  if known.is_empty() { none } else { :crash(known) }
 }
 
 // Ends every fault, lets the nodes converge, and reads each scene.
