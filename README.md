@@ -67,13 +67,13 @@ A station that's named in `crash` or `partition` has to be one that an upload or
 ## What's proved, checked and tested
 
 **Proved**
-- **Nothing goes too soon.** Whatever crashes, and however messages are lost, repeated or delayed, a fragment leaves a disk in only three ways: the disk is wiped, every fragment of a newer version of that scene has reached its home, or the copy was parked and the fragment has reached its home. "Has reached" allows for a disk that was wiped afterward, so the newer version's fragments needn't all have been there at once. That the evidence is at most 40 ticks old is only tested.
+- **Nothing goes too soon.** Whatever crashes, and however messages are lost, repeated or delayed, a fragment leaves a disk in only three ways: the disk is wiped, every fragment of a newer version of that scene was on its own home's disk at one moment, or the copy was parked and the fragment has reached its home. That holds however often disks are wiped and filled again, though a home may have been wiped since. That the evidence is at most 40 ticks old is only tested.
 - **Nothing is left undone.** As its survey ends, a node drops all that the survey lets it, sends home whatever else is parked on it, and starts each rebuild that's due. That surveys keep coming and ending, and that a rebuild then finishes, is only tested.
 - **The newest is picked.** A read or a rebuild takes the newest version that its survey found enough of, and a read always picks one if there is one. The survey may have missed nodes, and fetching the version is only tested.
 - **A read gives a version of the scene that was asked for.**
 - **Bytes stay with their name.** A node keeps exactly the fragment that it acknowledges, gives exactly that back or sends it home, and writes nothing else but its own rebuilt fragments. A fragment is made only by encoding its version's own bytes, or from other fragments of that version, and the compiler lets nothing change it after that. That a rebuild's arithmetic gives the original bytes is only tested.
 - **Versions aren't mixed, and copies count once.** The fragments that a read or a rebuild collects all belong to one version, and no two are copies of each other. The count of a version's fragments counts each once, however many nodes hold it.
-- **The fragments behind a margin last.** Each one that's counted stays with its holder or its home, until a disk that has it is wiped, or all of a newer version has reached its homes. The fragments that a version can lose are never more than it has to spare of those. That enough of the newer version is left is only tested.
+- **The fragments behind a margin last.** Each one that's counted stays with its holder or its home, until a disk that has it is wiped, or all of a newer version has been on its homes at one moment. The fragments that a version can lose are never more than it has to spare of those. That enough of the newer version is left is only tested.
 - **A crash keeps a node's disk, and a wipe empties it.** Both make it forget its survey and its rebuilds.
 - **Uploads have one winner.** Of two versions of a scene, one is newer, and never in a circle.
 
@@ -87,6 +87,7 @@ These are about calls that return. None says that the program can't stop with a 
 - That the printed report is true. Tests read it during storms, and after faults at every tick of a release or a discard. They then wipe or crash as many nodes as it allows, and look for the version or a newer one on the disks. Another checks that a margin is no lower than the disks warrant, once the nodes' answers are up to date.
 - The number of nodes that a version can lose, against trying every set of nodes in small layouts, and that one more copy never lowers it.
 - That a read or a rebuild finishes once it has been sent enough, over any number of surveys, and that uploads can't make a read fail while the homes are up and no message is lost or late.
+- That a discard comes within 200 ticks of a newer version being whole, while the homes are up and no message is lost or late, even if uploads keep coming, and that a wipe only delays it.
 - That an upload counts only fragments that were on a disk while it ran.
 - That nothing happens after a `settle`, if no message is lost or late.
-- Scripts, and the rest of uploads and of the report.
+- Scripts, including the refusal of unknown stations, and the rest of uploads and of the report.

@@ -40,6 +40,12 @@ pub fn Census.add_answer(edit self, node: NodeId, held: [Holding]) {
     }
   }
 
+  claim every id: FragmentId {
+    if @began_at_home(id) {
+      (old self).began_at_home(id) or (id.index == node and messages.vouches_for(held, id))
+    }
+  }
+
   for holding in held {
     edit holders = @holders.get_or_insert(holding.id, Holders {})
     holders.nodes.push_unique(node)

@@ -18,7 +18,7 @@ pub type Cluster {
   // The fragments that have really been on their homes' disks. Only `note_disk` adds to it.
   reached_home: ProofOnly<SpecSet<FragmentId>> = proof_only(SpecSet()),
 
-  // For each past tick, the nodes as they were when it ended. Only `tick` adds to it.
+  // For each past tick, the nodes as they were when it ended.
   history: ProofOnly<List<List<Node>>> = proof_only([]),
 }
   claim every at, member in @nodes { member.id == at and member.layout == @layout }
@@ -31,6 +31,14 @@ pub type Cluster {
     every id: FragmentId {
       if member.has_confirmed(id) { @reached_home.has(id) }
     }
+  }
+
+  // Nor does a disk, a message or a survey say that it was there at a time when it wasn't.
+  claim @history.size == @now
+  claim every method except [tick] { identical(@history, old @history) }
+  claim every member in @nodes { has_true_times(member, @history, @now) }
+  claim every message: Message {
+    if @network.carries(message) { gives_true_times(message, @history, @now) }
   }
 
   // So whatever crashes, and whatever the network does, no fragment leaves a disk too soon.
@@ -46,6 +54,28 @@ spec fn is_truthful(message: Message, reached_home: SpecSet<FragmentId>) -> Bool
     }
   } else {
     true
+  }
+}
+
+spec fn has_true_times(member: Node, history: [List<Node>], now: Tick) -> Bool {
+  has_true_disk = every id, kept in member.disk {
+    every moment in kept.since..now { id.index != member.id or was_at_home(history, moment, id) }
+  }
+
+  has_true_disk and member.survey_start() <= now and every id: FragmentId {
+    if member.has_confirmed_from_start(id) { was_at_home(history, member.survey_start() - 1, id) }
+  }
+}
+
+spec fn gives_true_times(message: Message, history: [List<Node>], now: Tick) -> Bool {
+  match message {
+    :call(:node(_), call) => call.is_possible_at(now)
+    :reply(sender, :node(_), :holdings(survey, _, held)) => every id: FragmentId {
+      if id.index == sender and messages.vouches_for(held, id) and now - survey <= survey_ticks {
+        was_at_home(history, survey - 1, id)
+      }
+    }
+    else => true
   }
 }
 
@@ -156,10 +186,14 @@ pub fn Cluster.wipe(edit self, wiped: NodeId) {
 }
 
 pub fn Cluster.send(edit self, sender: Address, take calls: List<Call>) {
+  proved require sender is :station(_) or every call in calls { call.is_possible_at(@now) }
+
   for call in take calls { @network.send(:call(sender, call), @now) }
 }
 
 pub fn Cluster.tick(edit self) -> Activity {
+  claim identical(@history, old @history + [old @nodes])
+
   @history = proof_only(@history + [@nodes])
   @now += 1
   var activity = Activity {}
@@ -189,7 +223,7 @@ fn Cluster.tick_node(edit self, id: NodeId, edit activity: Activity) {
 }
 
 fn Cluster.deliver(edit self, message: Message, edit activity: Activity) {
-  proved require is_truthful(message, @reached_home)
+  proved require is_truthful(message, @reached_home) and gives_true_times(message, @history, @now)
   claim every holder: NodeId {
     every survey: Tick {
       if @is_open(holder, survey) { (old self).is_open(holder, survey) }

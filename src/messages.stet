@@ -31,6 +31,10 @@ pub spec fn includes(held: [Holding], id: FragmentId) -> Bool {
   any holding in held { holding.id == id }
 }
 
+pub spec fn vouches_for(held: [Holding], id: FragmentId) -> Bool {
+  any holding in held { holding.id == id and not holding.is_recent }
+}
+
 // Returns none for a list of all scenes.
 pub fn Reply.scene(self) -> Text? {
   match self {
@@ -41,6 +45,11 @@ pub fn Reply.scene(self) -> Text? {
 }
 
 pub data Call { to: NodeId, request: Request }
+
+// The call doesn't name a survey that has yet to begin.
+pub spec fn Call.is_possible_at(self, now: Tick) -> Bool {
+  if @request is :list_holdings(survey, _) { survey <= now } else { true }
+}
 
 // Says whether work that began at `started` should send its unanswered requests now.
 pub fn is_time_to_send(started: Tick, now: Tick) -> Bool { (now - started) % retry_ticks == 0 }

@@ -44,14 +44,26 @@ spec fn Node.can_rebuild(self, fragment: Fragment) -> Bool {
     and rebuild.assembly.rebuild(fragment.id.index) == fragment
 }
 
+// What was already on the disk has kept its age, and anything else dates from now.
+spec fn Node.has_true_ages(self, earlier: Node, now: Tick) -> Bool {
+  every id, kept in @disk { kept.since == (earlier.disk.get(id)?.since else now) }
+}
+
 // The fragment's home has told the current survey that it holds the fragment.
 pub spec fn Node.has_confirmed(self, id: FragmentId) -> Bool {
   @survey is some(current) and current.census.holds(id.index, id)
 }
 
+// It has also said that it held the fragment when that survey began.
+pub spec fn Node.has_confirmed_from_start(self, id: FragmentId) -> Bool {
+  @survey is some(current) and current.census.began_at_home(id)
+}
+
+pub spec fn Node.survey_start(self) -> Tick { @survey?.started else 0 }
+
 pub spec fn Node.has_confirmed_all(self, version: Version) -> Bool {
-  @survey is some(current) and every index in 0..@layout.needed + @layout.parity {
-    current.census.began_at_home(FragmentId { version, index })
+  every index in 0..@layout.needed + @layout.parity {
+    @has_confirmed_from_start(FragmentId { version, index })
   }
 }
 
@@ -91,6 +103,10 @@ pub type Repair =
   | rebuilt(id: FragmentId)
 
 pub data Output { calls: List<Call> = [], repairs: List<Repair> = [] }
+
+pub spec fn Output.is_possible_at(self, now: Tick) -> Bool {
+  every call in @calls { call.is_possible_at(now) }
+}
 
 pub fn Node.new(layout: Layout, id: NodeId) -> Node { Node { id, layout } }
 
@@ -170,6 +186,15 @@ pub fn Node.answer(edit self, request: Request, now: Tick) -> Reply? {
       }
   }
 
+  // A fragment is recent until it has been on the disk for longer than a survey lasts.
+  claim @has_true_ages(old self, now)
+  claim if result is some(:holdings(_, _, held)) {
+    request is :list_holdings(_, _) and every holding in held {
+      @disk.get(holding.id) is some(kept)
+        and holding.is_recent == (now - kept.since <= survey_ticks)
+    }
+  }
+
   match request {
     :list_holdings(survey, scene) => :holdings(survey, scene, @holdings_of(scene, now))
     :fetch(id) => :fetched((try @disk.get(id)).fragment)
@@ -188,6 +213,15 @@ fn write(edit disk: Map<FragmentId, OnDisk>, fragment: Fragment, now: Tick) {
 }
 
 fn Node.holdings_of(self, scene: Text?, now: Tick) -> List<Holding> {
+  claim every id: FragmentId {
+    messages.includes(result, id)
+      == (@disk.has(id) and (scene is none or scene == id.version.scene))
+  }
+
+  claim every holding in result {
+    @disk.get(holding.id) is some(kept) and holding.is_recent == (now - kept.since <= survey_ticks)
+  }
+
   name = scene else return @disk.map((_, kept) => kept.holding(now))
   @disk.filter_map((id, kept) => if id.version.scene == name {
     some(kept.holding(now))
@@ -206,6 +240,17 @@ pub fn Node.receive(edit self, sender: NodeId, reply: Reply, now: Tick) {
   claim every id: FragmentId {
     if @has_confirmed(id) {
       (old self).has_confirmed(id) or (id.index == sender and reply.lists(id))
+    }
+  }
+
+  claim @survey_start() == (old self).survey_start()
+  claim every id: FragmentId {
+    if @has_confirmed_from_start(id) and not (old self).has_confirmed_from_start(id) {
+      reply is :holdings(started, _, held)
+        and started == @survey_start()
+        and now - started <= survey_ticks
+        and id.index == sender
+        and messages.vouches_for(held, id)
     }
   }
 
@@ -236,6 +281,18 @@ pub fn Node.tick(edit self, now: Tick) -> Output {
     if (old self).has_closed(started, now) { @has_closed(started, now) }
   }
 
+  claim @has_true_ages(old self, now)
+  claim if (old self).survey_start() <= now {
+    @survey_start() <= now and result.is_possible_at(now)
+  }
+
+  claim every id: FragmentId {
+    if @has_confirmed_from_start(id) {
+      ((old self).has_confirmed_from_start(id) and @survey_start() == (old self).survey_start())
+        or (id.index == @id and @disk.get(id) is some(kept) and kept.since < @survey_start())
+    }
+  }
+
   var output = Output {}
   @continue_rebuilds(now, edit output)
   @finish_survey(now, edit output)
@@ -251,7 +308,12 @@ fn Node.continue_rebuilds(edit self, now: Tick, edit output: Output) {
     }
   }
 
+  claim @has_true_ages(old self, now)
+  claim if (old output).is_possible_at(now) { output.is_possible_at(now) }
+
   for _, rebuild in @rebuilds {
+    invariant @has_true_ages(old self, now) and every id, _ in old @disk { @disk.has(id) }
+
     output.calls += rebuild.calls(now)
     if rebuild.assembly.rebuild(Index(@id)) is some(fragment) {
       write(edit @disk, fragment, now)
@@ -267,6 +329,10 @@ fn Node.finish_survey(edit self, now: Tick, edit output: Output) {
   claim if old @survey is some(ended) and ended.is_over(now) {
     @has_tidied(old self, output.calls) and @rebuilds_newest(ended.census)
   }
+
+  claim every id, kept in @disk { (old @disk).get(id) == kept }
+  claim @survey is none or identical(@survey, old @survey)
+  claim if (old output).is_possible_at(now) { output.is_possible_at(now) }
 
   finished = @survey else return
   if not finished.is_over(now) { return }
@@ -313,6 +379,22 @@ fn Node.finish_survey(edit self, now: Tick, edit output: Output) {
 }
 
 fn Node.continue_survey(edit self, now: Tick, edit output: Output) {
+  claim if old @survey is not none {
+    identical(@survey, old @survey)
+  } else if @survey is some(begun) {
+    begun.started == now and every id: FragmentId {
+      if @has_confirmed(id) {
+        id.index == @id
+          and @disk.get(id) is some(kept)
+          and if @has_confirmed_from_start(id) { kept.since < now }
+      }
+    }
+  }
+
+  claim if (old output).is_possible_at(now) and @survey_start() <= now {
+    output.is_possible_at(now)
+  }
+
   if @survey is none and now >= @next_survey {
     var fresh = Survey(@layout, now)
 
