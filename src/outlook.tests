@@ -32,3 +32,11 @@ test "a report is true whenever homes fail, as a newer version replaces a parked
   fault = each("wipe 0", "wipe 0 1", "crash 0 1", "partition 0 1")
   check_at_each_tick("crash 0 1 2 6; upload a 1 s; settle; wait 5; {restart}; upload a 2 s", fault)
 }
+
+// The substitutes are cut off until the newer version counts, so the older one never goes home.
+test "a report is true whenever homes fail, as a version that's only parked is discarded" {
+  outage = "crash 0 1 2 6; upload a 1 s; settle; partition 3 4 5"
+  restart = each("restart 0 1 2", "restart 0 1 2 6")
+  fault = each("wipe 0", "wipe 0 1", "crash 0 1", "partition 0 1")
+  check_at_each_tick("{outage}; {restart}; upload a 2 s; wait 50; heal", fault)
+}
