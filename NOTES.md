@@ -11,6 +11,10 @@ None.
 5. Once the faults stop, the newest recoverable version ends up whole on its home nodes, with nothing older and nothing parked. One that the report calls `at risk` may be lost first, to answers from before the last wipe.
 6. If the report says that a version survives N losses, it survives any N. A version survives if a newer one replaces it.
 7. While every home is up and within reach, and no message is lost or late, each running node within reach discards the older versions within 200 ticks of rule 2's moment. A wipe delays a discard, and never prevents it for good.
+8. A stand-in has exactly the bytes of that uploaded fragment, and is made only for a home that its maker asked in vain for `stand-in-after` ticks on end.
+9. With `stand-in-after=N`, while no message is lost or late, and no more homes are out of reach than substitutes are within it, each scene's newest readable version can lose `parity` nodes again within N + 200 ticks of the last fault, restart or upload's end.
+
+Rules 1 to 7 hold with stand-ins too, which are parked fragments like any other.
 
 ## Other rules
 - A parked fragment doesn't count toward "fully stored". So while one home is down, no older version is discarded, and disks fill.
@@ -29,6 +33,10 @@ None.
 - In a partition, a version's counts are for the side that its state names, or else for the side that has more of it.
 - A read or a rebuild that stalls keeps what it has fetched, and uses it if it picks the same version again.
 - A home rebuilds only the newest version of a scene that its survey found enough of. While messages are lost or late, that may be an older one, even after a `settle`. Parked fragments of any version that's still kept are sent home.
+- A home's count starts with the first survey that it doesn't answer. Any reply from it ends the count, even one that's too late for its survey, and the next survey starts a new one.
+- A stand-in is dropped unwritten, and isn't counted, if its home answers while the fragments for it are being fetched.
+- A substitute that has enough fragments on its own disk makes a stand-in from them, even while every message is lost.
+- `settle` expects stand-ins for homes that are down or cut off, and for every home under `loss=100`. If one is more than 10,000 ticks away, it gives up.
 - Disks and messages can be lost, but are never corrupted, and a fragment is written whole or not at all.
 - A version has at most 256 fragments, which is all that the parity code can tell apart. A cluster has at most 16 substitutes, since the report tries every subset of them.
 - A script's numbers go up to 4,294,967,295. A name is an ASCII letter, and then letters, digits, `-`, `_` or `.`. Every fragment is kept in memory.
