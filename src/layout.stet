@@ -14,8 +14,17 @@ pub type DataCount = Int where 1 <= it <= max_fragments
 pub type ParityCount = Int where 0 <= it < max_fragments
 pub type SubstituteCount = Int where 0 <= it <= max_substitutes
 
-pub data Layout { needed: DataCount = 4, parity: ParityCount = 2, substitutes: SubstituteCount = 2 }
-  where needed + parity <= max_fragments
+// It takes one survey to ask a home in vain.
+pub const min_stand_in_delay = 40
+pub const max_stand_in_delay = 4_294_967_295
+pub type StandInDelay = Int where min_stand_in_delay <= it <= max_stand_in_delay
+
+pub data Layout {
+  needed: DataCount = 4,
+  parity: ParityCount = 2,
+  substitutes: SubstituteCount = 2,
+  stand_in_after: StandInDelay? = none,  // How long a home is silent before it counts as missing.
+} where needed + parity <= max_fragments
 
 // How many fragments each version has, which is also the number of homes.
 pub fn Layout.fragment_count(self) -> Int { @needed + @parity }
@@ -31,3 +40,7 @@ pub fn Layout.indexes(self) -> List<Index> {
 pub fn Layout.nodes(self) -> List<NodeId> { List.filled_by(@node_count(), at => NodeId(at)) }
 
 pub fn Layout.is_home(self, node: NodeId) -> Bool { node < @fragment_count() }
+
+pub fn Layout.can_stand_in(self, node: NodeId) -> Bool {
+  @stand_in_after is not none and not @is_home(node)
+}

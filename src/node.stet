@@ -5,10 +5,15 @@ import ./chores
 import ./layout { Index, Layout, NodeId }
 import ./messages { Call, Holding, Reply, Request, Tick }
 import ./retrieval { Retrieval, Stalled }
+import ./silences { Silences }
+import ./stand_ins
 import ./survey { Survey, survey_ticks }
 import ./versions { Fragment, FragmentId, Version }
 
 pub data OnDisk { fragment: Fragment, since: Tick }
+
+// One retrieval gives a home its own fragment of a version, or a substitute all of its stand-ins.
+data Rebuild { retrieval: Retrieval, indexes: List<Index> }
 
 pub type Node {
   pub readonly id: NodeId,
@@ -18,11 +23,12 @@ pub type Node {
   // A crash loses the rest.
   survey: Survey? = none,
   next_survey: Tick = 0,
-  rebuilds: Map<Version, Retrieval> = Map(),
+  rebuilds: Map<Version, Rebuild> = Map(),
   stalled: Stalled = Stalled(),
+  silences: Silences = Silences(),
 }
   claim if @survey is some(current) { current.census.layout == @layout and current.scene is none }
-  claim every version, rebuild in @rebuilds { rebuild.assembly.version == version }
+  claim every version, rebuild in @rebuilds { rebuild.retrieval.assembly.version == version }
   claim every method { @id == old @id and @layout == old @layout }
 
   // A fragment is kept under its own name, and only a store or a rebuild writes one.
@@ -39,9 +45,9 @@ pub type Node {
   }
 
 spec fn Node.can_rebuild(self, fragment: Fragment) -> Bool {
-  fragment.id.index == @id
-    and @rebuilds.get(fragment.id.version) is some(rebuild)
-    and rebuild.assembly.rebuild(fragment.id.index) == fragment
+  @rebuilds.get(fragment.id.version) is some(rebuild)
+    and rebuild.indexes.has(fragment.id.index)
+    and rebuild.retrieval.assembly.rebuild(fragment.id.index) == fragment
 }
 
 // What was already on the disk has kept its age, and anything else dates from now.
@@ -101,6 +107,7 @@ pub type Repair =
   | discarded(id: FragmentId, newer: Version)
   | returned(id: FragmentId)
   | rebuilt(id: FragmentId)
+  | stood_in(id: FragmentId)
 
 pub data Output { calls: List<Call> = [], repairs: List<Repair> = [] }
 
@@ -128,7 +135,7 @@ pub fn Node.has_closed(self, started: Tick, now: Tick) -> Bool {
 pub fn Node.is_idle(self) -> Bool { @survey is none and @rebuilds.is_empty() }
 
 spec fn Node.remembers_nothing(self) -> Bool {
-  @survey is none and @rebuilds.is_empty() and @stalled.is_empty()
+  @survey is none and @rebuilds.is_empty() and @stalled.is_empty() and @silences.since.is_empty()
 }
 
 pub fn Node.crash(edit self) {
@@ -138,6 +145,7 @@ pub fn Node.crash(edit self) {
   @next_survey = 0
   @rebuilds.clear()
   @stalled = Stalled()
+  @silences = Silences()
 }
 
 pub fn Node.lose_disk(edit self) {
@@ -254,13 +262,14 @@ pub fn Node.receive(edit self, sender: NodeId, reply: Reply, now: Tick) {
     }
   }
 
+  @silences.hear_from(sender)
   match reply {
     :holdings(started, scene, held) => if edit @survey is some(current) {
       // Any later, and a fragment that isn't recent might still be newer than the survey.
       if now - started <= survey_ticks { current.record(sender, started, scene, held) }
     }
     :fetched(fragment) => if edit @rebuilds.get(fragment.id.version) is some(rebuild) {
-      rebuild.assembly.add(fragment)
+      rebuild.retrieval.assembly.add(fragment)
     }
     :stored(_, _) => {}  // A parked copy is released by the next survey that finds it at home.
   }
@@ -303,7 +312,7 @@ pub fn Node.tick(edit self, now: Tick) -> Output {
 fn Node.continue_rebuilds(edit self, now: Tick, edit output: Output) {
   // A rebuild that has enough fragments is written.
   claim every version, rebuild in old @rebuilds {
-    if rebuild.assembly.is_complete() {
+    if rebuild.retrieval.assembly.is_complete() {
       any id, _ in @disk { id.version == version and id.index == @id }
     }
   }
@@ -311,17 +320,25 @@ fn Node.continue_rebuilds(edit self, now: Tick, edit output: Output) {
   claim @has_true_ages(old self, now)
   claim if (old output).is_possible_at(now) { output.is_possible_at(now) }
 
-  for _, rebuild in @rebuilds {
+  for version, rebuild in @rebuilds {
     invariant @has_true_ages(old self, now) and every id, _ in old @disk { @disk.has(id) }
 
-    output.calls += rebuild.calls(now)
-    if rebuild.assembly.rebuild(Index(@id)) is some(fragment) {
+    output.calls += rebuild.retrieval.calls(now)
+    for index in rebuild.indexes {
+      id = FragmentId { version, index }
+      if index != @id and not @needs_stand_in(id, now) { continue }
+      fragment = rebuild.retrieval.assembly.rebuild(index) else continue
       write(edit @disk, fragment, now)
-      output.repairs.push(:rebuilt(fragment.id))
+      output.repairs.push(if index == @id { :rebuilt(id) } else { :stood_in(id) })
     }
   }
 
-  @rebuilds.retain((_, rebuild) => not rebuild.assembly.is_complete())
+  @rebuilds.retain((_, rebuild) => not rebuild.retrieval.assembly.is_complete())
+}
+
+// While a stand-in is being fetched, its home may answer, or an upload may park the fragment here.
+fn Node.needs_stand_in(self, id: FragmentId, now: Tick) -> Bool {
+  @silences.is_missing(@layout, id.index, now) and not @disk.has(id)
 }
 
 // Acts as soon as the survey is over, so that its evidence is as fresh as it can be.
@@ -334,11 +351,11 @@ fn Node.finish_survey(edit self, now: Tick, edit output: Output) {
   claim @survey is none or identical(@survey, old @survey)
   claim if (old output).is_possible_at(now) { output.is_possible_at(now) }
 
-  finished = @survey else return
-  if not finished.is_over(now) { return }
+  if @survey is some(current) and not current.is_over(now) { return }
+  finished = @survey.take() else return
 
   // Any rebuild that's still needed is resumed, from the holders that were just found.
-  for _, rebuild in @rebuilds { @stalled.keep(rebuild) }
+  for _, rebuild in @rebuilds { @stalled.keep(rebuild.retrieval) }
   @stalled.forget_unneeded(finished.census)
   @rebuilds.clear()
 
@@ -370,12 +387,31 @@ fn Node.finish_survey(edit self, now: Tick, edit output: Output) {
       }
       :send_home(id) =>
         output.calls.push(Call { to: id.index, request: :store(now, @disk[id].fragment) })
-      :rebuild(version) =>
-        @rebuilds[version] = Retrieval(finished.census, version, @stalled, now + 1)
+      :rebuild(version) => @begin_rebuild(finished.census, version, [Index(@id)], now)
     }
   }
 
-  @survey = none
+  if @layout.can_stand_in(@id) { @begin_stand_ins(finished, now) }
+}
+
+fn Node.begin_stand_ins(edit self, finished: Survey, now: Tick) {
+  missing = @silences.missing(@layout, now)
+  if missing.is_empty() { return }
+  due = stand_ins.due(@id, @disk.keys(), finished.census, missing, finished.substitutes())
+  for version, indexes in due { @begin_rebuild(finished.census, version, indexes, now) }
+}
+
+fn Node.begin_rebuild(edit self, census: Census, version: Version, indexes: [Index], now: Tick) {
+  var retrieval = Retrieval(census, version, @stalled, now + 1)
+
+  // What's parked here needn't cross a network that may lose it.
+  for index in @layout.indexes() {
+    if @disk.get(FragmentId { version, index }) is some(kept) {
+      retrieval.assembly.add(kept.fragment)
+    }
+  }
+
+  @rebuilds[version] = Rebuild { retrieval, indexes }
 }
 
 fn Node.continue_survey(edit self, now: Tick, edit output: Output) {
@@ -403,6 +439,7 @@ fn Node.continue_survey(edit self, now: Tick, edit output: Output) {
     fresh.record(@id, now, none, @holdings_of(none, now + 1))
     @survey = fresh
     @next_survey = now + survey_ticks
+    if @layout.can_stand_in(@id) { @silences.ask_homes(@layout, now) }
   }
 
   if @survey is some(current) { output.calls += current.calls(now) }

@@ -1,3 +1,4 @@
+import ./layout { StandInDelay }
 import ./samples { alps, alps_fragment, alps_holding, alps_id, small }
 
 // A node that holds fragment 0 of each revision, and began a survey at tick 0.
@@ -118,4 +119,73 @@ test "a substitute keeps a fragment that it has sent home until it's seen there"
   node.hear(0, 40, revision: 1)
   expect node.tick(80).repairs == [:returned(alps_id(1, 0))]
   expect node.disk.is_empty()
+}
+
+// Substitute 3, which began a survey at tick 0.
+fn substitute_waiting(delay: StandInDelay) -> Node {
+  var node = Node(Layout { ..small, stand_in_after: delay }, 3)
+  _ = node.tick(0)
+  node
+}
+
+// Runs the node through these ticks, while homes 1 and 2 give it at once what it asks for. Returns
+// its repairs.
+fn Node.run_without_home_0(edit self, first: Tick, last: Tick) -> List<(Tick, Repair)> {
+  var repairs = List<(Tick, Repair)>()
+  for now in first..=last {
+    if @survey?.started is some(started) {
+      for home in 1..3 {
+        @receive(home, :holdings(started, none, [alps_holding(1, home)]), now)
+      }
+    }
+
+    output = @tick(now)
+    for repair in output.repairs { repairs.push((now, repair)) }
+    for call in output.calls {
+      if call.request is :fetch(id) { @receive(call.to, :fetched(alps_fragment(1, id.index)), now) }
+    }
+  }
+
+  repairs
+}
+
+test "a stand-in is made once, after the first survey to end with its home missing" {
+  (delay, made_at) = each((40, 42), (41, 82), (80, 82), (200, 202))
+  var node = substitute_waiting(delay)
+  expect node.run_without_home_0(1, 400) == [(made_at, :stood_in(alps_id(1, 0)))]
+  expect node.disk[alps_id(1, 0)].fragment == alps_fragment(1, 0)
+}
+
+test "an answer starts a home's count again, even if it's late for its survey" {
+  var node = substitute_waiting(80)
+  expect node.run_without_home_0(1, 70) == []
+  node.receive(0, :holdings(each(0, 40), none, []), 70)
+  expect node.run_without_home_0(71, 400) == [(162, :stood_in(alps_id(1, 0)))]
+}
+
+test "a crash or a wipe starts a substitute's counts again" {
+  var node = substitute_waiting(80)
+  expect node.run_without_home_0(1, 70) == []
+  if each(true, false) { node.crash() } else { node.lose_disk() }
+  expect node.run_without_home_0(71, 400) == [(153, :stood_in(alps_id(1, 0)))]
+}
+
+test "no stand-in is made if its home answers, or it's parked, while it's being fetched" {
+  var node = substitute_waiting(40)
+  expect node.run_without_home_0(1, 41) == []
+  if each(true, false) {
+    node.receive(0, :holdings(40, none, []), 42)
+  } else {
+    _ = node.answer(:store(0, alps_fragment(1, 0)), 42)
+  }
+
+  expect node.run_without_home_0(42, 100) == []
+}
+
+test "a substitute that hears nothing makes a stand-in from its own disk" {
+  var node = substitute_waiting(40)
+  for index in 0..2 { _ = node.answer(:store(0, alps_fragment(1, index)), 1) }
+  for now in [40, 80] { expect node.tick(now).repairs == [] }
+  expect node.tick(81).repairs == [:stood_in(alps_id(1, 2))]
+  expect node.disk[alps_id(1, 2)].fragment == alps_fragment(1, 2)
 }

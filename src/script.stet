@@ -1,5 +1,8 @@
 // Reads and writes the scripts that drive a simulation. README.md has the commands.
-import ./layout { Layout, NodeId, max_fragments, max_substitutes }
+import ./layout {
+  Layout, NodeId, StandInDelay, max_fragments, max_stand_in_delay, max_substitutes,
+  min_stand_in_delay,
+}
 import ./network { Address, Faults }
 import ./simulation { NewUpload, Step, stations_used }
 
@@ -71,7 +74,15 @@ fn Arguments.layout(edit self) -> Layout {
     fail Mistake { message: "data and parity add up to more than {max_fragments}" }
   }
 
-  Layout { needed, parity, substitutes }
+  Layout { needed, parity, substitutes, stand_in_after: @stand_in_delay() }
+}
+
+fn Arguments.stand_in_delay(edit self) -> StandInDelay? {
+  word = try @setting_text("stand-in-after")
+  if word.to_u64() is some(number) and StandInDelay.of(number) is some(delay) { return delay }
+  fail Mistake {
+    message: "stand-in-after has to be from {min_stand_in_delay} to {max_stand_in_delay}",
+  }
 }
 
 fn Arguments.step(edit self, command: Str, layout: Layout) -> Step {
@@ -128,13 +139,15 @@ fn Arguments.addresses(edit self, layout: Layout) -> List<Address> {
   })
 }
 
-// Takes the word `name=NUMBER`, if the line has one.
-fn Arguments.setting(edit self, name: Str) -> u32? {
+// Takes the word `name=VALUE`, if the line has one.
+fn Arguments.setting_text(edit self, name: Str) -> Text? {
   prefix = "{name}="
   at = try @words.find_where(word => word.starts_with(prefix))
   word = @words.remove(at)
-  parse_number(word.trim_prefix(prefix))
+  Text(word.trim_prefix(prefix))
 }
+
+fn Arguments.setting(edit self, name: Str) -> u32? { parse_number(try @setting_text(name)) }
 
 fn Arguments.setting_in(edit self, name: Str, low: Int, high: Int) -> Int? {
   number = try @setting(name)
@@ -164,7 +177,8 @@ fn parse_name(word: Str) -> Text {
 
 pub fn Script.cluster_line(self) -> Text {
   shape = "data={@layout.needed} parity={@layout.parity} substitutes={@layout.substitutes}"
-  "cluster {shape} seed={@seed}"
+  line = "cluster {shape} seed={@seed}"
+  if @layout.stand_in_after is some(delay) { "{line} stand-in-after={delay}" } else { line }
 }
 
 pub fn Script.text(self) -> Text {

@@ -42,6 +42,18 @@ test complaint {
   "wait 4294967296"            => "1: '4294967296' isn't a number from 0 to 4294967295"
 }
 
+test "a delay for stand-ins is from 40 to 4,294,967,295" {
+  delay = each(40, 4294967295)
+  expect parse("cluster stand-in-after={delay} seed=2").cluster_line()
+    == "cluster data=4 parity=2 substitutes=2 seed=2 stand-in-after={delay}"
+}
+
+test "any other delay is refused with that range" {
+  delay = each("39", "0", "-40", "4294967296", "99999999999999999999", "soon", "")
+  expect complaint("cluster stand-in-after={delay}")
+    == "1: stand-in-after has to be from 40 to 4294967295"
+}
+
 // `alps` is also the scene's name, which doesn't make it a station's.
 type Name = desk | troll | node3 | alps
 type Line = upload(Name) | read(Name?) | crash(Name, Name) | partition(Name) | comment(Name)

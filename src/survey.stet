@@ -54,6 +54,11 @@ pub fn Survey.has_ruled_out(self, version: Version) -> Bool {
   })
 }
 
+// The substitutes that have answered, lowest first.
+pub fn Survey.substitutes(self) -> List<NodeId> {
+  @census.layout.nodes().filter(node => not @census.layout.is_home(node) and @answered.has(node))
+}
+
 pub fn Survey.is_over(self, now: Tick) -> Bool {
   @answered.size == @census.layout.node_count() or now - @started >= survey_ticks
 }

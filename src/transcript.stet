@@ -52,5 +52,6 @@ fn describe_repair(repair: Repair) -> Text {
       "discarded fragment {id.index} of {id.version}, as {newer} is fully stored"
     :returned(id) => "released fragment {id.index} of {id.version}, which is now at home"
     :rebuilt(id) => "rebuilt fragment {id.index} of {id.version}"
+    :stood_in(id) => "made a stand-in for fragment {id.index} of {id.version}"
   }
 }
