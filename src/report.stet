@@ -19,6 +19,10 @@ pub fn report(world: Simulation) -> Text {
     title += "; cut off: {spaced(cluster.network.cut_off.keys())}"
   }
 
+  if cluster.layout.stand_in_after is not none {
+    title += "; stand-ins made: {world.stand_ins_made}"
+  }
+
   if world.uploaded.is_empty() { return "{title}\nNothing has been uploaded." }
   told = cluster.confirmations()
   views = Views {

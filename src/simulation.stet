@@ -51,6 +51,7 @@ pub type Event =
 pub type Simulation {
   pub readonly cluster: Cluster,
   pub readonly uploaded: Set<Version> = Set(),  // Every version whose upload was begun.
+  pub readonly stand_ins_made: Int = 0,
   stations: Map<Text, Station> = Map(),
   events: List<(Tick, Event)> = [],
 }
@@ -134,7 +135,11 @@ fn Simulation.tick(edit self) {
   @stations.retain((_, busy) => not busy.is_idle())
 
   activity = @cluster.tick()
-  for (id, repair) in activity.repairs { @events.push((@cluster.now, :repaired(id, repair))) }
+  for (id, repair) in activity.repairs {
+    @events.push((@cluster.now, :repaired(id, repair)))
+    if repair is :stood_in(_) { @stand_ins_made += 1 }
+  }
+
   for name, replies in activity.replies {
     edit busy = @stations.get(name) else continue
     busy.receive(replies)
