@@ -3,7 +3,10 @@
 import cli
 import io
 import system
-import ./layout { DataCount, Layout, ParityCount, SubstituteCount, max_fragments }
+import ./layout {
+  DataCount, Layout, ParityCount, StandInDelay, SubstituteCount, max_fragments, max_stand_in_delay,
+  min_stand_in_delay,
+}
 import ./script { Script }
 import ./storm
 import ./transcript
@@ -24,6 +27,7 @@ data StormOptions {
   needed: DataCount = 4,             // data fragments in each version
   parity: ParityCount = 2,           // parity fragments in each version
   substitutes: SubstituteCount = 2,  // nodes that hold fragments for unreachable homes
+  stand_in_after: StandInDelay?,     // ticks until substitutes stand in for a silent home
   print_script: Bool,                // print the storm as a script, and don't run it
 } where needed + parity <= max_fragments, "--data and --parity add up to more than 256"
 
@@ -35,6 +39,7 @@ fn storm_script(options: StormOptions) -> Script {
     needed: options.needed,
     parity: options.parity,
     substitutes: options.substitutes,
+    stand_in_after: options.stand_in_after,
   }
 
   steps =
@@ -46,8 +51,14 @@ fn read_script(file: cli.FileOrDash) -> Script {
   script.parse(io.reader_or_stdin(file.path()).read_all().utf8_lossy())
 }
 
+// cli gives the range only for a value that fits in an Int.
+fn with_delay_range(e: cli.Error) -> cli.Error {
+  if "{e.name}" != "--stand-in-after" or e.reason is :unknown_option { return e }
+  cli.invalid("fragments", "{e.name} has to be from {min_stand_in_delay} to {max_stand_in_delay}")
+}
+
 fn main() -> u8 {
-  options = cli.read<Options>("fragments") catch e { return cli.report(e) }
+  options = cli.read<Options>("fragments") catch e { return cli.report(with_delay_range(e)) }
   chosen = match options.command {
     :storm(settings) => storm_script(settings)
     :run(file) => read_script(file) catch e {

@@ -15,8 +15,11 @@ test "the example script prints its transcript" with scenarios {
 }
 
 test "a storm's printed script replays it exactly" with scenarios {
-  options =
-    each("storm --seed 7 --incidents 15 --data 3 --parity 1", "storm --seed 0 --incidents 5")
+  options = each(
+    "storm --seed 7 --incidents 15 --data 3 --parity 1",
+    "storm --seed 0 --incidents 5",
+    "storm --seed 7 --stand-in-after 40",
+  )
   with_tool(() => {
     direct = run_command(options)
     expect direct.exit_code == 0 and direct.stdout.contains("  settled")
@@ -298,5 +301,21 @@ test "a delay that's too short is refused before anything runs" with scenarios {
   with_tool(() => {
     expect run_command("run -", input: "cluster stand-in-after=39\nupload alps 1 kiruna\n")
       == CommandResult { exit_code: 2, stderr }
+  })
+}
+
+test "a storm's delay adds only that setting to its script" with scenarios {
+  with_tool(() => {
+    plain = run_command("storm --print-script").stdout
+    expect run_command("storm --print-script --stand-in-after 4294967295").stdout
+      == plain.replace(" seed=1\n", " seed=1 stand-in-after=4294967295\n")
+  })
+}
+
+test "a storm refuses any other delay with the range" with scenarios {
+  delay = each("39", "-40", "4294967296", "99999999999999999999", "soon", "")
+  stderr = "fragments: --stand-in-after has to be from 40 to 4294967295 (see --help)\n"
+  with_tool(() => {
+    expect run_command("storm --stand-in-after={delay}") == CommandResult { exit_code: 2, stderr }
   })
 }
