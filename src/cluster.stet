@@ -5,6 +5,7 @@ import ./layout { Layout, NodeId }
 import ./messages { Call, Reply, Tick, retry_ticks }
 import ./network { Address, Faults, Message, Network }
 import ./node { Node, Repair }
+import ./stand_ins
 import ./survey { survey_ticks }
 import ./versions { FragmentId, Version }
 
@@ -324,7 +325,7 @@ pub fn Cluster.confirmations(self) -> Census {
 // Says whether the running nodes have done all that they can, on each side of any partition.
 pub fn Cluster.is_settled(self) -> Bool {
   if @network.in_flight.any(item => @brings_new_fragment(item.message)) { return false }
-  @has_no_chores() and not @is_about_to_repair()
+  @has_no_chores() and not @has_stand_ins_to_come() and not @is_about_to_repair()
 }
 
 // A node may be acting on answers from before the last change, which the disks don't show. So this
@@ -346,6 +347,27 @@ fn Cluster.has_no_chores(self) -> Bool {
     found = @census(side)
     left = side.flat_map(id => chores.plan(id, @nodes[id].disk.keys(), found))
     left.all(chore => chore is :send_home(parked) and not side.has(parked.index))
+  })
+}
+
+fn Cluster.has_stand_ins_to_come(self) -> Bool {
+  if @layout.stand_in_after is none { return false }
+
+  // While every message is lost, each node is on a side of its own.
+  if @network.faults.loss == 100 { return @running().any(id => @will_stand_in([id])) }
+  [true, false].any(is_cut_off => @will_stand_in(@side(is_cut_off)))
+}
+
+// Shares grow as more homes go missing, so a stand-in may be due for the first few, though none
+// would be for all of them.
+fn Cluster.will_stand_in(self, side: [NodeId]) -> Bool {
+  substitutes = side.filter(id => not @layout.is_home(id))
+  silent = @layout.indexes().filter(home => not side.has(home))
+  found = @census(side)
+  substitutes.any(id => {
+    held = @nodes[id].disk.keys()
+    @nodes[id].silences.missing_in_turn(@layout, silent, @now)
+      .any(missing => not stand_ins.due(id, held, found, missing, substitutes).is_empty())
   })
 }
 

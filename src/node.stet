@@ -25,7 +25,7 @@ pub type Node {
   next_survey: Tick = 0,
   rebuilds: Map<Version, Rebuild> = Map(),
   stalled: Stalled = Stalled(),
-  silences: Silences = Silences(),
+  pub readonly silences: Silences = Silences(),
 }
   claim if @survey is some(current) { current.census.layout == @layout and current.scene is none }
   claim every version, rebuild in @rebuilds { rebuild.retrieval.assembly.version == version }

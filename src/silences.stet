@@ -22,3 +22,17 @@ pub fn Silences.is_missing(self, layout: Layout, home: Index, now: Tick) -> Bool
 pub fn Silences.missing(self, layout: Layout, now: Tick) -> List<Index> {
   layout.indexes().filter(home => @is_missing(layout, home, now))
 }
+
+// If these homes stay silent, each list of them that will be missing at some time from now on.
+pub fn Silences.missing_in_turn(
+  self,
+  layout: Layout,
+  silent: [Index],
+  now: Tick,
+) -> List<List<Index>> {
+  delay = layout.stand_in_after else return []
+  var ahead = copy self
+  ahead.ask_homes(layout, now + 1)
+  moments = Set.of(silent.map(home => max(now, ahead.since[home] + delay)))
+  moments.map(moment => silent.filter(home => ahead.is_missing(layout, home, moment)))
+}

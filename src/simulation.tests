@@ -1,5 +1,6 @@
 import ./disks { count_on, is_whole, rank }
 import ./samples { small }
+import ./script
 
 fn uploading(revision: u32, name: Str, stop_after: u32? = none) -> Step {
   :upload(NewUpload { scene: "alps", revision, station: name, size: 99, stop_after })
@@ -220,6 +221,86 @@ test "if no message is lost or late, nothing happens once the nodes have settled
     world.wait(rng.below(10))
     world.apply(uploading(u32(revision), "troll", u32(rng.between(1, layout.fragment_count()))))
     expect world.sequel_to_settling() == []
+  }
+}
+
+fn after_script(commands: Str) -> Simulation {
+  parsed = script.parse(commands.replace("; ", "\n"))
+  var world = Simulation(parsed.layout, parsed.seed)
+  for step in parsed.steps { world.apply(step) }
+  world
+}
+
+// How a `settle` after these commands ends, how long it takes and the stand-ins made by then.
+fn settling(commands: Str) -> (Event, Int, Int) {
+  var world = after_script(commands)
+  began = world.cluster.now
+  world.apply(:settle)
+  (tick, event) = world.take_events().last() else panic("a settle ends with an event")
+  (event, tick - began, world.stand_ins_made)
+}
+
+test "settling waits for a stand-in whose home isn't missing yet, for up to 10,000 ticks" {
+  outage = "upload a 1 s; wait 40; crash 0"
+  expect settling("cluster stand-in-after=1000; {outage}") == (:settled, 1040, 1)
+  expect settling("cluster stand-in-after=20000; {outage}") == (:did_not_settle, 10000, 0)
+}
+
+test "settling doesn't wait for a home that will need no stand-in" {
+  commands = each(
+    "crash 0",
+    "upload a 1 s; wait 40; crash 0 1 2",
+    "upload a 1 s; wait 40; crash 0 6 7",
+    "upload a 1 s; wait 40; partition 6 7",
+    "crash 0 1; upload a 1 s; wait 40",
+  )
+  expect settling("cluster stand-in-after=4294967295; {commands}") == (:settled, 40, 0)
+}
+
+// Nodes 6 and 7 are parked two fragments each. But homes 0 and 2 go missing first, and node 6 can
+// then keep only one of theirs.
+test "settling waits for a stand-in that's due only until more homes are missing" {
+  shape = "cluster data=2 parity=4 stand-in-after=1000"
+  expect settling("{shape}; crash 0 2; wait 200; crash 1 3; upload a 1 s; wait 40")
+    == (:settled, 800, 1)
+}
+
+// Home 1 has the fragment, so the stand-in is then due for a release that no message can bring.
+test "settling waits for a stand-in for a home whose messages are all lost" {
+  shape = "cluster data=1 parity=1 substitutes=1 stand-in-after=1000"
+  expect settling("{shape}; crash 0; upload a 1 s; wait 40; network loss=100")
+    == (:did_not_settle, 10000, 1)
+}
+
+test "if no message is lost or late, no stand-in is made once the nodes have settled" (seed: u64) {
+  var rng = random.new(seed)
+  delay = rng.between(40, 300)
+  layout = Layout {
+    needed: rng.between(1, 3),
+    parity: rng.between(1, 4),
+    substitutes: rng.between(1, 3),
+    stand_in_after: delay,
+  }
+
+  var world = Simulation(layout, seed)
+  for revision in 1..5 {
+    for _ in 0..4 {
+      id = NodeId(rng.below(layout.node_count()))
+      world.apply(match rng.below(8) {
+        0 => :wipe([id])
+        1 => :restart(layout.nodes().filter(_ => rng.chance(0.7)))
+        2 => :partition(layout.nodes().filter(_ => rng.chance(0.3)).map(cut => Address.node(cut)))
+        3..=4 => uploading(u32(revision), "troll")
+        else => :crash([:node(id)])
+      })
+
+      world.wait(rng.below(60))
+    }
+
+    var fork = copy world
+    expect fork.sequel_to_settling() == []
+    fork.wait(delay)
+    expect fork.take_events() == []
   }
 }
 
