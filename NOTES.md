@@ -34,9 +34,10 @@ Rules 1 to 7 hold with stand-ins too, which are parked fragments like any other.
 - A read or a rebuild that stalls keeps what it has fetched, and uses it if it picks the same version again.
 - A home rebuilds only the newest version of a scene that its survey found enough of. While messages are lost or late, that may be an older one, even after a `settle`. Parked fragments of any version that's still kept are sent home.
 - A home's count starts with the first survey that it doesn't answer. Any reply from it ends the count, even one that's too late for its survey, and the next survey starts a new one.
+- A survey that will end with a home missing asks the substitutes again in its last 8 ticks, so that keepers are chosen knowing the latest stand-ins.
 - A stand-in is dropped unwritten, and isn't counted, if its home answers while the fragments for it are being fetched.
 - A substitute that has enough fragments on its own disk makes a stand-in from them, even while every message is lost.
-- `settle` expects stand-ins for homes that are down or cut off, and for every home under `loss=100`. If one is more than 10,000 ticks away, it gives up.
+- `settle` expects stand-ins for homes that are down or cut off, and for every home under `loss=100`. It gives up if one is more than 10,000 ticks away, or is due for a release that no message can bring.
 - Disks and messages can be lost, but are never corrupted, and a fragment is written whole or not at all.
 - A version has at most 256 fragments, which is all that the parity code can tell apart. A cluster has at most 16 substitutes, since the report tries every subset of them.
 - A script's numbers go up to 4,294,967,295. A name is an ASCII letter, and then letters, digits, `-`, `_` or `.`. Every fragment is kept in memory.

@@ -3,7 +3,7 @@
 import ./census { Census }
 import ./chores
 import ./layout { Index, Layout, NodeId }
-import ./messages { Call, Holding, Reply, Request, Tick }
+import ./messages { Call, Holding, Reply, Request, Tick, retry_ticks }
 import ./retrieval { Retrieval, Stalled }
 import ./silences { Silences }
 import ./stand_ins
@@ -442,5 +442,14 @@ fn Node.continue_survey(edit self, now: Tick, edit output: Output) {
     if @layout.can_stand_in(@id) { @silences.ask_homes(@layout, now) }
   }
 
-  if @survey is some(current) { output.calls += current.calls(now) }
+  edit current = @survey else return
+
+  // The last survey's stand-ins were written after this one's first answers. Keepers that were
+  // chosen without them would be shuffled, and make the same stand-ins again.
+  ends = current.started + survey_ticks
+  if now == ends - retry_ticks and not @silences.missing(@layout, ends).is_empty() {
+    current.ask_substitutes_again()
+  }
+
+  output.calls += current.calls(now)
 }

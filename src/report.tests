@@ -86,3 +86,9 @@ test "nor does one whose fragments were too recent to count" {
   expect rows_after("{outage}; restart 0 1 2; upload a 2 s; wait 30; wipe 0 1")[0]
     == "readable 3 of 3 1 fragment or 1 node ... 0 on node 3, 1 on node 4, 2 on node 5"
 }
+
+test "a stand-in keeps its keeper when another home goes missing just after it's made" {
+  outage = "crash 2; wait {each(40, 80)}; crash 0; settle"
+  expect rows_after("cluster stand-in-after=200; upload a 1 s; wait 40; {outage}")
+    == ["readable 6 of 6 2 fragments or 2 nodes x#x### 2 on node 6, 0 on node 7"]
+}

@@ -13,6 +13,7 @@ pub type Survey {
   pub readonly scene: Text?,
   pub readonly census: Census,
   answered: Set<NodeId> = Set(),
+  asked_again: Set<NodeId> = Set(),
 }
 
 pub fn Survey.new(layout: Layout, now: Tick, scene: Text? = none) -> Survey {
@@ -26,7 +27,7 @@ pub fn Survey.new(layout: Layout, now: Tick, scene: Text? = none) -> Survey {
 pub fn Survey.calls(self, now: Tick) -> List<Call> {
   waited = now - @started
   if 0 < waited < messages.retry_ticks or waited % 2 != 0 { return [] }
-  silent = @census.layout.nodes().filter(node => not @answered.has(node))
+  silent = @census.layout.nodes().filter(node => not @answered.has(node) or @asked_again.has(node))
   silent.map(node => Call { to: node, request: :list_holdings(@started, @scene) })
 }
 
@@ -41,10 +42,12 @@ pub fn Survey.record(edit self, node: NodeId, survey: Tick, scene: Text?, held: 
     every holding in held { @census.holds(node, holding.id) }
   }
 
-  if survey == @started and scene == @scene and @answered.add(node) {
-    @census.add_answer(node, held)
-  }
+  if survey != @started or scene != @scene { return }
+  if @answered.add(node) or @asked_again.swap_remove(node) { @census.add_answer(node, held) }
 }
+
+// Each one's second answer will add to its first.
+pub fn Survey.ask_substitutes_again(edit self) { @asked_again = Set.of(@substitutes()) }
 
 // A home has answered that its fragment is missing or recent, so this survey can't find the version
 // fully stored.

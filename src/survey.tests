@@ -23,3 +23,17 @@ test "only an answer to this survey counts" {
   asking.record(0, 100, none, [alps_holding(2, 0)])
   expect not asking.census.holds(0, alps_id(1, 0)) and asking.census.holds(0, alps_id(2, 0))
 }
+
+test "a second answer counts only from a substitute that has been asked again" {
+  var asking = Survey(small, 100)
+  for node in 1..5 { asking.record(node, 100, none, []) }
+  asking.record(3, 100, none, [alps_holding(1, 0)])
+  expect not asking.census.has_copy(alps_id(1, 0))
+
+  asking.ask_substitutes_again()
+  expect asking.calls(132).map(call => call.to) == [0, 3, 4]
+  for node in [1, 3] { asking.record(node, 100, none, [alps_holding(1, 0)]) }
+  expect asking.census.holders_of(alps_id(1, 0)) == [3]
+  expect asking.calls(134).map(call => call.to) == [0, 4]
+  expect asking.substitutes() == [3, 4]
+}
