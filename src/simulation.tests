@@ -162,7 +162,13 @@ fn check_discards_are_prompt(take world: Simulation, steps: [Step]) {
 // Uploads come at a steady pace, so that one which could upset a survey would upset them all.
 test "while the homes are up and no message is lost, a discard takes under 200 ticks" (seed: u64) {
   var rng = random.new(seed)
-  layout = Layout { needed: rng.between(1, 3), parity: rng.below(3), substitutes: rng.below(3) }
+  layout = Layout {
+    needed: rng.between(1, 3),
+    parity: rng.below(3),
+    substitutes: rng.below(3),
+    stand_in_after: each(none, some(40)),
+  }
+
   var world = Simulation(layout, seed)
   absent = layout.nodes().filter(_ => rng.chance(0.5))
   opening: List<Step> = [:crash(absent.map(id => Address.node(id))), uploading(1, "troll"), :settle]

@@ -1,11 +1,12 @@
 // Watches the real disks at every tick of a storm. The watcher is written from the spec, and uses
 // none of the nodes' own ways of counting or comparing.
-import ./disks { is_whole, rank }
+import ./disks { count_on, is_whole, rank }
 import ./erasure { Payload }
 import ./margins
 import ./node { Repair }
 import ./outlook { Outlook }
 import ./promises { broken_promises }
+import ./report { report }
 import ./simulation { Event, Simulation, made_up_bytes }
 import ./versions { FragmentId, Version }
 
@@ -237,8 +238,8 @@ fn Watcher.outlook(self) -> Outlook {
   Outlook(@world.cluster, @world.cluster.confirmations(), @world.cluster.running())
 }
 
-test "a version outlives as many lost nodes as its margin says, whenever they're lost" (seed: u64) {
-  var watcher = Watcher(small_layout(seed), seed), rng = random.new(seed)
+fn check_margins_hold(layout: Layout, seed: u64) {
+  var watcher = Watcher(layout, seed), rng = random.new(seed)
   watcher.run(incidents(watcher.layout, seed, 20))
   running = watcher.outlook()
   for scene, version in running.found.newest_recoverable() {
@@ -252,6 +253,10 @@ test "a version outlives as many lost nodes as its margin says, whenever they're
     fork.run(recovery(fork.layout))
     expect fork.best(scene, fork.copies()) is some(best) and rank(best) >= rank(version)
   }
+}
+
+test "a version outlives as many lost nodes as its margin says, whenever they're lost" (seed: u64) {
+  check_margins_hold(small_layout(seed), seed)
 }
 
 // A storm in which each crash or wipe takes a run of nodes, at times more than the parity covers.
@@ -329,4 +334,138 @@ test "once the evidence is fresh again, a margin counts all that's on the disks"
 
 test "that holds where a discard comes long after the last fault" {
   check_fresh_margins(219043332111)
+}
+
+// The delay is short enough for a storm's outages to outlast it.
+fn standing_in(layout: Layout, seed: u64) -> Layout {
+  var rng = random.stream(seed, 3)
+  Layout { ..layout, substitutes: max(layout.substitutes, 1), stand_in_after: rng.between(40, 90) }
+}
+
+test "with stand-ins, every fragment is right, none is dropped too soon, and the nodes converge" (
+  seed: u64,
+) {
+  set_time_limit(120s)
+  layout = standing_in(each(small_layout(seed), wide_layout(seed)), seed)
+  _ = watch_storm(layout, seed, heavy_incidents(layout, seed, 30))
+}
+
+test "such a storm makes stand-ins, and releases them" {
+  layout = Layout { stand_in_after: 40 }
+  repairs = watch_storm(layout, 7, incidents(layout, 7, 80))
+  expect repairs.any(repair => repair is :stood_in(id) and repairs.has(:returned(id)))
+}
+
+test "with stand-ins, a report is true, and a version outlives its margin" (seed: u64) {
+  set_time_limit(120s)
+  layout = standing_in(small_layout(seed), seed)
+  check_reports(layout, seed, 30)
+  check_margins_hold(layout, seed)
+}
+
+// Notes the replies that the next tick will bring, by the node that they're for and their sender.
+fn note_replies(world: Simulation, edit heard_at: Map<(Int, Int), Int>) {
+  cluster = world.cluster
+  for item in cluster.network.in_flight {
+    :reply(sender, :node(to), _) = item.message else continue
+    if item.due == cluster.now + 1 and cluster.network.connects(:node(sender), :node(to)) {
+      heard_at[(to, sender)] = item.due
+    }
+  }
+}
+
+test "a stand-in is new to its disk, and follows a whole delay with no word from its home" (
+  seed: u64,
+) {
+  layout = standing_in(small_layout(seed), seed)
+  delay = layout.stand_in_after else panic("the layout has a delay")
+  var world = Simulation(layout, seed), made = 0
+  var heard_at = Map<(Int, Int), Int>(), awake_since = List.filled(layout.node_count(), 0)
+  for step in heavy_incidents(layout, seed, 40) {
+    :wait(ticks) = step else {
+      was_down = copy world.cluster.down
+      world.apply(step)
+      for id in layout.nodes() {
+        is_wiped = step is :wipe(ids) and ids.has(id)
+        if is_wiped or was_down.has(id) { awake_since[id] = world.cluster.now }
+      }
+
+      continue
+    }
+
+    for _ in 0..ticks {
+      note_replies(world, edit heard_at)
+      held = world.cluster.nodes.map(node => node.disk.keys())
+      world.apply(:wait(1))
+      for (now, event) in world.take_events() {
+        :repaired(maker, :stood_in(id)) = event else continue
+        expect maker >= layout.fragment_count() and not held[maker].has(id)
+        expect now - max(heard_at.get((maker, id.index)) else 0, awake_since[maker]) >= delay
+        made += 1
+      }
+    }
+  }
+
+  expect world.stand_ins_made == made
+}
+
+// Ends the storm's uploads, waits for the delay and 200 ticks, and looks at each side of any cut.
+fn check_margins_return(layout: Layout, seed: u64, steps: [Step]) {
+  var world = Simulation(layout, seed)
+  for step in steps {
+    calmer = if step is :set_faults(faults) {
+      Step.set_faults(Faults { duplicates: faults.duplicates })
+    } else {
+      step
+    }
+
+    if step is not :read(_, _) { world.apply(calmer) }
+  }
+
+  world.finish_jobs()
+  world.apply(:wait(u32((layout.stand_in_after else panic("the layout has a delay")) + 200)))
+  rows = report(world).lines()
+  for is_cut_off in [false, true] {
+    side = world.cluster.side(is_cut_off)
+    homes = side.count(id => id < layout.fragment_count())
+    if layout.fragment_count() - homes > side.size - homes { continue }
+    for scene in scenes {
+      readable = world.uploaded.keys().filter(version => {
+        version.scene == scene and count_on(world, side, version) >= layout.needed
+      })
+
+      newest = readable.max_by(rank) else continue
+      view = Outlook(world.cluster, world.cluster.confirmations(), side)
+      expect view.margin(newest)?.nodes == layout.parity
+      row = rows.first_where(line => line.starts_with("{newest} ")) else panic("each has a row")
+      expect is_cut_off or row.contains(" or {layout.parity} node")
+    }
+  }
+}
+
+// The steps up to the last fault, restart or upload.
+fn without_last_waits(steps: [Step]) -> [Step] {
+  last = steps.find_last_where(step => step is not (:wait(_) | :read(_, _))) else return []
+  steps[..=last]
+}
+
+test "stand-ins restore the whole margin within 200 ticks of their delay" (seed: u64) {
+  layout = standing_in(each(small_layout(seed), wide_layout(seed)), seed)
+  check_margins_return(layout, seed, without_last_waits(heavy_incidents(layout, seed, 20)))
+}
+
+// The substitutes' surveys are out of step, so they disagree for a while on which homes are
+// missing.
+test "that holds when 16 homes fail one after another" (seed: u64) {
+  var rng = random.new(seed), steps: List<Step> = [uploading(1), :wait(40)]
+  layout = standing_in(Layout { needed: 1, parity: 16, substitutes: 16 }, seed)
+  for id in 17..33 {
+    steps += [:crash([:node(id)]), :restart([id]), :wait(u32(rng.below(40)))]
+  }
+
+  for id in rng.sample(layout.indexes(), 16) {
+    steps += [:wait(u32(rng.below(8))), :crash([:node(id)])]
+  }
+
+  check_margins_return(layout, seed, steps)
 }
