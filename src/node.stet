@@ -29,6 +29,7 @@ pub type Node {
 }
   claim if @survey is some(current) { current.census.layout == @layout and current.scene is none }
   claim every version, rebuild in @rebuilds { rebuild.retrieval.assembly.version == version }
+  claim every _, rebuild in @rebuilds { @layout.can_stand_in(@id) or rebuild.indexes == [@id] }
   claim every method { @id == old @id and @layout == old @layout }
 
   // A fragment is kept under its own name, and only a store or a rebuild writes one.
@@ -39,15 +40,39 @@ pub type Node {
     }
   }
 
+  // Only a survey starts a count of a home's silence.
+  claim every method except [tick, continue_survey] {
+    every home, asked in @silences.since { (old @silences).since.get(home) == asked }
+  }
+
   // Whatever a node is sent, it drops a fragment only on the evidence of its current survey.
   claim every method except [lose_disk] {
     every id, _ in old @disk { @disk.has(id) or (old self).may_drop(id) }
   }
 
 spec fn Node.can_rebuild(self, fragment: Fragment) -> Bool {
-  @rebuilds.get(fragment.id.version) is some(rebuild)
-    and rebuild.indexes.has(fragment.id.index)
+  (fragment.id.index == @id or @layout.can_stand_in(@id))
+    and @rebuilds.get(fragment.id.version) is some(rebuild)
     and rebuild.retrieval.assembly.rebuild(fragment.id.index) == fragment
+}
+
+// Each stand-in that's been written is for a home that was first asked in vain a whole delay ago.
+spec fn Node.has_waited_for_homes(self, earlier: Node, now: Tick) -> Bool {
+  every id, kept in @disk {
+    earlier.disk.get(id) == kept
+      or id.index == @id
+      or (not earlier.disk.has(id)
+        and @layout.stand_in_after is some(delay)
+        and earlier.silences.since.get(id.index) is some(asked)
+        and asked + delay <= now)
+  }
+}
+
+// No count of a home's silence is backdated.
+spec fn Node.has_true_silences(self, earlier: Node, now: Tick) -> Bool {
+  every home, asked in @silences.since {
+    earlier.silences.since.get(home) == asked or (asked == now and @survey_start() == now)
+  }
 }
 
 // What was already on the disk has kept its age, and anything else dates from now.
@@ -251,6 +276,11 @@ pub fn Node.receive(edit self, sender: NodeId, reply: Reply, now: Tick) {
     }
   }
 
+  // Any reply ends its sender's silence.
+  claim every home, asked in @silences.since {
+    home != sender and (old @silences).since.get(home) == asked
+  }
+
   claim @survey_start() == (old self).survey_start()
   claim every id: FragmentId {
     if @has_confirmed_from_start(id) and not (old self).has_confirmed_from_start(id) {
@@ -290,6 +320,7 @@ pub fn Node.tick(edit self, now: Tick) -> Output {
     if (old self).has_closed(started, now) { @has_closed(started, now) }
   }
 
+  claim @has_waited_for_homes(old self, now) and @has_true_silences(old self, now)
   claim @has_true_ages(old self, now)
   claim if (old self).survey_start() <= now {
     @survey_start() <= now and result.is_possible_at(now)
@@ -313,10 +344,15 @@ fn Node.continue_rebuilds(edit self, now: Tick, edit output: Output) {
   // A rebuild that has enough fragments is written.
   claim every version, rebuild in old @rebuilds {
     if rebuild.retrieval.assembly.is_complete() {
-      any id, _ in @disk { id.version == version and id.index == @id }
+      every index in rebuild.indexes {
+        if index == @id or @silences.is_missing(@layout, index, now) {
+          @disk.has(FragmentId { version, index })
+        }
+      }
     }
   }
 
+  claim @has_waited_for_homes(old self, now)
   claim @has_true_ages(old self, now)
   claim if (old output).is_possible_at(now) { output.is_possible_at(now) }
 
@@ -395,6 +431,12 @@ fn Node.finish_survey(edit self, now: Tick, edit output: Output) {
 }
 
 fn Node.begin_stand_ins(edit self, finished: Survey, now: Tick) {
+  proved require @layout.can_stand_in(@id)
+  claim identical(self, Node { ..old self, rebuilds: @rebuilds })
+  claim every version, _ in @rebuilds {
+    (old @rebuilds).has(version) or finished.census.is_newest_recoverable(version)
+  }
+
   missing = @silences.missing(@layout, now)
   if missing.is_empty() { return }
   due = stand_ins.due(@id, @disk.keys(), finished.census, missing, finished.substitutes())
@@ -402,6 +444,8 @@ fn Node.begin_stand_ins(edit self, finished: Survey, now: Tick) {
 }
 
 fn Node.begin_rebuild(edit self, census: Census, version: Version, indexes: [Index], now: Tick) {
+  proved require @layout.can_stand_in(@id) or indexes == [@id]
+
   var retrieval = Retrieval(census, version, @stalled, now + 1)
 
   // What's parked here needn't cross a network that may lose it.
@@ -415,8 +459,10 @@ fn Node.begin_rebuild(edit self, census: Census, version: Version, indexes: [Ind
 }
 
 fn Node.continue_survey(edit self, now: Tick, edit output: Output) {
-  claim if old @survey is not none {
-    identical(@survey, old @survey)
+  claim if old @survey is some(earlier) {
+    @survey is some(later)
+      and later.started == earlier.started
+      and identical(later.census, earlier.census)
   } else if @survey is some(begun) {
     begun.started == now and every id: FragmentId {
       if @has_confirmed(id) {

@@ -12,6 +12,7 @@ pub fn keepers(
   substitutes: [NodeId],
 ) -> Map<Index, NodeId> {
   require not substitutes.is_empty()
+  claim every index in missing { result.get(index) is some(node) and substitutes.has(node) }
 
   share = missing.size.ceil_div(substitutes.size)
   var chosen = Map<Index, NodeId>(), loads = List.filled(substitutes.size, 0)
@@ -44,6 +45,13 @@ pub fn due(
   missing: [Index],
   substitutes: [NodeId],
 ) -> Map<Version, List<Index>> {
+  // Older and partial versions get none, and nor does a home that isn't missing.
+  claim every version, indexes in result {
+    census.is_newest_recoverable(version) and every index in indexes {
+      missing.has(index) and not held.has(FragmentId { version, index })
+    }
+  }
+
   var lacking = Map<Version, List<Index>>()
   kept = Set.of(held)
   for _, version in census.newest_recoverable() {
