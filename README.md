@@ -21,6 +21,39 @@ No node is in charge. Every 40 ticks each one *surveys* the others, asking what 
 
 A read surveys the nodes too, and fetches the newest version that it finds enough of.
 
+## Stand-ins
+
+While a home is down, each scene has one loss less to spare. With `cluster stand-in-after=N`, or `storm --stand-in-after N`, the substitutes restore that margin once an outage has lasted N ticks, so a short reboot costs nothing. N is from 40 to 4,294,967,295. Without the setting, or without substitutes, no stand-in is made.
+
+    cluster stand-in-after=200
+    upload alps 1 kiruna
+    settle
+    crash 0 2
+    settle
+
+That run ends as follows, and examples/stand-ins.txt is a longer one.
+
+        248  node 6 made a stand-in for fragment 0 of alps/1/kiruna/2a45d9
+        248  node 7 made a stand-in for fragment 2 of alps/1/kiruna/2a45d9
+        280  settled
+    At tick 280; down: 0 2; stand-ins made: 2
+    VERSION               STATE     FRAGMENTS  CAN LOSE                HOMES   PARKED
+    alps/1/kiruna/2a45d9  readable  6 of 6     2 fragments or 2 nodes  x#x###  0 on node 6, 2 on node 7
+
+A substitute counts a home as *missing* once its surveys have asked that home in vain for N ticks on end, whether it's down, cut off or its messages are lost. An answer starts that home's count again, and a crash or a wipe of the substitute starts all of its counts again.
+
+As each survey ends, the substitute takes the newest version of each scene that it found enough of. It gives every missing home's fragment a *keeper*, among the substitutes that answered, itself included (src/stand_ins.stet):
+
+1. A share is the number of missing homes divided by the number of those substitutes, rounded up.
+2. Lowest fragment first, each goes to the lowest-numbered substitute that already holds it and keeps less than a share.
+3. Then, lowest first, each that's left goes to the substitute that keeps fewest, the lowest-numbered on a tie.
+
+A keeper that lacks its fragment makes a copy, called a *stand-in*, even if another substitute holds one. Each side of a partition acts for itself.
+
+A stand-in is a parked fragment like any other. Reads and rebuilds use it, it's sent home if the home returns without it, and it's released once the home has it. It doesn't count toward "fully stored", so older versions are still kept while a home is down.
+
+While no message is lost or late, and no more homes are out of reach than substitutes are within it, each scene's newest readable version can lose `parity` nodes again within N + 200 ticks of the last fault, restart or upload's end. To compare the cost of two delays, look at `stand-ins made`, which counts from the start of the run.
+
 ## What to watch for
 
 - **A correction needs a higher revision number.** The highest revision wins, whenever it arrives. A tie goes by station and then by SHA-256, so a correction under the same number may be acknowledged, and then discarded for its original.
@@ -50,7 +83,7 @@ Each line is a command, and `#` starts a comment. Time passes only in `wait` and
 
 | Command | What it does |
 |-|-|
-| `cluster data=4 parity=2 substitutes=2 seed=1` | Sets the cluster's shape, as the first command. |
+| `cluster data=4 parity=2 substitutes=2 seed=1` | Sets the cluster's shape, as the first command. With `stand-in-after=N`, substitutes stand in for missing homes. |
 | `upload SCENE REVISION STATION size=1000` | Starts an upload. With `stop-after=N`, only its first N fragments are sent. |
 | `read SCENE [STATION]` | Starts a read, by the station `desk` if none is named. |
 | `crash NODE-OR-STATION...` | A node stops, and keeps only its disk. A station forgets its uploads and reads. |
@@ -59,7 +92,7 @@ Each line is a command, and `#` starts a comment. Time passes only in `wait` and
 | `partition NODE-OR-STATION...` | Cuts these off from the rest, until `heal` or the next `partition`. |
 | `network loss=0 duplicates=0 late=0` | Sets the percent of messages that are lost, repeated, or take up to 200 ticks in place of 3. |
 | `wait TICKS` | Lets time pass. |
-| `settle` | Waits until the nodes have done all that they can, or gives up after 10,000 ticks. |
+| `settle` | Waits until the nodes have done all that they can, or gives up after 10,000 ticks. That includes stand-ins for homes that aren't missing yet. |
 | `report` | Prints the report. |
 
 A station that's named in `crash` or `partition` has to be one that an upload or a read uses somewhere in the script, earlier or later. Any other name is a mistake. Nodes go by number, so it's `crash 3`, and not `crash node3`.
@@ -68,13 +101,14 @@ A station that's named in `crash` or `partition` has to be one that an upload or
 
 **Proved**
 - **Nothing goes too soon.** Whatever crashes, and however messages are lost, repeated or delayed, a fragment leaves a disk in only three ways: the disk is wiped, every fragment of a newer version of that scene was on its own home's disk at one moment, or the copy was parked and the fragment has reached its home. That holds however often disks are wiped and filled again, though a home may have been wiped since. That the evidence is at most 40 ticks old is only tested.
-- **Nothing is left undone.** As its survey ends, a node drops all that the survey lets it, sends home whatever else is parked on it, and starts each rebuild that's due. That surveys keep coming and ending, and that a rebuild then finishes, is only tested.
-- **The newest is picked.** A read or a rebuild takes the newest version that its survey found enough of, and a read always picks one if there is one. The survey may have missed nodes, and fetching the version is only tested.
+- **Nothing is left undone.** As its survey ends, a node drops all that the survey lets it, sends home whatever else is parked on it, and a home starts each rebuild that's due. That surveys keep coming and ending, that a rebuild then finishes, and that the right keeper makes each stand-in that's due, is only tested.
+- **The newest is picked.** A read, a rebuild or a stand-in takes the newest version that its survey found enough of, and a read always picks one if there is one. The survey may have missed nodes, and fetching the version is only tested.
 - **A read gives a version of the scene that was asked for.**
-- **Bytes stay with their name.** A node keeps exactly the fragment that it acknowledges, gives exactly that back or sends it home, and writes nothing else but its own rebuilt fragments. A fragment is made only by encoding its version's own bytes, or from other fragments of that version, and the compiler lets nothing change it after that. That a rebuild's arithmetic gives the original bytes is only tested.
+- **Bytes stay with their name.** A node keeps exactly the fragment that it acknowledges, gives exactly that back or sends it home, and writes nothing else but its own rebuilt fragments or, if it's a substitute with the setting, stand-ins. A fragment is made only by encoding its version's own bytes, or from other fragments of that version, and the compiler lets nothing change it after that. That the arithmetic of a rebuild or a stand-in gives the original bytes is only tested.
+- **A stand-in waits for the whole delay.** It's written only if that fragment isn't on the disk, a survey began at least N ticks ago, and the node has had no reply from the home, and no crash or wipe, since then. That those surveys ask the home is only tested.
 - **Versions aren't mixed, and copies count once.** The fragments that a read or a rebuild collects all belong to one version, and no two are copies of each other. The count of a version's fragments counts each once, however many nodes hold it.
 - **The fragments behind a margin last.** Each one that's counted stays with its holder or its home, until a disk that has it is wiped, or all of a newer version has been on its homes at one moment. The fragments that a version can lose are never more than it has to spare of those. That enough of the newer version is left is only tested.
-- **A crash keeps a node's disk, and a wipe empties it.** Both make it forget its survey and its rebuilds.
+- **A crash keeps a node's disk, and a wipe empties it.** Both make it forget its survey, its rebuilds and how long homes have been silent.
 - **Uploads have one winner.** Of two versions of a scene, one is newer, and never in a circle.
 
 These are about calls that return. None says that the program can't stop with a panic.
@@ -88,6 +122,7 @@ These are about calls that return. None says that the program can't stop with a 
 - The number of nodes that a version can lose, against trying every set of nodes in small layouts, and that one more copy never lowers it.
 - That a read or a rebuild finishes once it has been sent enough, over any number of surveys, and that uploads can't make a read fail while the homes are up and no message is lost or late.
 - That a discard comes within 200 ticks of a newer version being whole, while the homes are up and no message is lost or late, even if uploads keep coming, and that a wipe only delays it.
+- That stand-ins restore the margin within N + 200 ticks, after random storms and after 16 homes fail in turn, and that each is announced and counted once. The storms that watch the disks, the report and the 200 ticks for a discard are tried with stand-ins too.
 - That an upload counts only fragments that were on a disk while it ran.
-- That nothing happens after a `settle`, if no message is lost or late.
+- That nothing happens after a `settle`, not even a stand-in, if no message is lost or late.
 - Scripts, including the refusal of unknown stations, and the rest of uploads and of the report.

@@ -3,6 +3,8 @@ import server/scenarios { CommandResult, run_command }
 
 const outage: Str = embed "../examples/outage.txt"
 const outage_output: Str = embed "../examples/outage.out"
+const stand_ins: Str = embed "../examples/stand-ins.txt"
+const stand_ins_output: Str = embed "../examples/stand-ins.out"
 
 fn with_tool(scene: fn()) {
   scenarios.run(main, autostart: false, files: [("outage.txt", outage)], scene)
@@ -11,6 +13,12 @@ fn with_tool(scene: fn()) {
 test "the example script prints its transcript" with scenarios {
   with_tool(() => {
     expect run_command("run outage.txt") == CommandResult { stdout: outage_output }
+  })
+}
+
+test "so does the example of stand-ins" with scenarios {
+  with_tool(() => {
+    expect run_command("run -", input: stand_ins) == CommandResult { stdout: stand_ins_output }
   })
 }
 

@@ -31,5 +31,23 @@ expect_text 'alps/2/kiruna.* 56 fragments or 14 nodes'
 expect_text 'alps/2/kiruna.* 56 fragments or 56 nodes'
 expect_text 'alps/1/troll.* gone'
 
+"$PROGRAM" run - > out <<END
+cluster data=200 parity=56 substitutes=16 stand-in-after=200
+upload alps 1 troll size=5000000
+settle
+crash $(seq -s ' ' 0 15)
+settle
+report
+crash $(seq -s ' ' 16 71)
+read alps
+END
+expect_text 'stand-ins made: 16$'
+expect_text 'alps/1/troll.* 56 fragments or 56 nodes'
+expect_text 'desk read alps/1/troll/.*exactly as uploaded'
+
 "$PROGRAM" storm --incidents 5000 > out
+expect_text '  settled$'
+
+"$PROGRAM" storm --incidents 5000 --stand-in-after 40 > out
+expect_text 'made a stand-in'
 expect_text '  settled$'
