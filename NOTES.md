@@ -12,9 +12,11 @@ None.
 6. If the report says that a version survives N losses, it survives any N. A version survives if a newer one replaces it.
 7. While every home is up and within reach, and no message is lost or late, each running node within reach discards the older versions within 200 ticks of rule 2's moment. A wipe delays a discard, and never prevents it for good.
 8. A stand-in has exactly the bytes of that uploaded fragment, and is made only for a home that its maker asked in vain for `stand-in-after` ticks on end.
-9. With `stand-in-after=N`, while no message is lost or late, and no more homes are out of reach than substitutes are within it, each scene's newest readable version can lose `parity` nodes again within N + 200 ticks of the last fault, restart or upload's end.
+9. With `stand-in-after=N`, while no message is lost or late, and no more homes are out of reach than substitutes are within it, each scene's newest readable version can lose `parity` nodes again within N + 200 ticks of the last fault, restart, restore or upload's end.
+10. A restored fragment has exactly the bytes that were backed up, and goes back only to the node that it came from.
+11. Neither `backup` nor `restore` removes anything from a disk.
 
-Rules 1 to 7 hold with stand-ins too, which are parked fragments like any other.
+Rules 1 to 7 hold with stand-ins too, which are parked fragments like any other. All the rules hold with restored fragments, whose 200 ticks in rule 7 start no earlier than the restore.
 
 ## Other rules
 - A parked fragment doesn't count toward "fully stored". So while one home is down, no older version is discarded, and disks fill.
@@ -25,17 +27,18 @@ Rules 1 to 7 hold with stand-ins too, which are parked fragments like any other.
 - A read gives up after 200 ticks. They start again whenever it moves on to a version that's newer than any it has tried.
 - An upload tries a fragment's home for 24 ticks, and then each substitute for as long.
 - Repeating an upload with the same scene, revision, station and size sends the same bytes, and so resumes it. It counts only its own acknowledgments.
-- A fragment counts toward "fully stored" once it has been on its home's disk for over 40 ticks. A crash or a repeated upload doesn't start them again, but a wipe does. The nodes' clocks have to run at one rate, though they needn't agree.
-- A node acts on answers that are up to 40 ticks old. So a disk that's lost just after it answered may still count toward a discard or a release. The effect is that of losing the disk just afterward.
+- A fragment counts toward "fully stored" once it has been on its home's disk for over 40 ticks. A crash or a repeated upload doesn't start them again, but a wipe does. A restored fragment starts them at its restore, however old it was when it was backed up, or rule 2 would break. The nodes' clocks have to run at one rate, though they needn't agree.
+- A node acts on answers that are up to 40 ticks old. So a disk that's lost just after it answered may still count toward a discard or a release. The effect is that of losing the disk just afterward. That goes for a fragment that was restored after the answer too.
 - A report assumes that nodes will act on every answer that's no longer true. So for up to 40 ticks after a fault or a discard, it may promise less than turns out to be kept.
 - A partition or a crash stops a message only as it arrives. One that's sent across a cut gets through if the cut heals first.
 - A wiped node forgets its survey and its rebuilds too. If it was down, it stays down.
 - In a partition, a version's counts are for the side that its state names, or else for the side that has more of it.
 - A read or a rebuild that stalls keeps what it has fetched, and uses it if it picks the same version again.
 - A home rebuilds only the newest version of a scene that its survey found enough of. While messages are lost or late, that may be an older one, even after a `settle`. Parked fragments of any version that's still kept are sent home.
+- A home that's rebuilding a fragment when it's restored finishes the rebuild, and announces it.
 - A home's count starts with the first survey that it doesn't answer. Any reply from it ends the count, even one that's too late for its survey, and the next survey starts a new one.
 - A survey that will end with a home missing asks the substitutes again in its last 8 ticks, so that keepers are chosen knowing the latest stand-ins.
-- A stand-in is dropped unwritten, and isn't counted, if its home answers while the fragments for it are being fetched.
+- A stand-in is dropped unwritten, and isn't counted, if its home answers, or it's parked or restored there, while the fragments for it are being fetched.
 - A substitute that has enough fragments on its own disk makes a stand-in from them, even while every message is lost.
 - `settle` expects stand-ins for homes that are down or cut off, and for every home under `loss=100`. It gives up if one is more than 10,000 ticks away, or is due for a release that no message can bring.
 - Disks and messages can be lost, but are never corrupted, and a fragment is written whole or not at all.
