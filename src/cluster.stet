@@ -1,4 +1,4 @@
-// Runs the nodes on the simulated network, and lets them be crashed and wiped.
+// Runs the nodes on the simulated network, and lets them be crashed, wiped, backed up and restored.
 import ./census { Census }
 import ./chores
 import ./layout { Layout, NodeId }
@@ -7,7 +7,7 @@ import ./network { Address, Faults, Message, Network }
 import ./node { Node, Repair }
 import ./stand_ins
 import ./survey { survey_ticks }
-import ./versions { FragmentId, Version }
+import ./versions { Fragment, FragmentId, Version }
 
 pub type Cluster {
   pub readonly layout: Layout,
@@ -15,6 +15,9 @@ pub type Cluster {
   pub readonly network: Network,
   pub readonly down: Set<NodeId> = Set(),
   pub readonly now: Tick = 0,
+
+  // Each node's latest backup. It's private, so that no node, read or report can count it.
+  backups: Map<NodeId, List<Fragment>> = Map(),
 
   // The fragments that have really been on their homes' disks. Only `note_disk` adds to it.
   reached_home: ProofOnly<SpecSet<FragmentId>> = proof_only(SpecSet()),
@@ -184,6 +187,16 @@ pub fn Cluster.wipe(edit self, wiped: NodeId) {
   }
 
   @nodes[wiped].lose_disk()
+}
+
+pub fn Cluster.back_up(edit self, node: NodeId) { @backups[node] = @nodes[node].fragments() }
+
+// Returns how many fragments were put back.
+pub fn Cluster.restore(edit self, node: NodeId) -> Int {
+  backup = @backups.get(node) else panic("a node is backed up before it's restored")
+  count = @nodes[node].restore(backup, @now)
+  @reached_home = proof_only(note_disk(@reached_home, @nodes[node]))
+  count
 }
 
 pub fn Cluster.send(edit self, sender: Address, take calls: List<Call>) {

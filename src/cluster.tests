@@ -59,3 +59,25 @@ test "a wiped home is refilled" {
   cluster.wait(100)
   expect cluster.copies() == [(0, 1, 0), (1, 1, 1), (2, 1, 2)]
 }
+
+test "a backup outlasts crashes and wipes, and goes back only to its own node" {
+  var cluster = cluster_with([(0, 1, 0), (1, 1, 1), (2, 1, 2)])
+  for id in 0..3 { cluster.back_up(id) }
+  cluster.crash(1)
+  for _ in 0..2 {
+    for id in 0..3 { cluster.wipe(id) }
+    cluster.wait(100)
+    expect cluster.copies() == []
+    expect cluster.restore(1) == 1
+    expect cluster.copies() == [(1, 1, 1)] and cluster.down.has(1)
+  }
+}
+
+test "a backup takes the place of the last one, even if the disk is empty" {
+  var cluster = cluster_with([(0, 1, 0)])
+  cluster.back_up(0)
+  cluster.wipe(0)
+  cluster.back_up(0)
+  expect cluster.restore(0) == 0
+  expect cluster.copies() == []
+}

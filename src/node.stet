@@ -32,9 +32,9 @@ pub type Node {
   claim every _, rebuild in @rebuilds { @layout.can_stand_in(@id) or rebuild.indexes == [@id] }
   claim every method { @id == old @id and @layout == old @layout }
 
-  // A fragment is kept under its own name, and only a store or a rebuild writes one.
+  // A fragment is kept under its own name, and only a store, a restore or a rebuild writes one.
   claim every id, kept in @disk { kept.fragment.id == id }
-  claim every method except [answer] {
+  claim every method except [answer, restore] {
     every id, kept in @disk {
       (old @disk).get(id) == kept or (old self).can_rebuild(kept.fragment)
     }
@@ -178,6 +178,20 @@ pub fn Node.lose_disk(edit self) {
 
   @crash()
   @disk.clear()
+}
+
+pub fn Node.fragments(self) -> List<Fragment> { @disk.map((_, kept) => kept.fragment) }
+
+// Puts back what the disk lacks, and returns how many fragments that was. They date from now. With
+// its old age, one would pass for having been here all along, and an older version could be
+// discarded for a newer one that was never whole.
+pub fn Node.restore(edit self, backup: [Fragment], now: Tick) -> Int {
+  had = @disk.size
+  for fragment in backup {
+    if not @disk.has(fragment.id) { write(edit @disk, fragment, now) }
+  }
+
+  @disk.size - had
 }
 
 // Returns none if the node lacks the fragment that's asked for, or is sent another home's.

@@ -189,3 +189,30 @@ test "a substitute that hears nothing makes a stand-in from its own disk" {
   expect node.tick(81).repairs == [:stood_in(alps_id(1, 2))]
   expect node.disk[alps_id(1, 2)].fragment == alps_fragment(1, 2)
 }
+
+test "a restored fragment dates from its restore, and one that was there keeps its age" {
+  backup = surveying(0, [1, 2]).fragments()
+  var node = surveying(0, [2, 3])
+  expect node.restore(backup, 100) == 1
+  expect node.restore(backup, 120) == 0
+  expect node.answer(:fetch(alps_id(1, 0)), 120) == :fetched(alps_fragment(1, 0))
+  expect node.holdings_of(none, 140)
+    == [alps_holding(2, 0), alps_holding(3, 0), alps_holding(1, 0, is_recent: true)]
+  expect node.holdings_of(none, 141).last() == alps_holding(1, 0)
+}
+
+test "a node carries on with its survey through a restore" {
+  var node = surveying(0, [2])
+  _ = node.tick(100)
+  node.hear(1, 100, revision: 2)
+  expect node.restore([alps_fragment(1, 0)], 102) == 1
+  node.hear(2, 100, revision: 2)
+  expect node.tick(140).repairs == [:discarded(alps_id(1, 0), alps(2))]
+}
+
+test "a stand-in that's restored while it's being fetched isn't made again" {
+  var node = substitute_waiting(40)
+  expect node.run_without_home_0(1, 41) == []
+  expect node.restore([alps_fragment(1, 0)], 41) == 1
+  expect node.run_without_home_0(42, 200) == []
+}
