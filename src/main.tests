@@ -327,3 +327,161 @@ test "a storm refuses any other delay with the range" with scenarios {
     expect run_command("storm --stand-in-after={delay}") == CommandResult { exit_code: 2, stderr }
   })
 }
+
+test "a restore says what it put back, and the report counts that at once" with scenarios {
+  commands = "upload alps 1 kiruna; settle; backup 0 1 2 3; wipe 0 1 2; report; restore 3 0"
+  with_tool(() => {
+    expect run_command("run -", input: commands.replace("; ", "\n")) == printing([
+      "> cluster data=4 parity=2 substitutes=2 seed=1",
+      "> upload alps 1 kiruna size=1000",
+      "> settle",
+      "      6  upload of alps/1/kiruna/2a45d9 ended: 6 of 6 acknowledged, 0 parked",
+      "     40  settled",
+      "> backup 0 1 2 3",
+      "> wipe 0 1 2",
+      "> report",
+      "At tick 40",
+      "VERSION               STATE    FRAGMENTS  CAN LOSE  HOMES   PARKED",
+      "alps/1/kiruna/2a45d9  partial  3 of 6     -         ...###",
+      "",
+      "> restore 3 0",
+      "     40  node 3 restored 0 fragments",
+      "     40  node 0 restored 1 fragment",
+      "At tick 40",
+      "VERSION               STATE     FRAGMENTS  CAN LOSE                HOMES   PARKED",
+      "alps/1/kiruna/2a45d9  readable  4 of 6     0 fragments or 0 nodes  #..###",
+    ])
+  })
+}
+
+test "restored fragments let a scene be rebuilt, but not one that's newer than the backup"
+    with scenarios {
+  commands = [
+    "upload alps 1 kiruna; wait 40; backup 0 3; upload nile 1 kiruna; wait 100",
+    "wipe 0 1 2; wait 200; report",
+    "restore 0 3; wait 300",
+  ].join("; ")
+
+  with_tool(() => {
+    expect run_quietly(commands) == printing([
+      "At tick 340",
+      "VERSION               STATE    FRAGMENTS  CAN LOSE  HOMES   PARKED",
+      "alps/1/kiruna/2a45d9  partial  3 of 6     -         ...###",
+      "nile/1/kiruna/e757e9  partial  3 of 6     -         ...###",
+      "",
+      "At tick 640",
+      "VERSION               STATE     FRAGMENTS  CAN LOSE                HOMES   PARKED",
+      "alps/1/kiruna/2a45d9  readable  6 of 6     2 fragments or 2 nodes  ######",
+      "nile/1/kiruna/e757e9  partial   3 of 6     -                       ...###",
+    ])
+  })
+}
+
+test "restored fragments of a replaced version are discarded again" with scenarios {
+  commands = [
+    "upload alps 1 kiruna; wait 40; backup 0 1 2 3; upload alps 2 troll; wait 300; report",
+    "restore 0 1 2 3; report",
+    "wait 300",
+  ].join("; ")
+
+  with_tool(() => {
+    expect run_quietly(commands) == printing([
+      "At tick 340",
+      "VERSION               STATE     FRAGMENTS  CAN LOSE                HOMES   PARKED",
+      "alps/1/kiruna/2a45d9  gone      0 of 6     -                       ......",
+      "alps/2/troll/1152e5   readable  6 of 6     2 fragments or 2 nodes  ######",
+      "",
+      "At tick 340",
+      "VERSION               STATE     FRAGMENTS  CAN LOSE                HOMES   PARKED",
+      "alps/1/kiruna/2a45d9  readable  4 of 6     0 fragments or 0 nodes  ####..",
+      "alps/2/troll/1152e5   readable  6 of 6     2 fragments or 2 nodes  ######",
+      "",
+      "At tick 640",
+      "VERSION               STATE     FRAGMENTS  CAN LOSE                HOMES   PARKED",
+      "alps/1/kiruna/2a45d9  gone      0 of 6     -                       ......",
+      "alps/2/troll/1152e5   readable  6 of 6     2 fragments or 2 nodes  ######",
+    ])
+  })
+}
+
+test "a substitute that's down is restored, and sends its fragment home once it's up"
+    with scenarios {
+  commands = [
+    "crash 0; upload alps 1 kiruna; wait 100; crash 6; backup 6; wipe 6; report",
+    "restore 6; report",
+    "restart 6; report",
+    "restart 0; wait 300",
+  ].join("; ")
+
+  with_tool(() => {
+    expect run_quietly(commands) == printing([
+      "At tick 100; down: 0 6",
+      "VERSION               STATE     FRAGMENTS  CAN LOSE              HOMES   PARKED",
+      "alps/1/kiruna/2a45d9  readable  5 of 6     1 fragment or 1 node  .#####",
+      "",
+      "At tick 100; down: 0 6",
+      "VERSION               STATE     FRAGMENTS  CAN LOSE              HOMES   PARKED",
+      "alps/1/kiruna/2a45d9  readable  5 of 6     1 fragment or 1 node  .#####  0 on node 6",
+      "",
+      "At tick 100; down: 0",
+      "VERSION               STATE     FRAGMENTS  CAN LOSE                HOMES   PARKED",
+      "alps/1/kiruna/2a45d9  readable  6 of 6     2 fragments or 2 nodes  .#####  0 on node 6",
+      "",
+      "At tick 400",
+      "VERSION               STATE     FRAGMENTS  CAN LOSE                HOMES   PARKED",
+      "alps/1/kiruna/2a45d9  readable  6 of 6     2 fragments or 2 nodes  ######",
+    ])
+  })
+}
+
+test "a restore uses each node's latest backup, any number of times" with scenarios {
+  commands = [
+    "upload alps 1 kiruna; wait 40; backup 0 1; wipe 0 1; backup 0; restore 0 1; report",
+    "wipe 1; restore 1",
+  ].join("; ")
+
+  with_tool(() => {
+    expect run_quietly(commands) == printing([
+      "At tick 40",
+      "VERSION               STATE     FRAGMENTS  CAN LOSE              HOMES   PARKED",
+      "alps/1/kiruna/2a45d9  readable  5 of 6     1 fragment or 1 node  .#####",
+      "",
+      "At tick 40",
+      "VERSION               STATE     FRAGMENTS  CAN LOSE              HOMES   PARKED",
+      "alps/1/kiruna/2a45d9  readable  5 of 6     1 fragment or 1 node  .#####",
+    ])
+  })
+}
+
+test "a restored stand-in isn't announced or counted again" with scenarios {
+  commands = [
+    "cluster stand-in-after=200; upload alps 1 kiruna; wait 40; crash 0; wait 400",
+    "backup 6; wipe 6; report",
+    "restore 6; wait 400",
+  ].join("; ")
+
+  with_tool(() => {
+    expect run_quietly(commands) == printing([
+      "At tick 440; down: 0; stand-ins made: 1",
+      "VERSION               STATE     FRAGMENTS  CAN LOSE              HOMES   PARKED",
+      "alps/1/kiruna/2a45d9  readable  5 of 6     1 fragment or 1 node  x#####",
+      "",
+      "At tick 840; down: 0; stand-ins made: 1",
+      "VERSION               STATE     FRAGMENTS  CAN LOSE                HOMES   PARKED",
+      "alps/1/kiruna/2a45d9  readable  6 of 6     2 fragments or 2 nodes  x#####  0 on node 6",
+    ])
+    output = run_command("run -", input: commands.replace("; ", "\n")).stdout
+    expect output.count("made a stand-in") == 1
+  })
+}
+
+test "a restore with no earlier backup is refused, and so is a station's backup" with scenarios {
+  (commands, message) = each(
+    ("backup 0\nrestore 0 7\nbackup 7", "line 3: no earlier line backs up node 7"),
+    ("backup kiruna", "line 2: 'kiruna' isn't a node from 0 to 7"),
+  )
+  with_tool(() => {
+    expect run_command("run -", input: "upload alps 1 kiruna\n{commands}\n")
+      == CommandResult { exit_code: 2, stderr: "fragments: {message}\n" }
+  })
+}

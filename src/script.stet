@@ -17,10 +17,11 @@ data Mistake { message: Text }
 pub fn parse(text: Str) -> Script {
   var script = Script {}, is_first = true
   var line_numbers = List<Int>()  // One for each step.
+  var backed_up = Set<NodeId>()
   for at, line in text.lines() {
     words = line.cut('#').0.words().list()
     command = words.first() else continue
-    script.add(command, words[1..], is_first) catch e {
+    script.add(command, words[1..], is_first, edit backed_up) catch e {
       fail Invalid { line_number: at + 1, message: e.message }
     }
 
@@ -46,7 +47,15 @@ fn refuse_unknown_stations(steps: [Step], line_numbers: [Int]) {
   }
 }
 
-fn Script.add(edit self, command: Str, words: [Str], is_first: Bool) {
+// Notes the nodes that a step backs up, and refuses a restore of any other.
+fn track_backups(step: Step, edit backed_up: Set<NodeId>) {
+  if step is :backup(ids) { backed_up.extend(ids) }
+  if step is :restore(ids) and ids.first_where(id => not backed_up.has(id)) is some(node) {
+    fail Mistake { message: "no earlier line backs up node {node}" }
+  }
+}
+
+fn Script.add(edit self, command: Str, words: [Str], is_first: Bool, edit backed_up: Set<NodeId>) {
   var arguments = Arguments { words: words.map(word => Text(word)) }
   if command == "cluster" {
     if not is_first {
@@ -56,7 +65,9 @@ fn Script.add(edit self, command: Str, words: [Str], is_first: Bool) {
     @layout = arguments.layout()
     @seed = arguments.setting("seed") else @seed
   } else {
-    @steps.push(arguments.step(command, @layout))
+    step = arguments.step(command, @layout)
+    track_backups(step, edit backed_up)
+    @steps.push(step)
   }
 
   if arguments.words.first() is some(word) { fail Mistake { message: "didn't expect '{word}'" } }
@@ -101,6 +112,8 @@ fn Arguments.step(edit self, command: Str, layout: Layout) -> Step {
     "crash" => :crash(@addresses(layout))
     "restart" => :restart(@nodes(layout))
     "wipe" => :wipe(@nodes(layout))
+    "backup" => :backup(@nodes(layout))
+    "restore" => :restore(@nodes(layout))
     "partition" => :partition(@addresses(layout))
     "heal" => :partition([])
     "network" => :set_faults(Faults {
@@ -197,6 +210,8 @@ pub fn line_of(step: Step) -> Text {
     :crash(addresses) => "crash {spaced(addresses)}"
     :restart(ids) => "restart {spaced(ids)}"
     :wipe(ids) => "wipe {spaced(ids)}"
+    :backup(ids) => "backup {spaced(ids)}"
+    :restore(ids) => "restore {spaced(ids)}"
     :partition(cut_off) => if cut_off.is_empty() { "heal" } else { "partition {spaced(cut_off)}" }
     :set_faults(faults) =>
       "network loss={faults.loss} duplicates={faults.duplicates} late={faults.late}"

@@ -26,20 +26,26 @@ fn complaint(text: Str) -> Text {
 }
 
 test complaint {
-  ""                           => "accepted"
-  "\nfly"                      => "2: 'fly' isn't a command"
-  "heal\ncluster"              => "2: cluster has to be the first command"
-  "cluster data=0"             => "1: data has to be from 1 to 256"
-  "cluster data=255"           => "1: data and parity add up to more than 256"
-  "cluster substitutes=17"     => "1: substitutes has to be from 0 to 16"
-  "upload alps 1"              => "1: expected a station"
-  "upload alps -1 troll"       => "1: '-1' isn't a number from 0 to 4294967295"
-  "upload a 1 b size=1 size=2" => "1: didn't expect 'size=2'"
-  "read alps 7"                => "1: '7' isn't a name: a letter, and then letters, digits, -, _ or ."
-  "crash"                      => "1: expected a node or a station"
-  "wipe 8"                     => "1: '8' isn't a node from 0 to 7"
-  "network loss=101"           => "1: loss has to be from 0 to 100"
-  "wait 4294967296"            => "1: '4294967296' isn't a number from 0 to 4294967295"
+  ""                            => "accepted"
+  "\nfly"                       => "2: 'fly' isn't a command"
+  "heal\ncluster"               => "2: cluster has to be the first command"
+  "cluster data=0"              => "1: data has to be from 1 to 256"
+  "cluster data=255"            => "1: data and parity add up to more than 256"
+  "cluster substitutes=17"      => "1: substitutes has to be from 0 to 16"
+  "upload alps 1"               => "1: expected a station"
+  "upload alps -1 troll"        => "1: '-1' isn't a number from 0 to 4294967295"
+  "upload a 1 b size=1 size=2"  => "1: didn't expect 'size=2'"
+  "read alps 7"                 => "1: '7' isn't a name: a letter, and then letters, digits, -, _ or ."
+  "crash"                       => "1: expected a node or a station"
+  "wipe 8"                      => "1: '8' isn't a node from 0 to 7"
+  "backup"                      => "1: expected a node"
+  "backup 8"                    => "1: '8' isn't a node from 0 to 7"
+  "backup 0\nrestore"           => "2: expected a node"
+  "backup 0\nrestore troll"     => "2: 'troll' isn't a node from 0 to 7"
+  "# backup 0\nrestore 0"       => "2: no earlier line backs up node 0"
+  "crash troll\nrestore 7\nfly" => "2: no earlier line backs up node 7"
+  "network loss=101"            => "1: loss has to be from 0 to 100"
+  "wait 4294967296"             => "1: '4294967296' isn't a number from 0 to 4294967295"
 }
 
 test "a delay for stand-ins is from 40 to 4,294,967,295" {
@@ -79,4 +85,11 @@ test "a script is refused just if a fault names a station that nothing uses" (li
   }
 
   expect complaint(text) == (unknown.first() else "accepted")
+}
+
+test "a node may be restored after any earlier backup of it, and reads back as it was written" {
+  script = parse("backup 7 0\nbackup 1\nwipe 0\nrestore 1 0 0\nrestore 7")
+  expect script.steps
+    == [:backup([7, 0]), :backup([1]), :wipe([0]), :restore([1, 0, 0]), :restore([7])]
+  expect parse(script.text()) == script
 }

@@ -23,6 +23,8 @@ pub type Step =
   | crash(List<Address>)
   | restart(List<NodeId>)
   | wipe(List<NodeId>)
+  | backup(List<NodeId>)
+  | restore(List<NodeId>)
   | partition(List<Address>)
   | set_faults(Faults)
   | wait(ticks: u32)
@@ -45,6 +47,7 @@ pub type Event =
   | read(station: Text, version: Version)
   | read_failed(station: Text, scene: Text)
   | repaired(node: NodeId, repair: Repair)
+  | restored(node: NodeId, fragments: Int)
   | settled
   | did_not_settle
 
@@ -71,6 +74,11 @@ pub fn Simulation.apply(edit self, step: Step) {
     :crash(addresses) => for address in addresses { @crash(address) }
     :restart(ids) => for id in ids { @cluster.restart(id) }
     :wipe(ids) => for id in ids { @cluster.wipe(id) }
+    :backup(ids) => for id in ids { @cluster.back_up(id) }
+    :restore(ids) => for id in ids {
+      count = @cluster.restore(id)
+      @events.push((@cluster.now, :restored(id, count)))
+    }
     :partition(cut_off) => @cluster.partition(cut_off)
     :set_faults(faults) => @cluster.set_faults(faults)
     :wait(ticks) => @wait(ticks)

@@ -41,6 +41,8 @@ fn describe(event: Event, fragment_count: Int) -> Text {
     }
     :read_failed(station, scene) => "{station} couldn't read any version of {scene}"
     :repaired(id, repair) => "node {id} {describe_repair(repair)}"
+    :restored(id, 1) => "node {id} restored 1 fragment"
+    :restored(id, count) => "node {id} restored {count} fragments"
     :settled => "settled"
     :did_not_settle => "still not settled after {max_settle_ticks} ticks"
   }
