@@ -13,7 +13,7 @@ import ./versions { FragmentId, Version }
 // How old a node's evidence can be when it acts.
 const evidence_ticks = 40
 
-data Held { node: Int, id: FragmentId, payload: Payload }
+data Held { node: NodeId, id: FragmentId, payload: Payload }
 
 type Watcher {
   world: Simulation,
@@ -22,6 +22,7 @@ type Watcher {
   last_at_home: Map<FragmentId, Int> = Map(),
   last_whole: Map<Version, Int> = Map(),  // When all of a version was on its homes at once.
   last_wipe: Int? = none,
+  backed_up: List<Held> = [],
 }
 
 fn Watcher.new(layout: Layout, seed: u64) -> Watcher {
@@ -81,16 +82,19 @@ fn Watcher.wait(edit self, ticks: Int) {
   for _ in 0..ticks {
     @world.apply(:wait(1))
     later = @copies()
-    for held in later {
-      if held.node == held.id.index { @last_at_home[held.id] = @world.cluster.now }
-    }
-
-    for version in @world.uploaded {
-      if is_whole(@world, version) { @last_whole[version] = @world.cluster.now }
-    }
-
+    @note_homes(later)
     if later != earlier { @check_change(earlier, later) }
     earlier = later
+  }
+}
+
+fn Watcher.note_homes(edit self, copies: [Held]) {
+  for held in copies {
+    if held.node == held.id.index { @last_at_home[held.id] = @world.cluster.now }
+  }
+
+  for version in @world.uploaded {
+    if is_whole(@world, version) { @last_whole[version] = @world.cluster.now }
   }
 }
 
@@ -117,9 +121,44 @@ fn Watcher.run(edit self, steps: [Step]) {
     match step {
       :wait(ticks) => @wait(ticks)
       :settle => @settle()
+      :backup(ids) => @back_up(ids)
+      :restore(ids) => @restore(ids)
       else => @world.apply(step)
     }
   }
+}
+
+fn Watcher.back_up(edit self, ids: [NodeId]) {
+  copies = @copies()
+  @backed_up.retain(held => not ids.has(held.node))
+  @backed_up += copies.filter(held => ids.has(held.node))
+  expect @apply_at_once(:backup(ids)) == []
+  expect @copies() == copies
+}
+
+fn Watcher.restore(edit self, ids: [NodeId]) {
+  var expected = @copies(), events = List<Event>()
+  for id in ids {
+    lacking = @backed_up.filter(held => held.node == id and not expected.has(held))
+    events.push(:restored(id, lacking.size))
+    expected += lacking
+  }
+
+  expect @apply_at_once(:restore(ids)) == events
+  copies = @copies()
+  expect copies.size == expected.size and expected.all(held => copies.has(held))
+  @note_homes(copies)
+}
+
+// Expects the step to take no time, send nothing and end no fault. Returns its events.
+fn Watcher.apply_at_once(edit self, step: Step) -> List<Event> {
+  var earlier = copy @world
+  @world.apply(step)
+  var later = copy @world
+  expect later.cluster.now == earlier.cluster.now and later.cluster.down == earlier.cluster.down
+  expect later.cluster.network.cut_off == earlier.cluster.network.cut_off
+  expect later.cluster.network.in_flight == earlier.cluster.network.in_flight
+  later.take_events()[earlier.take_events().size..].map(((_, event)) => event)
 }
 
 fn Watcher.note_upload(edit self, new: NewUpload) {
@@ -468,4 +507,56 @@ test "that holds when 16 homes fail one after another" (seed: u64) {
   }
 
   check_margins_return(layout, seed, steps)
+}
+
+// Adds backups and restores to a storm, and more wipes for them to undo.
+fn with_backups(layout: Layout, seed: u64, steps: [Step]) -> List<Step> {
+  var rng = random.stream(seed, 4), mixed: List<Step> = [:backup(layout.nodes())]
+  for step in steps {
+    mixed.push(step)
+    if rng.chance(0.15) { mixed.push(:backup(some_nodes(layout, edit rng))) }
+    if rng.chance(0.05) { mixed.push(:wipe(some_nodes(layout, edit rng))) }
+    if rng.chance(0.25) { mixed.push(:restore(some_nodes(layout, edit rng))) }
+  }
+
+  mixed + [:restore(some_nodes(layout, edit rng))]
+}
+
+// They're in any order, and one may be named twice.
+fn some_nodes(layout: Layout, edit rng: random.Rng) -> List<NodeId> {
+  count = rng.between(1, layout.node_count())
+  List.filled_by(count, _ => NodeId(rng.below(layout.node_count())))
+}
+
+test "a restore puts back just what's lacking, nothing goes too soon, and the nodes converge" (
+  seed: u64,
+) {
+  set_time_limit(120s)
+  layout = each(small_layout(seed), standing_in(small_layout(seed), seed))
+  _ = watch_storm(layout, seed, with_backups(layout, seed, incidents(layout, seed, 30)))
+}
+
+// Revision 1 is all parked. Each home is backed up with a fragment of revision 2 that's old enough
+// to count, but no two ever hold theirs at once.
+test "a version isn't discarded for one that's restored to its homes only in turn" (seed: u64) {
+  var rng = random.new(seed)
+  layout = Layout { needed: 2, parity: 1, substitutes: 2 }
+  var steps: List<Step> = [
+    :crash([:node(0), :node(1), :node(2), :node(4)]),
+    uploading(1),
+    :wait(80),
+  ]
+  for home in layout.indexes() {
+    steps += [:partition([:node(home), :station("troll")]), :restart([home]), uploading(2)]
+    steps += [:wait(80), :backup([home]), :wipe([home]), :crash([:node(home)])]
+  }
+
+  steps += [:partition([]), :wait(u32(rng.below(40)))]
+  for turn in 0..12 {
+    home = NodeId(turn % 3)
+    steps += [:restore([home]), :restart([home]), :wait(u32(rng.between(4, 12)))]
+    steps += [:wipe([home]), :crash([:node(home)])]
+  }
+
+  expect watch_storm(layout, seed, steps).all(repair => repair is not :discarded(_, _))
 }
