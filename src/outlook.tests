@@ -9,12 +9,12 @@ const shape = "cluster data=2 parity=1 substitutes=4"
 
 fn check_at_each_tick(setup: Str, fault: Str) {
   opening = script.parse("{shape}; {setup}".replace("; ", "\n"))
-  ending = script.parse("{shape}; {fault}".replace("; ", "\n"))
+  whole = script.parse("{shape}; {setup}; {fault}".replace("; ", "\n"))
   var world = Simulation(opening.layout, opening.seed), rng = random.new(1)
   for step in opening.steps { world.apply(step) }
   for _ in 0..205 {
     var fork = copy world
-    for step in ending.steps { fork.apply(step) }
+    for step in whole.steps[opening.steps.size..] { fork.apply(step) }
     expect broken_promises(fork, edit rng) == []
     world.apply(:wait(1))
   }
@@ -39,4 +39,11 @@ test "a report is true whenever homes fail, as a version that's only parked is d
   restart = each("restart 0 1 2", "restart 0 1 2 6")
   fault = each("wipe 0", "wipe 0 1", "crash 0 1", "partition 0 1")
   check_at_each_tick("{outage}; {restart}; upload a 2 s; wait 50; heal", fault)
+}
+
+test "a report is true whenever what was released or discarded is restored" {
+  outage = "crash 0 1 6; upload a 1 s; settle; backup 2 3 4 5; restart 0 1"
+  sequel = each("", "upload a 2 s")
+  fault = each("", "wipe 0", "wipe 0 1", "crash 0 1")
+  check_at_each_tick("{outage}; {sequel}", "{fault}; restore 2 3 4 5")
 }

@@ -62,6 +62,27 @@ test rows_before_discard {
   "wipe 0 1; settle" => ["gone 0 of 3 - ...", "partial 1 of 3 - ..#"]
 }
 
+// While node 7 is down, every survey lasts as long as it can. These are nearly over.
+fn rows_after_replacement(commands: Str) -> List<Text> {
+  replaced = "crash 7; upload a 1 s; wait 40; backup 0 1 2 3; upload a 2 s; wait 190"
+  rows_after("{replaced}; wipe 0 1 2; {commands}")
+}
+
+test rows_after_replacement {
+  "restore 0 1 2 3"                            => ["at risk 4 of 6 - ####..", "partial 3 of 6 - ...###"]
+  "restore 0 1 2 3; settle"                    => ["partial 3 of 6 - ###...", "partial 3 of 6 - ...###"]
+  "restore 0 1 2 3; settle; restore 3; settle" => ["readable 6 of 6 2 fragments or 2 nodes ######", "partial 3 of 6 - ...###"]
+  "wait 40; restore 0 1 2 3; settle"           => ["readable 6 of 6 2 fragments or 2 nodes ######", "partial 3 of 6 - ...###"]
+}
+
+test "a restored copy doesn't count if it may be released on an answer from before a wipe" {
+  returned = "crash 0 7; upload a 1 s; wait 40; backup 6; restart 0; wait 190"
+  expect rows_after("{returned}; wipe 0 1 2; restore 6")
+    == ["at risk 3 of 6 - ...### (0) on node 6"]
+  expect rows_after("{returned}; wipe 0 1 2; wait 40; restore 6; settle")
+    == ["readable 6 of 6 2 fragments or 2 nodes ######"]
+}
+
 const stale_answers: Str = embed "../examples/stale-answers.txt"
 
 // Fragment 0 of revision 1 had gone home, and is wiped there.

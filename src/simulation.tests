@@ -237,6 +237,28 @@ fn after_script(commands: Str) -> Simulation {
   world
 }
 
+test "a read uses restored fragments, even if it began before the restore" {
+  lost = "upload alps 1 troll; settle; backup 0; wipe 0 1 2"
+  var world = after_script("{lost}; read alps; wait {each(0, 5, 100)}; restore 0; wait 30")
+  expect world.take_events().any(((_, event)) => event is :read("desk", _))
+}
+
+test "restored fragments of a replaced version are discarded within 200 ticks" {
+  nodes = "0 1 2 3 4 5 6"
+  replaced = "crash 0 7; upload a 1 s; settle; backup {nodes}; restart 0; upload a 2 s; settle"
+  world = after_script("{replaced}; wait {each(0..40)}; restore {nodes}")
+  expect count_on(world, world.cluster.running(), world.uploaded.keys()[0]) == 6
+  check_discards_are_prompt(world, [:wait(0)])
+}
+
+test "a home finishes rebuilding a fragment that's restored meanwhile, and settling waits for it" {
+  var world = after_script("upload a 1 s; settle; backup 0; wipe 0; wait 8; restore 0")
+  expect world.take_events().last() == (48, :restored(0, 1))
+  expect not world.cluster.is_settled()
+  world.apply(:settle)
+  expect world.take_events() is [(_, :repaired(0, :rebuilt(_))), (_, :settled)]
+}
+
 // How a `settle` after these commands ends, how long it takes and the stand-ins made by then.
 fn settling(commands: Str) -> (Event, Int, Int) {
   var world = after_script(commands)

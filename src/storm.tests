@@ -277,9 +277,9 @@ fn Watcher.outlook(self) -> Outlook {
   Outlook(@world.cluster, @world.cluster.confirmations(), @world.cluster.running())
 }
 
-fn check_margins_hold(layout: Layout, seed: u64) {
+fn check_margins_hold(layout: Layout, seed: u64, steps: [Step]) {
   var watcher = Watcher(layout, seed), rng = random.new(seed)
-  watcher.run(incidents(watcher.layout, seed, 20))
+  watcher.run(steps)
   running = watcher.outlook()
   for scene, version in running.found.newest_recoverable() {
     margin = running.margin(version)
@@ -295,7 +295,8 @@ fn check_margins_hold(layout: Layout, seed: u64) {
 }
 
 test "a version outlives as many lost nodes as its margin says, whenever they're lost" (seed: u64) {
-  check_margins_hold(small_layout(seed), seed)
+  layout = small_layout(seed)
+  check_margins_hold(layout, seed, incidents(layout, seed, 20))
 }
 
 // A storm in which each crash or wipe takes a run of nodes, at times more than the parity covers.
@@ -314,9 +315,9 @@ fn run_from(first: NodeId, layout: Layout, edit rng: random.Rng) -> List<NodeId>
   copy layout.nodes()[first..].first_items(rng.between(1, layout.parity + 1))
 }
 
-fn check_reports(layout: Layout, seed: u64, count: u32) {
+fn check_reports(layout: Layout, seed: u64, steps: [Step]) {
   var world = Simulation(layout, seed), rng = random.new(seed)
-  for step in heavy_incidents(layout, seed, count) {
+  for step in steps {
     world.apply(step)
     expect broken_promises(world, edit rng) == []
 
@@ -327,12 +328,14 @@ fn check_reports(layout: Layout, seed: u64, count: u32) {
 }
 
 test "a report in a storm is true, even just after disks are wiped" (seed: u64) {
-  check_reports(small_layout(seed), seed, 30)
+  layout = small_layout(seed)
+  check_reports(layout, seed, heavy_incidents(layout, seed, 30))
 }
 
 test "so is a report on a wide cluster" (seed: u64) {
   set_time_limit(120s)
-  check_reports(wide_layout(seed), seed, 12)
+  layout = wide_layout(seed)
+  check_reports(layout, seed, heavy_incidents(layout, seed, 12))
 }
 
 // A discard outdates a home's answers, just as a fault does.
@@ -398,8 +401,8 @@ test "such a storm makes stand-ins, and releases them" {
 test "with stand-ins, a report is true, and a version outlives its margin" (seed: u64) {
   set_time_limit(120s)
   layout = standing_in(small_layout(seed), seed)
-  check_reports(layout, seed, 30)
-  check_margins_hold(layout, seed)
+  check_reports(layout, seed, heavy_incidents(layout, seed, 30))
+  check_margins_hold(layout, seed, incidents(layout, seed, 20))
 }
 
 // Notes the replies that the next tick will bring, by the node that they're for and their sender.
@@ -559,4 +562,17 @@ test "a version isn't discarded for one that's restored to its homes only in tur
   }
 
   expect watch_storm(layout, seed, steps).all(repair => repair is not :discarded(_, _))
+}
+
+test "with restores, a report is true, and a version outlives its margin" (seed: u64) {
+  set_time_limit(120s)
+  layout = each(small_layout(seed), standing_in(small_layout(seed), seed))
+  steps = with_backups(layout, seed, heavy_incidents(layout, seed, 20))
+  check_reports(layout, seed, steps)
+  check_margins_hold(layout, seed, steps)
+}
+
+test "stand-ins bring back the whole margin in time after a restore too" (seed: u64) {
+  layout = standing_in(each(small_layout(seed), wide_layout(seed)), seed)
+  check_margins_return(layout, seed, with_backups(layout, seed, heavy_incidents(layout, seed, 20)))
 }
