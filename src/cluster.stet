@@ -51,6 +51,9 @@ pub type Cluster {
   // Nor is a fragment that a report counts on lost, short of a wipe or a newer version.
   claim every method except [wipe, deliver] { @has_kept_secure(old self) }
 
+  // A backup outlasts everything but the next one.
+  claim every method except [back_up] { identical(@backups, old @backups) }
+
 spec fn is_truthful(message: Message, reached_home: SpecSet<FragmentId>) -> Bool {
   if message is :reply(sender, _, reply) {
     every id: FragmentId {
@@ -189,10 +192,29 @@ pub fn Cluster.wipe(edit self, wiped: NodeId) {
   @nodes[wiped].lose_disk()
 }
 
-pub fn Cluster.back_up(edit self, node: NodeId) { @backups[node] = @nodes[node].fragments() }
+pub fn Cluster.back_up(edit self, node: NodeId) {
+  // The backup has just what's on that node's disk, and nothing else changes.
+  claim @backups.get(node) is some(backup)
+    and (every fragment in backup { @nodes[node].holds(fragment) })
+    and every _, kept in @nodes[node].disk { backup.has(kept.fragment) }
+  claim every other: NodeId {
+    other == node or @backups.get(other) == (old @backups).get(other)
+  }
+
+  claim identical(self, Cluster { ..old self, backups: @backups })
+
+  @backups[node] = @nodes[node].fragments()
+}
 
 // Returns how many fragments were put back.
 pub fn Cluster.restore(edit self, node: NodeId) -> Int {
+  // A backup goes back to its own node, and to no other.
+  claim @backups.get(node) is some(own) and @nodes[node].has_restored((old @nodes)[node], own)
+  claim every at, member in old @nodes { at == node or identical(@nodes[at], member) }
+
+  // It takes no time, sends nothing and ends no fault.
+  claim @now == old @now and identical(@network, old @network) and identical(@down, old @down)
+
   backup = @backups.get(node) else panic("a node is backed up before it's restored")
   count = @nodes[node].restore(backup, @now)
   @reached_home = proof_only(note_disk(@reached_home, @nodes[node]))

@@ -180,12 +180,35 @@ pub fn Node.lose_disk(edit self) {
   @disk.clear()
 }
 
-pub fn Node.fragments(self) -> List<Fragment> { @disk.map((_, kept) => kept.fragment) }
+// The disk has exactly these bytes under this name.
+pub spec fn Node.holds(self, fragment: Fragment) -> Bool {
+  @disk.get(fragment.id) is some(kept) and kept.fragment == fragment
+}
+
+pub fn Node.fragments(self) -> List<Fragment> {
+  claim every fragment in result { @holds(fragment) }
+  claim every _, kept in @disk { result.has(kept.fragment) }
+
+  @disk.map((_, kept) => kept.fragment)
+}
+
+// What was there is untouched, nothing in the backup is lacking, and nothing else has been added.
+pub spec fn Node.has_restored(self, earlier: Node, backup: [Fragment]) -> Bool {
+  (every id, kept in earlier.disk { @disk.get(id) == kept })
+    and (every fragment in backup { @disk.has(fragment.id) })
+    and every id, kept in @disk { earlier.disk.has(id) or backup.has(kept.fragment) }
+}
 
 // Puts back what the disk lacks, and returns how many fragments that was. They date from now. With
 // its old age, one would pass for having been here all along, and an older version could be
 // discarded for a newer one that was never whole.
 pub fn Node.restore(edit self, backup: [Fragment], now: Tick) -> Int {
+  claim @has_restored(old self, backup) and @has_true_ages(old self, now)
+  claim result == @disk.size - (old @disk).size
+
+  // The node carries on with what it was doing.
+  claim identical(self, Node { ..old self, disk: @disk })
+
   had = @disk.size
   for fragment in backup {
     if not @disk.has(fragment.id) { write(edit @disk, fragment, now) }
