@@ -44,5 +44,6 @@ Rules 1 to 7 hold with stand-ins too, which are parked fragments like any other.
 - Disks and messages can be lost, but are never corrupted, and a fragment is written whole or not at all.
 - A version has at most 256 fragments, which is all that the parity code can tell apart. A cluster has at most 16 substitutes, since the report tries every subset of them.
 - A script's numbers go up to 4,294,967,295. A name is an ASCII letter, and then letters, digits, `-`, `_` or `.`. Every fragment is kept in memory.
+- A restore's count has no commas, as in `restored 1200 fragments`. A node that's named twice gets two lines, the second with `0 fragments`.
 - Unknown stations are looked for once the whole script has been read, so any other mistake is reported first.
 - A storm leaves out of its crashes and partitions any station that it never uses. A partition with nobody left in it becomes `heal`.

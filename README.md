@@ -52,12 +52,39 @@ A keeper that lacks its fragment makes a copy, called a *stand-in*, even if anot
 
 A stand-in is a parked fragment like any other. Reads and rebuilds use it, it's sent home if the home returns without it, and it's released once the home has it. It doesn't count toward "fully stored", so older versions are still kept while a home is down.
 
-While no message is lost or late, and no more homes are out of reach than substitutes are within it, each scene's newest readable version can lose `parity` nodes again within N + 200 ticks of the last fault, restart or upload's end. To compare the cost of two delays, look at `stand-ins made`, which counts from the start of the run.
+While no message is lost or late, and no more homes are out of reach than substitutes are within it, each scene's newest readable version can lose `parity` nodes again within N + 200 ticks of the last fault, restart, restore or upload's end. To compare the cost of two delays, look at `stand-ins made`, which counts from the start of the run.
+
+## Backups
+
+`backup NODE...` keeps a copy of each node's disk as it is now, in place of that node's earlier backup. A backup outlasts crashes and wipes, and can be restored any number of times. Until then, no node, read or report counts it.
+
+`restore NODE...` puts back every fragment in each node's latest backup that its disk now lacks, and prints how many that was. It removes nothing, and leaves alone what's already there. Restoring a node that no earlier line backs up is a mistake.
+
+    upload alps 1 kiruna
+    settle
+    backup 0 1 2 3
+    wipe 0 1 2
+    restore 3 0
+
+That run ends as follows, and examples/backup.txt is a longer one.
+
+         40  node 3 restored 0 fragments
+         40  node 0 restored 1 fragment
+    At tick 40
+    VERSION               STATE     FRAGMENTS  CAN LOSE                HOMES   PARKED
+    alps/1/kiruna/2a45d9  readable  4 of 6     0 fragments or 0 nodes  #..###
+
+Both commands take no time, send no messages, and work on a home or a substitute that's down or cut off, which stays so. A running node carries on with what it was doing. Storms use neither.
+
+Reads, rebuilds and the report can use restored fragments at once. Parked ones are sent home as usual, and a restored stand-in isn't announced or counted as newly made. Fragments of a replaced version are discarded again once a node finds a newer one fully stored. If the newer one has been lost since, the nodes recover the restored one.
+
+A restored fragment counts toward "fully stored" only once it has been back for over 40 ticks, like any other that's new to a disk. Otherwise homes that were restored in turn could pass for having held a version all at once.
 
 ## What to watch for
 
 - **A correction needs a higher revision number.** The highest revision wins, whenever it arrives. A tie goes by station and then by SHA-256, so a correction under the same number may be acknowledged, and then discarded for its original.
 - **A read in an outage may give an older version than an earlier read did,** if it can't find enough of the newer one.
+- **A restore within 40 ticks of a wipe may be undone.** A running node may still have answers from before the wipe, and discard or release what was just restored to it. The report allows for that, and may say `at risk`. The backup is untouched, so wait 40 ticks and restore it again.
 - **A very bad network may stall reads, repairs and discards until it improves,** since answers count only within their survey. With `late=100` almost nothing is read or rebuilt, and with `loss=60` a cluster of 256 homes discards almost nothing.
 
 ## The report
@@ -89,6 +116,8 @@ Each line is a command, and `#` starts a comment. Time passes only in `wait` and
 | `crash NODE-OR-STATION...` | A node stops, and keeps only its disk. A station forgets its uploads and reads. |
 | `restart NODE...` | Starts crashed nodes again. |
 | `wipe NODE...` | Replaces their disks with empty ones. |
+| `backup NODE...` | Keeps a copy of each one's disk, in place of its last. |
+| `restore NODE...` | Puts back what each one's latest backup has and its disk lacks. |
 | `partition NODE-OR-STATION...` | Cuts these off from the rest, until `heal` or the next `partition`. |
 | `network loss=0 duplicates=0 late=0` | Sets the percent of messages that are lost, repeated, or take up to 200 ticks in place of 3. |
 | `wait TICKS` | Lets time pass. |
@@ -104,11 +133,12 @@ A station that's named in `crash` or `partition` has to be one that an upload or
 - **Nothing is left undone.** As its survey ends, a node drops all that the survey lets it, sends home whatever else is parked on it, and a home starts each rebuild that's due. That surveys keep coming and ending, that a rebuild then finishes, and that the right keeper makes each stand-in that's due, is only tested.
 - **The newest is picked.** A read, a rebuild or a stand-in takes the newest version that its survey found enough of, and a read always picks one if there is one. The survey may have missed nodes, and fetching the version is only tested.
 - **A read gives a version of the scene that was asked for.**
-- **Bytes stay with their name.** A node keeps exactly the fragment that it acknowledges, gives exactly that back or sends it home, and writes nothing else but its own rebuilt fragments or, if it's a substitute with the setting, stand-ins. A fragment is made only by encoding its version's own bytes, or from other fragments of that version, and the compiler lets nothing change it after that. That the arithmetic of a rebuild or a stand-in gives the original bytes is only tested.
+- **Bytes stay with their name.** A node keeps exactly the fragment that it acknowledges, gives exactly that back or sends it home, and writes nothing else but what's restored to it, its own rebuilt fragments or, if it's a substitute with the setting, stand-ins. A fragment is made only by encoding its version's own bytes, or from other fragments of that version, and the compiler lets nothing change it after that. That the arithmetic of a rebuild or a stand-in gives the original bytes is only tested.
 - **A stand-in waits for the whole delay.** It's written only if that fragment isn't on the disk, a survey began at least N ticks ago, and the node has had no reply from the home, and no crash or wipe, since then. That those surveys ask the home is only tested.
 - **Versions aren't mixed, and copies count once.** The fragments that a read or a rebuild collects all belong to one version, and no two are copies of each other. The count of a version's fragments counts each once, however many nodes hold it.
 - **The fragments behind a margin last.** Each one that's counted stays with its holder or its home, until a disk that has it is wiped, or all of a newer version has been on its homes at one moment. The fragments that a version can lose are never more than it has to spare of those. That enough of the newer version is left is only tested.
 - **A crash keeps a node's disk, and a wipe empties it.** Both make it forget its survey, its rebuilds and how long homes have been silent.
+- **A backup goes back exactly, and only to its own node.** It holds just the fragments that were on that node's disk, and only that node's next backup changes it. A restore puts back each one that the disk lacks, with the same bytes, and adds nothing else to any disk. Neither removes or changes a fragment, takes time, sends a message or interrupts a node. That a script's commands reach the nodes that they name, and print the right counts, is only tested.
 - **Uploads have one winner.** Of two versions of a scene, one is newer, and never in a circle.
 
 These are about calls that return. None says that the program can't stop with a panic.
@@ -123,6 +153,7 @@ These are about calls that return. None says that the program can't stop with a 
 - That a read or a rebuild finishes once it has been sent enough, over any number of surveys, and that uploads can't make a read fail while the homes are up and no message is lost or late.
 - That a discard comes within 200 ticks of a newer version being whole, while the homes are up and no message is lost or late, even if uploads keep coming, and that a wipe only delays it.
 - That stand-ins restore the margin within N + 200 ticks, after random storms and after 16 homes fail in turn, and that each is announced and counted once. The storms that watch the disks, the report and the 200 ticks for a discard are tried with stand-ins too.
+- That the nodes still converge, the report is true and stand-ins come in time, in storms with backups and restores added, and that a replaced version is discarded again within 200 ticks of its restore.
 - That an upload counts only fragments that were on a disk while it ran.
 - That nothing happens after a `settle`, not even a stand-in, if no message is lost or late.
-- Scripts, including the refusal of unknown stations, and the rest of uploads and of the report.
+- Scripts, including the refusal of unknown stations and of a restore with no backup, and the rest of uploads and of the report.

@@ -5,6 +5,8 @@ const outage: Str = embed "../examples/outage.txt"
 const outage_output: Str = embed "../examples/outage.out"
 const stand_ins: Str = embed "../examples/stand-ins.txt"
 const stand_ins_output: Str = embed "../examples/stand-ins.out"
+const backup: Str = embed "../examples/backup.txt"
+const backup_output: Str = embed "../examples/backup.out"
 
 fn with_tool(scene: fn()) {
   scenarios.run(main, autostart: false, files: [("outage.txt", outage)], scene)
@@ -19,6 +21,12 @@ test "the example script prints its transcript" with scenarios {
 test "so does the example of stand-ins" with scenarios {
   with_tool(() => {
     expect run_command("run -", input: stand_ins) == CommandResult { stdout: stand_ins_output }
+  })
+}
+
+test "so does the example of backups" with scenarios {
+  with_tool(() => {
+    expect run_command("run -", input: backup) == CommandResult { stdout: backup_output }
   })
 }
 

@@ -45,6 +45,28 @@ expect_text 'stand-ins made: 16$'
 expect_text 'alps/1/troll.* 56 fragments or 56 nodes'
 expect_text 'desk read alps/1/troll/.*exactly as uploaded'
 
+"$PROGRAM" run - > out <<END
+cluster data=200 parity=56 substitutes=16
+upload alps 1 troll size=5000000
+settle
+backup $(seq -s ' ' 0 271)
+wipe $(seq -s ' ' 0 271)
+restore $(seq -s ' ' 56 271)
+read alps
+settle
+END
+expect_text 'desk read alps/1/troll/.*exactly as uploaded'
+expect_text 'alps/1/troll.* 56 fragments or 56 nodes'
+
+"$PROGRAM" run - > out <<END
+$(seq -f 'upload scene%.0f 1 troll size=9' 5000)
+wait 7
+backup 0
+wipe 0
+restore 0
+END
+expect_text 'node 0 restored 5000 fragments$'
+
 "$PROGRAM" storm --incidents 5000 > out
 expect_text '  settled$'
 
