@@ -212,7 +212,8 @@ pub fn Cluster.restore(edit self, node: NodeId) -> Int {
   claim @backups.get(node) is some(own) and @nodes[node].has_restored((old @nodes)[node], own)
   claim every at, member in old @nodes { at == node or identical(@nodes[at], member) }
 
-  // It takes no time, sends nothing and ends no fault.
+  // It interrupts nothing, takes no time, sends nothing and ends no fault.
+  claim @nodes[node].carries_on_from((old @nodes)[node])
   claim @now == old @now and identical(@network, old @network) and identical(@down, old @down)
 
   backup = @backups.get(node) else panic("a node is backed up before it's restored")

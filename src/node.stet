@@ -199,15 +199,18 @@ pub spec fn Node.has_restored(self, earlier: Node, backup: [Fragment]) -> Bool {
     and every id, kept in @disk { earlier.disk.has(id) or backup.has(kept.fragment) }
 }
 
+// Only the disk has changed, so the node goes on with what it was doing.
+pub spec fn Node.carries_on_from(self, earlier: Node) -> Bool {
+  identical(self, Node { ..earlier, disk: @disk })
+}
+
 // Puts back what the disk lacks, and returns how many fragments that was. They date from now. With
 // its old age, one would pass for having been here all along, and an older version could be
 // discarded for a newer one that was never whole.
 pub fn Node.restore(edit self, backup: [Fragment], now: Tick) -> Int {
   claim @has_restored(old self, backup) and @has_true_ages(old self, now)
   claim result == @disk.size - (old @disk).size
-
-  // The node carries on with what it was doing.
-  claim identical(self, Node { ..old self, disk: @disk })
+  claim @carries_on_from(old self)
 
   had = @disk.size
   for fragment in backup {
