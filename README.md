@@ -129,19 +129,19 @@ A station that's named in `crash` or `partition` has to be one that an upload or
 ## What's proved, checked and tested
 
 **Proved**
-- **Nothing goes too soon.** Whatever crashes, and however messages are lost, repeated or delayed, a fragment leaves a disk in only three ways: the disk is wiped, every fragment of a newer version of that scene was on its own home's disk at one moment, or the copy was parked and the fragment has reached its home. That holds however often disks are wiped and filled again, though a home may have been wiped since. That the evidence is at most 40 ticks old is only tested.
-- **Nothing is left undone.** As its survey ends, a node drops all that the survey lets it, sends home whatever else is parked on it, and a home starts each rebuild that's due. That surveys keep coming and ending, that a rebuild then finishes, and that the right keeper makes each stand-in that's due, is only tested.
+- **Nothing goes too soon.** Whatever crashes, and however messages are lost, repeated or delayed, a node drops a fragment for only two reasons: a newer version of that scene was once whole on its homes, all at one moment, or the copy was parked and the fragment has reached its home. Those homes may have been wiped since. That a node's evidence is at most 40 ticks old is only tested. So is keeping a restored version whose replacement was once whole, and has since been lost.
+- **Nothing is left undone.** As its survey ends, a node drops every fragment that the survey shows it can, and sends home whatever else is parked on it. A home starts each rebuild that's due. It's only tested that surveys keep running and gather their answers, that rebuilds finish, and that the right keeper makes each stand-in.
 - **The newest is picked.** A read, a rebuild or a stand-in takes the newest version that its survey found enough of, and a read always picks one if there is one. The survey may have missed nodes, and fetching the version is only tested.
 - **A read gives a version of the scene that was asked for.**
-- **Bytes stay with their name.** A node keeps exactly the fragment that it acknowledges, gives exactly that back or sends it home, and writes nothing else but what's restored to it, its own rebuilt fragments or, if it's a substitute with the setting, stand-ins. A fragment is made only by encoding its version's own bytes, or from other fragments of that version, and the compiler lets nothing change it after that. That the arithmetic of a rebuild or a stand-in gives the original bytes is only tested.
-- **A stand-in waits for the whole delay.** It's written only if that fragment isn't on the disk, a survey began at least N ticks ago, and the node has had no reply from the home, and no crash or wipe, since then. That those surveys ask the home is only tested.
+- **Bytes stay with their name.** A node keeps exactly the fragment that it acknowledges, and that's what it gives back or sends home. Otherwise it writes only restored fragments, its own rebuilt ones and, if it's a substitute with `stand-in-after`, stand-ins. A fragment is made only by encoding its version's own bytes, or from other fragments of that version, and the compiler lets nothing change it after that. That the arithmetic of a rebuild or a stand-in gives the original bytes is only tested.
+- **A stand-in waits for the whole delay.** A substitute makes one only if it lacks that fragment, and has had no reply from the home since a survey that began at least N ticks ago. A crash or a wipe starts the wait again. That its surveys ask the home is only tested.
 - **Versions aren't mixed, and copies count once.** The fragments that a read or a rebuild collects all belong to one version, and no two are copies of each other. The count of a version's fragments counts each once, however many nodes hold it.
-- **The fragments behind a margin last.** Each one that's counted stays with its holder or its home, until a disk that has it is wiped, or all of a newer version has been on its homes at one moment. The fragments that a version can lose are never more than it has to spare of those. That enough of the newer version is left is only tested.
+- **The fragments that a report counts will last.** Each stays with its holder or its home, unless a disk that has it is wiped, or a newer version has been whole on its homes. CAN LOSE never gives more fragments than the version has to spare of those. Its number of nodes is only tested, and so is whether enough of that newer version is left.
 - **A crash keeps a node's disk, and a wipe empties it.** Both make it forget its survey, its rebuilds and how long homes have been silent.
-- **A backup goes back exactly, and only to its own node.** It holds just the fragments that were on that node's disk, and only that node's next backup changes it. A restore puts back each one that the disk lacks, with the same bytes, and adds nothing else to any disk. Neither removes or changes a fragment, takes time, sends a message or interrupts a node. That a script's commands reach the nodes that they name, and print the right counts, is only tested.
+- **A backup goes back exactly, and only to its own node.** It holds just the fragments that were on that node's disk, and only that node's next backup changes it. A restore puts back each one that the disk lacks, with the same bytes, and adds nothing else to any disk. Neither removes or changes a fragment, takes time, sends a message or interrupts a node.
 - **Uploads have one winner.** Of two versions of a scene, one is newer, and never in a circle.
 
-These are about calls that return. None says that the program can't stop with a panic.
+For all of these, it's only tested that a script's commands and the network's messages reach the right nodes, that a wipe leaves every other disk as it was, and that the results are printed correctly. No proof says that the program finishes, or that it can't stop with a panic.
 
 **Checked on every read:** the bytes have the size and SHA-256 of the version that was picked, and the simulation compares them with the upload too. A mismatch would stop the program.
 
