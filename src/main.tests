@@ -493,3 +493,96 @@ test "a restore with no earlier backup is refused, and so is a station's backup"
       == CommandResult { exit_code: 2, stderr: "fragments: {message}\n" }
   })
 }
+
+// Revision 2 has replaced revision 1. While node 7 is down, each survey lasts as long as it can, so
+// the nodes have answers that they haven't yet acted on.
+const replaced = "upload alps 1 kiruna; settle; backup 0 1 2 3 4 5; upload alps 2 troll; settle"
+  + "; crash 7; wait 50"
+
+// Likewise, once node 6 has returned a parked fragment to its home.
+const returned =
+  "crash 0; upload alps 1 kiruna; settle; backup 6; restart 0; settle" + "; crash 7; wait 50"
+
+test "a restored version isn't discarded for one that was lost just before" with scenarios {
+  commands = "{replaced}; wipe 0 1 2; restore 0 1 2 3 4 5"
+  rows: List<Text> = [
+    "VERSION               STATE     FRAGMENTS  CAN LOSE                HOMES   PARKED",
+    "alps/1/kiruna/2a45d9  readable  6 of 6     2 fragments or 2 nodes  ######",
+    "alps/2/troll/1152e5   partial   3 of 6     -                       ...###",
+  ]
+
+  with_tool(() => {
+    table = rows.join("\n")
+    expect run_quietly("{commands}; report; wait 300")
+      == printing(["At tick 210; down: 7", table, "", "At tick 510; down: 7", table])
+    output = run_command("run -", input: "{commands}; settle; read alps".replace("; ", "\n")).stdout
+    expect output.contains("desk read alps/1/kiruna/2a45d9")
+  })
+}
+
+test "a restored copy isn't released to a home that crashed just before" with scenarios {
+  with_tool(() => {
+    expect run_quietly("{returned}; crash 0 1 2; restore 6; report; wait 300") == printing([
+      "At tick 170; down: 0 1 2 7",
+      "VERSION               STATE     FRAGMENTS  CAN LOSE                HOMES   PARKED",
+      "alps/1/kiruna/2a45d9  readable  4 of 6     0 fragments or 0 nodes  xxx###  0 on node 6",
+      "",
+      "At tick 470; down: 0 1 2 7",
+      "VERSION               STATE     FRAGMENTS  CAN LOSE                HOMES   PARKED",
+      "alps/1/kiruna/2a45d9  readable  4 of 6     0 fragments or 0 nodes  xxx###  0 on node 6",
+    ])
+  })
+}
+
+test "a restore also keeps the backup's fragments that were still on the disk" with scenarios {
+  commands = [
+    "crash 7; upload alps 1 kiruna; wait 40; backup 0 1 2 3 4 5; upload alps 2 troll; wait 100",
+    "report; wipe 0 1 2; restore 0 1 2 3 4 5; wait 300",
+  ].join("; ")
+
+  with_tool(() => {
+    expect run_quietly(commands) == printing([
+      "At tick 140; down: 7",
+      "VERSION               STATE     FRAGMENTS  CAN LOSE                HOMES   PARKED",
+      "alps/1/kiruna/2a45d9  readable  6 of 6     2 fragments or 2 nodes  ######",
+      "alps/2/troll/1152e5   readable  6 of 6     2 fragments or 2 nodes  ######",
+      "",
+      "At tick 440; down: 7",
+      "VERSION               STATE     FRAGMENTS  CAN LOSE                HOMES   PARKED",
+      "alps/1/kiruna/2a45d9  readable  6 of 6     2 fragments or 2 nodes  ######",
+      "alps/2/troll/1152e5   partial   3 of 6     -                       ...###",
+    ])
+  })
+}
+
+test "just enough restored fragments are kept, and the rest are rebuilt" with scenarios {
+  with_tool(() => {
+    expect run_quietly("{replaced}; wipe 0 1 2; restore 2 3 4 5; report; wait 300") == printing([
+      "At tick 210; down: 7",
+      "VERSION               STATE     FRAGMENTS  CAN LOSE                HOMES   PARKED",
+      "alps/1/kiruna/2a45d9  readable  4 of 6     0 fragments or 0 nodes  ..####",
+      "alps/2/troll/1152e5   partial   3 of 6     -                       ...###",
+      "",
+      "At tick 510; down: 7",
+      "VERSION               STATE     FRAGMENTS  CAN LOSE                HOMES   PARKED",
+      "alps/1/kiruna/2a45d9  readable  6 of 6     2 fragments or 2 nodes  ######",
+      "alps/2/troll/1152e5   partial   3 of 6     -                       ...###",
+    ])
+  })
+}
+
+test "answers from after a restore discard and release its fragments as usual" with scenarios {
+  with_tool(() => {
+    expect run_quietly("{replaced}; restore 0 1 2 3 4 5; wait 200") == printing([
+      "At tick 410; down: 7",
+      "VERSION               STATE     FRAGMENTS  CAN LOSE                HOMES   PARKED",
+      "alps/1/kiruna/2a45d9  gone      0 of 6     -                       ......",
+      "alps/2/troll/1152e5   readable  6 of 6     2 fragments or 2 nodes  ######",
+    ])
+    expect run_quietly("{returned}; restore 6; wait 200") == printing([
+      "At tick 370; down: 7",
+      "VERSION               STATE     FRAGMENTS  CAN LOSE                HOMES   PARKED",
+      "alps/1/kiruna/2a45d9  readable  6 of 6     2 fragments or 2 nodes  ######",
+    ])
+  })
+}
