@@ -209,7 +209,8 @@ pub fn Cluster.back_up(edit self, node: NodeId) {
 // Returns how many fragments were put back.
 pub fn Cluster.restore(edit self, node: NodeId) -> Int {
   // A backup goes back to its own node, and to no other.
-  claim @backups.get(node) is some(own) and @nodes[node].has_restored((old @nodes)[node], own)
+  claim @backups.get(node) is some(own)
+    and @nodes[node].has_restored((old @nodes)[node], own, @now)
   claim every at, member in old @nodes { at == node or identical(@nodes[at], member) }
 
   // It interrupts nothing, takes no time, sends nothing and ends no fault.

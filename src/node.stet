@@ -10,7 +10,8 @@ import ./stand_ins
 import ./survey { Survey, survey_ticks }
 import ./versions { Fragment, FragmentId, Version }
 
-pub data OnDisk { fragment: Fragment, since: Tick }
+// `restored` is when the node was last restored from a backup that has the fragment.
+pub data OnDisk { fragment: Fragment, since: Tick, restored: Tick? = none }
 
 // One retrieval gives a home its own fragment of a version, or a substitute all of its stand-ins.
 data Rebuild { retrieval: Retrieval, indexes: List<Index> }
@@ -45,9 +46,15 @@ pub type Node {
     every home, asked in @silences.since { (old @silences).since.get(home) == asked }
   }
 
-  // Whatever a node is sent, it drops a fragment only on the evidence of its current survey.
+  // Whatever a node is sent, it drops a fragment only on the evidence of its current survey, and
+  // only if that survey began after the fragment's last restore.
   claim every method except [lose_disk] {
     every id, _ in old @disk { @disk.has(id) or (old self).may_drop(id) }
+  }
+
+  // Nothing but the next restore changes when a fragment was last restored.
+  claim every method except [restore] {
+    every id, kept in @disk { kept.restored == (old @disk).get(id)?.restored }
   }
 
 spec fn Node.can_rebuild(self, fragment: Fragment) -> Bool {
@@ -99,6 +106,14 @@ pub spec fn Node.has_confirmed_all(self, version: Version) -> Bool {
 }
 
 pub spec fn Node.may_drop(self, id: FragmentId) -> Bool {
+  @has_reason_to_drop(id) and if @disk.get(id)?.restored is some(restored) {
+    restored < @survey_start()
+  } else {
+    true
+  }
+}
+
+spec fn Node.has_reason_to_drop(self, id: FragmentId) -> Bool {
   (id.index != @id and @has_confirmed(id)) or any newer: Version {
     newer.is_newer_than(id.version) and @has_confirmed_all(newer)
   }
@@ -192,11 +207,17 @@ pub fn Node.fragments(self) -> List<Fragment> {
   @disk.map((_, kept) => kept.fragment)
 }
 
-// What was there is untouched, nothing in the backup is lacking, and nothing else has been added.
-pub spec fn Node.has_restored(self, earlier: Node, backup: [Fragment]) -> Bool {
-  (every id, kept in earlier.disk { @disk.get(id) == kept })
-    and (every fragment in backup { @disk.has(fragment.id) })
-    and every id, kept in @disk { earlier.disk.has(id) or backup.has(kept.fragment) }
+// What was there has its bytes and its age, nothing in the backup is lacking, and nothing else has
+// been added. All of the backup, and only that, counts as restored now.
+pub spec fn Node.has_restored(self, earlier: Node, backup: [Fragment], now: Tick) -> Bool {
+  (every id, was in earlier.disk {
+    @disk.get(id) is some(kept) and kept.fragment == was.fragment and kept.since == was.since
+  })
+    and (every fragment in backup { @disk.get(fragment.id)?.restored == now })
+    and every id, kept in @disk {
+      (earlier.disk.has(id) or backup.has(kept.fragment))
+        and (earlier.disk.get(id) == kept or any fragment in backup { fragment.id == id })
+    }
 }
 
 // Only the disk has changed, so the node goes on with what it was doing.
@@ -208,13 +229,14 @@ pub spec fn Node.carries_on_from(self, earlier: Node) -> Bool {
 // its old age, one would pass for having been here all along, and an older version could be
 // discarded for a newer one that was never whole.
 pub fn Node.restore(edit self, backup: [Fragment], now: Tick) -> Int {
-  claim @has_restored(old self, backup) and @has_true_ages(old self, now)
+  claim @has_restored(old self, backup, now) and @has_true_ages(old self, now)
   claim result == @disk.size - (old @disk).size
   claim @carries_on_from(old self)
 
   had = @disk.size
   for fragment in backup {
     if not @disk.has(fragment.id) { write(edit @disk, fragment, now) }
+    @disk[fragment.id].restored = now
   }
 
   @disk.size - had
@@ -279,10 +301,14 @@ pub fn Node.answer(edit self, request: Request, now: Tick) -> Reply? {
   }
 }
 
-// A fragment that's already there keeps its age, or repeated uploads could put off a discard.
+// A fragment that's already there keeps its times, or repeated uploads could put off a discard, or
+// hide a restore.
 fn write(edit disk: Map<FragmentId, OnDisk>, fragment: Fragment, now: Tick) {
-  since = disk.get(fragment.id)?.since else now
-  disk[fragment.id] = OnDisk { fragment, since }
+  if edit disk.get(fragment.id) is some(kept) {
+    kept.fragment = fragment
+  } else {
+    disk[fragment.id] = OnDisk { fragment, since: now }
+  }
 }
 
 fn Node.holdings_of(self, scene: Text?, now: Tick) -> List<Holding> {

@@ -3,6 +3,7 @@
 import ./disks { count_on, is_whole, rank }
 import ./erasure { Payload }
 import ./margins
+import ./messages { Call }
 import ./node { Repair }
 import ./outlook { Outlook }
 import ./promises { broken_promises }
@@ -23,6 +24,7 @@ type Watcher {
   last_whole: Map<Version, Int> = Map(),  // When all of a version was on its homes at once.
   last_wipe: Int? = none,
   backed_up: List<Held> = [],
+  last_restore: Map<(NodeId, FragmentId), Int> = Map(),  // Of a backup that had the fragment.
 }
 
 fn Watcher.new(layout: Layout, seed: u64) -> Watcher {
@@ -56,13 +58,11 @@ fn Watcher.best(self, scene: Str, copies: [Held]) -> Version? {
   recoverable.max_by(rank)
 }
 
-fn Watcher.was_just_at_home(self, version: Version, index: Int) -> Bool {
-  @last_at_home.get(FragmentId { version, index }) is some(seen)
-    and @world.cluster.now - seen <= evidence_ticks
-}
-
-fn Watcher.was_just_whole(self, version: Version) -> Bool {
-  @last_whole.get(version) is some(seen) and @world.cluster.now - seen <= evidence_ticks
+// A reason to drop a copy has to have been true lately, and since the copy was last restored.
+fn Watcher.still_counts(self, last_seen: Int?, held: Held) -> Bool {
+  seen = last_seen else return false
+  if @last_restore.get((held.node, held.id)) is some(restored) and seen <= restored { return false }
+  @world.cluster.now - seen <= evidence_ticks
 }
 
 fn Watcher.has_just_lost_disk(self) -> Bool {
@@ -71,20 +71,35 @@ fn Watcher.has_just_lost_disk(self) -> Bool {
 
 fn Watcher.may_drop(self, held: Held) -> Bool {
   dropped = held.id.version
-  if held.node != held.id.index and @was_just_at_home(dropped, held.id.index) { return true }
+  if held.node != held.id.index and @still_counts(@last_at_home.get(held.id), held) { return true }
   @world.uploaded.any(newer => {
-    newer.scene == dropped.scene and rank(newer) > rank(dropped) and @was_just_whole(newer)
+    newer.scene == dropped.scene
+      and rank(newer) > rank(dropped)
+      and @still_counts(@last_whole.get(newer), held)
   })
 }
 
 fn Watcher.wait(edit self, ticks: Int) {
   var earlier = @copies()
   for _ in 0..ticks {
+    @note_arrivals()
     @world.apply(:wait(1))
     later = @copies()
     @note_homes(later)
     if later != earlier { @check_change(earlier, later) }
     earlier = later
+  }
+}
+
+// A home may store a fragment, answer for it and discard it, all within the next tick.
+fn Watcher.note_arrivals(edit self) {
+  cluster = @world.cluster
+  for item in cluster.network.in_flight {
+    :call(sender, Call { to, request: :store(_, fragment) }) = item.message else continue
+    arrives = item.due == cluster.now + 1
+      and cluster.network.connects(sender, :node(to))
+      and not cluster.down.has(to)
+    if arrives and to == fragment.id.index { @last_at_home[fragment.id] = item.due }
   }
 }
 
@@ -148,6 +163,9 @@ fn Watcher.restore(edit self, ids: [NodeId]) {
   copies = @copies()
   expect copies.size == expected.size and expected.all(held => copies.has(held))
   @note_homes(copies)
+  for held in @backed_up {
+    if ids.has(held.node) { @last_restore[(held.node, held.id)] = @world.cluster.now }
+  }
 }
 
 // Expects the step to take no time, send nothing and end no fault. Returns its events.
@@ -575,4 +593,49 @@ test "with restores, a report is true, and a version outlives its margin" (seed:
 test "stand-ins bring back the whole margin in time after a restore too" (seed: u64) {
   layout = standing_in(each(small_layout(seed), wide_layout(seed)), seed)
   check_margins_return(layout, seed, with_backups(layout, seed, heavy_incidents(layout, seed, 20)))
+}
+
+fn drill_layout(seed: u64) -> Layout {
+  var rng = random.new(seed)
+  Layout { needed: rng.between(1, 4), parity: rng.below(3), substitutes: rng.between(2, 4) }
+}
+
+// A storm seldom restores a node whose answers have just gone stale. Here a version is backed up,
+// perhaps while it's parked, and then goes home or is replaced, while surveys are slow and may be
+// out of step. Faults and restores then follow a few ticks apart.
+fn drill(layout: Layout, seed: u64) -> List<Step> {
+  var rng = random.stream(seed, 5)
+  slow = NodeId(layout.node_count() - 1)
+  others = layout.nodes().filter(id => id != slow)
+  absent = layout.indexes().filter(_ => rng.chance(0.3)) + [slow]
+  var steps: List<Step> = [:crash(absent.map(id => Address.node(id))), uploading(1), :wait(100)]
+  steps += [:backup(layout.nodes()), :restart(others)]
+  for id in others.filter(_ => rng.chance(0.3)) {
+    steps += [:wait(u32(rng.below(40))), :crash([:node(id)]), :restart([id])]
+  }
+
+  for revision in 2..rng.between(2, 4) {
+    steps += [uploading(u32(revision)), :wait(u32(rng.below(60)))]
+    if rng.chance(0.3) { steps.push(:backup(some_nodes(layout, edit rng))) }
+  }
+
+  steps.push(:wait(u32(rng.below(130))))
+  for _ in 0..rng.between(1, 3) {
+    hit = some_nodes(layout, edit rng)
+    addresses = hit.map(id => Address.node(id))
+    faults: List<Step> = [:wipe(hit), :wipe(hit), :crash(addresses), :partition(addresses)]
+    steps.push(faults[rng.below(faults.size)])
+    if rng.chance(0.3) { steps.push(:wait(u32(rng.below(10)))) }
+    steps.push(
+      :restore(if rng.chance(0.5) { layout.nodes() } else { some_nodes(layout, edit rng) })
+    )
+    steps.push(:wait(u32(rng.below(20))))
+  }
+
+  steps
+}
+
+test "a restored node drops its backup's fragments only for what's been true since" (seed: u64) {
+  layout = drill_layout(seed)
+  _ = watch_storm(layout, seed, drill(layout, seed) + [:wait(41)])
 }
