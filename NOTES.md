@@ -1,7 +1,7 @@
 # Notes
 
 ## Open questions
-None.
+1. **Should a restored copy wait 40 ticks before it's released?** A substitute releases one on any answer from after its restore, as the owner asked. But the home that answers may be about to discard the fragment on answers from before, if its own backup lacks it. Both copies then go, even if every node was restored. The report allows for that, and a second restore mends it. `first_row_before_release` in src/report.tests has the script.
 
 ## Rules that must always hold
 1. A read gives me exactly the bytes of one uploaded version, never a mixture of two.
@@ -15,8 +15,9 @@ None.
 9. With `stand-in-after=N`, while no message is lost or late, and no more homes are out of reach than substitutes are within it, each scene's newest readable version can lose `parity` nodes again within N + 200 ticks of the last fault, restart, restore or upload's end.
 10. A restored fragment has exactly the bytes that were backed up, and goes back only to the node that it came from.
 11. Neither `backup` nor `restore` removes anything from a disk.
+12. Once I restore a node, it drops nothing in that backup on answers from before the restore, whether the fragment was put back or was still there.
 
-Rules 1 to 7 hold with stand-ins too, which are parked fragments like any other. All the rules hold with restored fragments, whose 200 ticks in rule 7 start no earlier than the restore.
+Rules 1 to 7 hold with stand-ins too, which are parked fragments like any other. All the rules hold with restored fragments, whose 200 ticks in rule 7 start no earlier than their last restore. Rule 6 holds straight after a restore too.
 
 ## Other rules
 - A parked fragment doesn't count toward "fully stored". So while one home is down, no older version is discarded, and disks fill.
@@ -28,10 +29,12 @@ Rules 1 to 7 hold with stand-ins too, which are parked fragments like any other.
 - An upload tries a fragment's home for 24 ticks, and then each substitute for as long.
 - Repeating an upload with the same scene, revision, station and size sends the same bytes, and so resumes it. It counts only its own acknowledgments.
 - A fragment counts toward "fully stored" once it has been on its home's disk for over 40 ticks. A crash or a repeated upload doesn't start them again, but a wipe does. A restored fragment starts them at its restore, however old it was when it was backed up, or rule 2 would break. The nodes' clocks have to run at one rate, though they needn't agree.
-- A node acts on answers that are up to 40 ticks old. So a disk that's lost just after it answered may still count toward a discard or a release. The effect is that of losing the disk just afterward. That goes for a fragment that was restored after the answer too.
+- A node acts on answers that are up to 40 ticks old. So a disk that's lost just after it answered may still count toward a discard or a release. The effect is that of losing the disk just afterward.
+- The survey that's under way at a restore drops none of that backup's fragments, even on answers that come later, and doesn't send home one that it would have dropped. The next survey deals with them. What isn't in the backup is dropped as usual.
 - A report assumes that nodes will act on every answer that's no longer true. So for up to 40 ticks after a fault or a discard, it may promise less than turns out to be kept.
 - A partition or a crash stops a message only as it arrives. One that's sent across a cut gets through if the cut heals first.
 - A wiped node forgets its survey and its rebuilds too. If it was down, it stays down.
+- A report counts on a restored version's copies that no such answer can cost. It leaves out a parked copy that may be released to a home that then discards it. It also leaves out a home that may wrongly discard a newer, recoverable version, since the restored one could be replaced by that first. It doesn't foresee an upload or a restore that makes such a version recoverable again within 40 ticks.
 - In a partition, a version's counts are for the side that its state names, or else for the side that has more of it.
 - A read or a rebuild that stalls keeps what it has fetched, and uses it if it picks the same version again.
 - A home rebuilds only the newest version of a scene that its survey found enough of. While messages are lost or late, that may be an older one, even after a `settle`. Parked fragments of any version that's still kept are sent home.

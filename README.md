@@ -76,6 +76,8 @@ That run ends as follows, and examples/backup.txt is a longer one.
 
 Both commands take no time, send no messages, and work on a home or a substitute that's down or cut off, which stays so. A running node carries on with what it was doing. Storms use neither.
 
+A restored node neither discards nor releases any fragment of that backup on answers from before the restore, even one that was still on its disk. It leaves them to its next survey.
+
 Reads, rebuilds and the report can use restored fragments at once. Parked ones are sent home as usual, and a restored stand-in isn't announced or counted as newly made. Fragments of a replaced version are discarded again once a node finds a newer one fully stored. If the newer one has been lost since, the nodes recover the restored one.
 
 A restored fragment counts toward "fully stored" only once it has been back for over 40 ticks, like any other that's new to a disk. Otherwise homes that were restored in turn could pass for having held a version all at once.
@@ -84,7 +86,7 @@ A restored fragment counts toward "fully stored" only once it has been back for 
 
 - **A correction needs a higher revision number.** The highest revision wins, whenever it arrives. A tie goes by station and then by SHA-256, so a correction under the same number may be acknowledged, and then discarded for its original.
 - **A read in an outage may give an older version than an earlier read did,** if it can't find enough of the newer one.
-- **A restore within 40 ticks of a wipe may be undone.** A running node may still have answers from before the wipe, and discard or release what was just restored to it. The report allows for that, and may say `at risk`. The backup is untouched, so wait 40 ticks and restore it again.
+- **A restore protects only what's in that node's own backup.** For 40 ticks after a wipe or a crash, a node may still drop anything else on answers from before it, even a fragment that a restored substitute is about to release to it. So restore every node that has a backup of the version, and not just those that were wiped. If the report still says `at risk`, wait 80 ticks and restore them again.
 - **A very bad network may stall reads, repairs and discards until it improves,** since answers count only within their survey. With `late=100` almost nothing is read or rebuilt, and with `loss=60` a cluster of 256 homes discards almost nothing.
 
 ## The report

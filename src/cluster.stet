@@ -125,9 +125,14 @@ spec fn Cluster.has_kept_secure(self, earlier: Cluster) -> Bool {
   }
 }
 
-// The fragment is on its home's disk, or else this holder has it and no word that it's at home.
+// The fragment is on its home's disk, or else this holder has it, and will act on no word that it's
+// at home.
 pub spec fn Cluster.is_secure(self, holder: NodeId, id: FragmentId) -> Bool {
-  @is_on(id.index, id) or (@is_on(holder, id) and not @has_word(holder, id))
+  @is_on(id.index, id) or (@is_on(holder, id) and not @may_release(holder, id))
+}
+
+pub spec fn Cluster.may_release(self, holder: NodeId, id: FragmentId) -> Bool {
+  holder < @nodes.size and @has_word(holder, id) and not @nodes[holder].spares(id)
 }
 
 pub spec fn Cluster.is_on(self, holder: NodeId, id: FragmentId) -> Bool {
@@ -209,8 +214,7 @@ pub fn Cluster.back_up(edit self, node: NodeId) {
 // Returns how many fragments were put back.
 pub fn Cluster.restore(edit self, node: NodeId) -> Int {
   // A backup goes back to its own node, and to no other.
-  claim @backups.get(node) is some(own)
-    and @nodes[node].has_restored((old @nodes)[node], own, @now)
+  claim @backups.get(node) is some(own) and @nodes[node].has_restored((old @nodes)[node], own, @now)
   claim every at, member in old @nodes { at == node or identical(@nodes[at], member) }
 
   // It interrupts nothing, takes no time, sends nothing and ends no fault.

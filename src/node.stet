@@ -23,7 +23,7 @@ pub type Node {
 
   // A crash loses the rest.
   survey: Survey? = none,
-  next_survey: Tick = 0,
+  pub readonly next_survey: Tick = 0,
   rebuilds: Map<Version, Rebuild> = Map(),
   stalled: Stalled = Stalled(),
   pub readonly silences: Silences = Silences(),
@@ -106,11 +106,8 @@ pub spec fn Node.has_confirmed_all(self, version: Version) -> Bool {
 }
 
 pub spec fn Node.may_drop(self, id: FragmentId) -> Bool {
-  @has_reason_to_drop(id) and if @disk.get(id)?.restored is some(restored) {
-    restored < @survey_start()
-  } else {
-    true
-  }
+  @has_reason_to_drop(id)
+    and if @disk.get(id)?.restored is some(restored) { restored < @survey_start() } else { true }
 }
 
 spec fn Node.has_reason_to_drop(self, id: FragmentId) -> Bool {
@@ -119,10 +116,12 @@ spec fn Node.has_reason_to_drop(self, id: FragmentId) -> Bool {
   }
 }
 
-// The node has dropped all that it may, and is sending home whatever else is parked on it.
+// The node has dropped all that it may, and is sending home each parked copy that it has no reason
+// to drop.
 spec fn Node.has_tidied(self, earlier: Node, calls: [Call]) -> Bool {
   every id, kept in @disk {
-    not earlier.may_drop(id) and (id.index == @id or sends_home(calls, kept.fragment))
+    not earlier.may_drop(id)
+      and (id.index == @id or earlier.has_reason_to_drop(id) or sends_home(calls, kept.fragment))
   }
 }
 
@@ -165,6 +164,16 @@ pub fn Node.confirmed(self) -> List<FragmentId> {
 
 pub fn Node.may_find_fully_stored(self, version: Version) -> Bool {
   @survey is some(current) and not current.has_ruled_out(version)
+}
+
+// Says whether the survey that's under way will leave the fragment alone, whatever it finds.
+pub fn Node.spares(self, id: FragmentId) -> Bool {
+  @survey is some(current) and @is_restored_since(id, current.started)
+}
+
+// A restore comes after its tick's work, and so after the start of a survey in the same tick.
+fn Node.is_restored_since(self, id: FragmentId, started: Tick) -> Bool {
+  @disk.get(id)?.restored is some(restored) and restored >= started
 }
 
 // Says whether it's too late for an answer to the survey that began at `started`.
@@ -471,7 +480,7 @@ fn Node.finish_survey(edit self, now: Tick, edit output: Output) {
     invariant every version, _ in @rebuilds { planned.has(:rebuild(version)) }
     invariant every done in planned[..at] {
       match done {
-        :discard(id, _) | :release(id) => not @disk.has(id)
+        :discard(id, _) | :release(id) => not @disk.has(id) or (old self).spares(id)
         :send_home(id) =>
           (old @disk).get(id) is some(kept) and sends_home(output.calls, kept.fragment)
         :rebuild(version) => @rebuilds.has(version)
@@ -479,6 +488,8 @@ fn Node.finish_survey(edit self, now: Tick, edit output: Output) {
     }
 
     match chore {
+      // Some of the answers may be from before the restore, so this is left to the next survey.
+      :discard(id, _) | :release(id) if @is_restored_since(id, finished.started) => {}
       :discard(id, newer) => {
         @disk.swap_remove(id)
         output.repairs.push(:discarded(id, newer))

@@ -201,13 +201,26 @@ test "a restored fragment dates from its restore, and one that was there keeps i
   expect node.holdings_of(none, 141).last() == alps_holding(1, 0)
 }
 
-test "a node carries on with its survey through a restore" {
-  var node = surveying(0, [2])
+test "a node carries on with its survey through a restore, for all that isn't in the backup" {
+  var node = surveying(0, [2, 3])
   _ = node.tick(100)
-  node.hear(1, 100, revision: 2)
+  node.hear(1, 100, revision: 3)
   expect node.restore([alps_fragment(1, 0)], 102) == 1
-  node.hear(2, 100, revision: 2)
-  expect node.tick(140).repairs == [:discarded(alps_id(1, 0), alps(2))]
+  node.hear(2, 100, revision: 3)
+  expect node.tick(140).repairs == [:discarded(alps_id(2, 0), alps(3))]
+
+  for home in 1..3 { node.hear(home, 140, revision: 3) }
+  expect node.tick(180).repairs == [:discarded(alps_id(1, 0), alps(3))]
+}
+
+test "a restored fragment is spared even if it's uploaded again, and only by that survey" {
+  var node = surveying(3, [1])
+  node.hear(0, 0, revision: 1)
+  expect node.restore([alps_fragment(1, 0)], each(0, 2, 39)) == 0
+  _ = node.answer(:store(39, alps_fragment(1, 0)), 40)
+  expect node.tick(40).repairs == []
+  node.hear(0, 40, revision: 1)
+  expect node.tick(80).repairs == [:returned(alps_id(1, 0))]
 }
 
 test "a stand-in that's restored while it's being fetched isn't made again" {

@@ -5,6 +5,8 @@ import ./census { Census }
 import ./cluster { Cluster }
 import ./layout { NodeId }
 import ./margins { Margin }
+import ./node { Node }
+import ./shelter
 import ./versions { FragmentId, Version }
 
 pub type Outlook {
@@ -16,12 +18,21 @@ pub type Outlook {
 
   // The versions that a node may wrongly find fully stored, and by how many fragments at most.
   shortfalls: Map<Version, Int>,
-}
 
-// A reachable home has the fragment, or else the copy's holder has no word that one does.
+  // The copies of restored versions that will last in spite of those mistakes.
+  sheltered: Census,
+}
+  claim @sheltered.layout == @lasting.layout
+  claim every node: NodeId {
+    every id: FragmentId {
+      if @sheltered.holds(node, id) { @lasting.holds(node, id) }
+    }
+  }
+
+// A reachable home has the fragment, or else the copy's holder will act on no word that one does.
 spec fn will_last(cluster: Cluster, reachable: [NodeId], holder: NodeId, id: FragmentId) -> Bool {
   is_at_home = reachable.has(id.index) and cluster.is_on(id.index, id)
-  cluster.is_on(holder, id) and (is_at_home or not cluster.has_word(holder, id))
+  cluster.is_on(holder, id) and (is_at_home or not cluster.may_release(holder, id))
 }
 
 // The outlook for a reader who can reach just these nodes. `told` is the cluster's confirmations,
@@ -53,12 +64,30 @@ pub fn Outlook.new(cluster: Cluster, told: Census, reachable: [NodeId]) -> Outlo
       }
     }
 
-    held = cluster.nodes[node].disk.keys()
-    lasting.add(node, held.filter(id => found.holds(id.index, id) or not told.holds(node, id)))
+    member = cluster.nodes[node]
+    lasting.add(node, member.disk.keys().filter(id => {
+      found.holds(id.index, id) or not told.holds(node, id) or member.spares(id)
+    }))
   }
 
   running = cluster.census(cluster.running())
-  Outlook { found, lasting, shortfalls: shortfalls(cluster, told, reachable, found, running) }
+  doubted = shortfalls(cluster, told, reachable, found, running)
+  restored = shelter.restored_versions(cluster)
+  if doubted.is_empty() or restored.is_empty() {
+    return Outlook { found, lasting, shortfalls: doubted, sheltered: Census(cluster.layout) }
+  }
+
+  mistakes = cluster.nodes.map(member => {
+    mistaken_by(
+      member,
+      doubted.keys(),
+      if reachable.has(member.id) { found } else { running },
+      told,
+    )
+  })
+
+  sheltered = shelter.sheltered(cluster, lasting, restored, mistakes)
+  Outlook { found, lasting, shortfalls: doubted, sheltered }
 }
 
 // A node behind the cut can do this side harm only after the cut heals, so what it's been told is
@@ -96,6 +125,19 @@ fn shortfalls(
   worst
 }
 
+// Of each scene, the newest of these versions that the node may wrongly find fully stored.
+fn mistaken_by(
+  member: Node,
+  doubted: [Version],
+  found: Census,
+  told: Census,
+) -> Map<Text, Version> {
+  versions.newest_by_scene(doubted.filter(version => {
+    member.may_find_fully_stored(version)
+      and outdated(version, found, told).any(id => told.holds(member.id, id))
+  }))
+}
+
 // The version's fragments that some node has been told are at home, but that aren't found there.
 fn outdated(version: Version, found: Census, told: Census) -> List<FragmentId> {
   ids = found.layout.indexes().map(index => FragmentId { version, index })
@@ -108,7 +150,8 @@ pub fn Outlook.leaves_out(self, node: NodeId, id: FragmentId) -> Bool {
 
 // Says whether the version, or a newer one that replaces it, stays readable with no further fault.
 pub fn Outlook.keeps(self, version: Version) -> Bool {
-  @lasting.is_recoverable(version) and @spare_if_replaced(version) >= 0
+  @sheltered.is_recoverable(version)
+    or (@lasting.is_recoverable(version) and @spare_if_replaced(version) >= 0)
 }
 
 pub fn Outlook.margin(self, version: Version) -> Margin? {
@@ -120,7 +163,11 @@ pub fn Outlook.margin(self, version: Version) -> Margin? {
   if not @keeps(version) { return none }
   own = try margins.margin(@lasting, version)
   limit = @spare_if_replaced(version)
-  Margin { fragments: min(own.fragments, limit), nodes: min(own.nodes, limit) }
+  capped = Margin { fragments: min(own.fragments, limit), nodes: min(own.nodes, limit) }
+
+  // What's sheltered lasts whatever the version is wrongly discarded for, so both margins are true.
+  safe = margins.margin(@sheltered, version) else return capped
+  Margin { fragments: max(capped.fragments, safe.fragments), nodes: max(capped.nodes, safe.nodes) }
 }
 
 // A version may be discarded for any newer one, and can then lose no more than that one can.

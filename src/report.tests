@@ -69,18 +69,74 @@ fn rows_after_replacement(commands: Str) -> List<Text> {
 }
 
 test rows_after_replacement {
-  "restore 0 1 2 3"                            => ["at risk 4 of 6 - ####..", "partial 3 of 6 - ...###"]
-  "restore 0 1 2 3; settle"                    => ["partial 3 of 6 - ###...", "partial 3 of 6 - ...###"]
+  "restore 0 1 2 3"                            => ["readable 4 of 6 0 fragments or 0 nodes ####..", "partial 3 of 6 - ...###"]
+  "restore 0 1 2 3; settle"                    => ["readable 6 of 6 2 fragments or 2 nodes ######", "partial 3 of 6 - ...###"]
   "restore 0 1 2 3; settle; restore 3; settle" => ["readable 6 of 6 2 fragments or 2 nodes ######", "partial 3 of 6 - ...###"]
   "wait 40; restore 0 1 2 3; settle"           => ["readable 6 of 6 2 fragments or 2 nodes ######", "partial 3 of 6 - ...###"]
 }
 
-test "a restored copy doesn't count if it may be released on an answer from before a wipe" {
+// The homes that weren't wiped still hold revision 1, and are about to discard it.
+fn first_row_before_discard(commands: Str) -> Text {
+  replaced = "crash 7; upload a 1 s; wait 40; backup 0 1 2 3 4 5; upload a 2 s; wait 100"
+  rows_after("{replaced}; {commands}")[0]
+}
+
+test first_row_before_discard {
+  "wipe 0 1 2; restore 0 1 2"               => "at risk 6 of 6 - ######"
+  "wipe 0 1 2; restore 0 1 2; settle"       => "partial 3 of 6 - ###..."
+  "wipe 0 1 2; restore 0 1 2 3"             => "readable 6 of 6 0 fragments or 0 nodes ######"
+  "wipe 0 1 2; restore 0 1 2 3 4"           => "readable 6 of 6 1 fragment or 1 node ######"
+  "wipe 0 1 2; restore 0 1 2 3 4 5"         => "readable 6 of 6 2 fragments or 2 nodes ######"
+  "wipe 0 1 2; restore 0 1 2 3 4 5; wait 9" => "readable 6 of 6 2 fragments or 2 nodes ######"
+  "wipe 0; restore 0"                       => "readable 6 of 6 1 fragment or 1 node ######"
+}
+
+test "a restored copy counts in spite of an answer from before the restore, but not a later one" {
   returned = "crash 0 7; upload a 1 s; wait 40; backup 6; restart 0; wait 190"
   expect rows_after("{returned}; wipe 0 1 2; restore 6")
-    == ["at risk 3 of 6 - ...### (0) on node 6"]
-  expect rows_after("{returned}; wipe 0 1 2; wait 40; restore 6; settle")
+    == ["readable 4 of 6 0 fragments or 0 nodes ...### 0 on node 6"]
+  expect rows_after("{returned}; wipe 0 1 2; wait {each(0, 40)}; restore 6; settle")
     == ["readable 6 of 6 2 fragments or 2 nodes ######"]
+  expect rows_after("{returned}; restore 6; wait 20; wipe 0 1 2")
+    == ["at risk 3 of 6 - ...### (0) on node 6"]
+}
+
+// Node 6 is restored with fragment 5, and home 5 is about to discard its own copy. If node 6 asks
+// that home again before it does, both copies go.
+fn first_row_before_release(out_of_step: Bool, commands: Str) -> Text {
+  returned = "crash 5 7; upload a 1 s; wait 80; backup 0 1 2 6; restart 5; wait 20"
+  reboot = if out_of_step { "crash 6; restart 6" } else { "" }
+  replaced = "upload a 2 s; wait 75; wipe 0 1 2; restore 0 1 2 6"
+  rows_after("{returned}; {reboot}; {replaced}; {commands}")[0]
+}
+
+test first_row_before_release {
+  false, ""                         => "readable 6 of 6 0 fragments or 0 nodes ###### 5 on node 6"
+  false, "settle"                   => "readable 6 of 6 2 fragments or 2 nodes ######"
+  true, ""                          => "at risk 6 of 6 - ###### 5 on node 6"
+  true, "settle"                    => "partial 3 of 6 - ###..."
+  true, "settle; restore 6; settle" => "readable 6 of 6 2 fragments or 2 nodes ######"
+}
+
+// Home 1 answers for revision 2, and then discards it for revision 3, which home 0 has lost. On
+// that answer, which is from after the restore, home 2 discards revision 1.
+test "a restored version is at risk if it may be replaced by one that is" {
+  commands = [
+    "cluster data=3 parity=0 substitutes=1; crash 3; upload a 1 s; wait 10; backup 1 2",
+    "upload a 2 s; wait 24; backup 0; crash 2; restart 2; wait 42; upload a 3 s; wait 52",
+    "wipe 0; crash 0; restore 0 1 2",
+  ].join("; ")
+
+  expect rows_after(commands)[0] == "at risk 2 of 3 - x##"
+  expect rows_after("{commands}; wait 40; restart 0; settle")[0] == "partial 2 of 3 - ##."
+}
+
+test "a newer version that can't be recovered takes nothing from a restored one" {
+  homes = "0 1 2 3 4 5"
+  backed_up = "crash 7; upload a 1 s; wait 40; backup {homes}"
+  expect rows_after(
+    "{backed_up}; upload a 2 s; upload a 3 s; wait 100; wipe 0 1 2; restore {homes}"
+  )[0] == "readable 6 of 6 2 fragments or 2 nodes ######"
 }
 
 const stale_answers: Str = embed "../examples/stale-answers.txt"

@@ -113,6 +113,19 @@ fn Watcher.note_homes(edit self, copies: [Held]) {
   }
 }
 
+// A restored copy has gone to a home that has since discarded it, just after a disk was lost. The
+// release can come a whole survey after that discard.
+fn Watcher.is_released_in_vain(self, held: Held) -> Bool {
+  nodes = @world.cluster.nodes
+  held.node != held.id.index
+    and @last_restore.has((held.node, held.id))
+    and not nodes[held.node].disk.has(held.id)
+    and not nodes[held.id.index].disk.has(held.id)
+    and @last_wipe is some(wiped)
+    and @last_at_home.get(held.id) is some(seen)
+    and wiped < seen <= wiped + evidence_ticks
+}
+
 fn Watcher.check_change(self, earlier: [Held], later: [Held]) {
   for held in earlier {
     expect @world.cluster.nodes[held.node].disk.has(held.id) or @may_drop(held)
@@ -121,7 +134,7 @@ fn Watcher.check_change(self, earlier: [Held], later: [Held]) {
   for held in later { expect @payloads.get(held.id) == held.payload }
 
   // Only a lost disk can set a scene back.
-  if @has_just_lost_disk() { return }
+  if @has_just_lost_disk() or earlier.any(held => @is_released_in_vain(held)) { return }
   for scene in scenes {
     was = @best(scene, earlier) else continue
     expect @best(scene, later) is some(best) and rank(best) >= rank(was)
@@ -638,4 +651,34 @@ fn drill(layout: Layout, seed: u64) -> List<Step> {
 test "a restored node drops its backup's fragments only for what's been true since" (seed: u64) {
   layout = drill_layout(seed)
   _ = watch_storm(layout, seed, drill(layout, seed) + [:wait(41)])
+}
+
+test "that holds where a restored copy is released to a home that has just discarded it" {
+  layout = drill_layout(100217)
+  _ = watch_storm(layout, 100217, drill(layout, 100217) + [:wait(41)])
+}
+
+// A report that promised nothing would always be true.
+test "a whole version that's restored to all its homes has its whole margin at once" (seed: u64) {
+  var rng = random.new(seed)
+  layout = drill_layout(seed)
+  var world = Simulation(layout, seed)
+  homes = layout.nodes().filter(id => layout.is_home(id))
+  opening: List<Step> = [:crash([:node(layout.node_count() - 1)]), uploading(1), :wait(10)]
+  replaced: List<Step> = [:backup(homes), uploading(2), :wait(u32(rng.below(200)))]
+  restored: List<Step> = [:wipe(some_nodes(layout, edit rng)), :restore(homes)]
+  for step in opening + replaced + restored { world.apply(step) }
+  row = report(world).lines()[2]
+  expect row.contains(" readable ") and row.contains(" or {layout.parity} node")
+}
+
+test "a report is true at each step of such a drill" (seed: u64) {
+  set_time_limit(120s)
+  layout = drill_layout(seed)
+  var world = Simulation(layout, seed), rng = random.new(seed), is_restored = false
+  for step in drill(layout, seed) {
+    world.apply(step)
+    if step is :restore(_) { is_restored = true }
+    if is_restored { expect broken_promises(world, edit rng) == [] }
+  }
 }

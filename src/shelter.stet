@@ -1,0 +1,78 @@
+// Which copies of a restored version will outlast the answers that are no longer true. A restored
+// node ignores those answers, but only for what's in its backup, and other nodes still act on them.
+import ./census { Census }
+import ./cluster { Cluster }
+import ./layout { NodeId }
+import ./versions { FragmentId, Version }
+
+// For each node and scene, the newest version that the node may wrongly find fully stored.
+pub type Mistakes = List<Map<Text, Version>>
+
+// Each version of which some disk has a restored copy.
+pub fn restored_versions(cluster: Cluster) -> Set<Version> {
+  var restored = Set<Version>()
+  for member in cluster.nodes {
+    for id, kept in member.disk {
+      if kept.restored is not none { restored.add(id.version) }
+    }
+  }
+
+  restored
+}
+
+// The copies in `lasting`, of the `restored` versions, that no node's mistake can cost.
+pub fn sheltered(
+  cluster: Cluster,
+  lasting: Census,
+  restored: Set<Version>,
+  mistakes: Mistakes,
+) -> Census {
+  claim result.layout == lasting.layout
+  claim every node: NodeId {
+    every id: FragmentId {
+      if result.holds(node, id) { lasting.holds(node, id) }
+    }
+  }
+
+  everywhere = cluster.census(cluster.layout.nodes())
+  recoverable = everywhere.versions()
+    .filter(version => everywhere.is_recoverable(version))
+    .group_by(version => version.scene)
+
+  var safe = Census(lasting.layout)
+  for version in restored {
+    successors = (recoverable.get(version.scene) else []).filter(it => it.is_newer_than(version))
+    for index in cluster.layout.indexes() {
+      // The version may rightly be discarded for a newer one, just before that is wrongly discarded
+      // in turn. So it can count on no more fragments than that one can.
+      later = successors.map(newer => FragmentId { version: newer, index })
+      if later.any(
+        id => everywhere.holds(index, id) and may_discard(cluster, mistakes, index, id)
+      ) {
+        continue
+      }
+
+      id = FragmentId { version, index }
+      for holder in lasting.holders_of(id) {
+        if not may_lose(cluster, mistakes, holder, id) { safe.add(holder, [id]) }
+      }
+    }
+  }
+
+  safe
+}
+
+fn may_discard(cluster: Cluster, mistakes: Mistakes, node: NodeId, id: FragmentId) -> Bool {
+  mistakes[node].get(id.version.scene) is some(newer)
+    and newer.is_newer_than(id.version)
+    and not cluster.nodes[node].spares(id)
+}
+
+// A parked copy may also be released to a home that then discards the fragment, unless its holder
+// will spare it until the home's survey is over.
+fn may_lose(cluster: Cluster, mistakes: Mistakes, holder: NodeId, id: FragmentId) -> Bool {
+  keeper = cluster.nodes[holder]
+  outlasts_home = keeper.spares(id) and keeper.next_survey >= cluster.nodes[id.index].next_survey
+  may_discard(cluster, mistakes, holder, id)
+    or (may_discard(cluster, mistakes, id.index, id) and not outlasts_home)
+}
