@@ -586,3 +586,30 @@ test "answers from after a restore discard and release its fragments as usual" w
     ])
   })
 }
+
+const slow_stand_in = "cluster stand-in-after=20000; upload alps 1 kiruna; settle; crash 0"
+
+test "a quiet run says when settle gives up, in order among its reports" with scenarios {
+  gave_up = "  10040  still not settled after 10000 ticks"
+  short = [
+    "VERSION               STATE     FRAGMENTS  CAN LOSE              HOMES   PARKED",
+    "alps/1/kiruna/2a45d9  readable  5 of 6     1 fragment or 1 node  x#####",
+  ].join("\n")
+
+  with_tool(() => {
+    expect run_quietly("{slow_stand_in}; settle")
+      == printing([gave_up, "At tick 10040; down: 0; stand-ins made: 0", short])
+    expect run_quietly("{slow_stand_in}; report; settle; report; restart 0; settle") == printing([
+      "At tick 40; down: 0; stand-ins made: 0",
+      short,
+      "",
+      gave_up,
+      "At tick 10040; down: 0; stand-ins made: 0",
+      short,
+      "",
+      "At tick 10080; stand-ins made: 0",
+      "VERSION               STATE     FRAGMENTS  CAN LOSE                HOMES   PARKED",
+      "alps/1/kiruna/2a45d9  readable  6 of 6     2 fragments or 2 nodes  ######",
+    ])
+  })
+}
