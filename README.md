@@ -7,7 +7,7 @@ Simulates storage nodes that keep satellite scenes as data and parity fragments,
     tmp/main storm --seed 7                                  # random faults, and then recovery
     tmp/main storm --seed 7 --print-script | tmp/main run -  # the same, as a script you can edit
 
-A run prints each upload, read and repair, and ends with a report. `--quiet` prints only the reports. The same script always gives the same output. A mistake in it exits with 2 before anything runs.
+A run prints each upload, read and repair, and ends with a report. `--quiet` prints only the reports, and the line `still not settled after 10000 ticks` wherever a `settle` gives up. The exit code is still 0. The same script always gives the same output. A mistake in it exits with 2 before anything runs.
 
 ## How it works
 

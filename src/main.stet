@@ -13,7 +13,7 @@ import ./transcript
 
 // Simulates storage nodes that hold parity-protected fragments of mixed versions.
 data Options {
-  quiet: Bool,  // print only the reports
+  quiet: Bool,  // print only the reports, and when settle gives up
   command: Command,
 }
 

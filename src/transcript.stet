@@ -4,7 +4,8 @@ import ./report { report }
 import ./script { Script, line_of }
 import ./simulation { Event, Simulation, max_settle_ticks }
 
-// A run always ends with a report. If it's quiet, that and the script's own are all that it prints.
+// A run always ends with a report. If it's quiet, it prints only the reports, and any warning that
+// `settle` gave up, without which the next report would pass for a settled one.
 pub fn run(script: Script, is_quiet: Bool, print: fn(Str)) {
   var world = Simulation(script.layout, script.seed)
   if not is_quiet { print("> {script.cluster_line()}") }
@@ -21,9 +22,8 @@ pub fn run(script: Script, is_quiet: Bool, print: fn(Str)) {
 }
 
 fn print_events(edit world: Simulation, is_quiet: Bool, print: fn(Str)) {
-  events = world.take_events()
-  if is_quiet { return }
-  for (tick, event) in events {
+  for (tick, event) in world.take_events() {
+    if is_quiet and event is not :did_not_settle { continue }
     time = "{tick}".pad_start(7)
     print("{time}  {describe(event, world.cluster.layout.fragment_count())}")
   }
