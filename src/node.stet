@@ -1,5 +1,6 @@
 // A storage node. It knows only its own disk and what others tell it, and it does no input or
 // output, so whoever runs it carries its calls and replies.
+import ./catalog { Catalog }
 import ./census { Census }
 import ./chores
 import ./layout { Index, Layout, NodeId }
@@ -20,6 +21,7 @@ pub type Node {
   pub readonly id: NodeId,
   pub readonly layout: Layout,
   pub readonly disk: Map<FragmentId, OnDisk> = Map(),
+  catalog: Catalog = Catalog(),
 
   // A crash loses the rest.
   survey: Survey? = none,
@@ -31,6 +33,7 @@ pub type Node {
   claim if @survey is some(current) { current.census.layout == @layout and current.scene is none }
   claim every version, rebuild in @rebuilds { rebuild.retrieval.assembly.version == version }
   claim every _, rebuild in @rebuilds { @layout.can_stand_in(@id) or rebuild.indexes == [@id] }
+  claim every id: FragmentId { @catalog.has(id) == @disk.has(id) }
   claim every method { @id == old @id and @layout == old @layout }
 
   // A fragment is kept under its own name, and only a store, a restore or a rebuild writes one.
@@ -202,6 +205,7 @@ pub fn Node.lose_disk(edit self) {
 
   @crash()
   @disk.clear()
+  @catalog = Catalog()
 }
 
 // The disk has exactly these bytes under this name.
@@ -231,7 +235,7 @@ pub spec fn Node.has_restored(self, earlier: Node, backup: [Fragment], now: Tick
 
 // Only the disk has changed, so the node goes on with what it was doing.
 pub spec fn Node.carries_on_from(self, earlier: Node) -> Bool {
-  identical(self, Node { ..earlier, disk: @disk })
+  identical(self, Node { ..earlier, disk: @disk, catalog: @catalog })
 }
 
 // Puts back what the disk lacks, and returns how many fragments that was. They date from now. With
@@ -244,7 +248,7 @@ pub fn Node.restore(edit self, backup: [Fragment], now: Tick) -> Int {
 
   had = @disk.size
   for fragment in backup {
-    if not @disk.has(fragment.id) { write(edit @disk, fragment, now) }
+    if not @disk.has(fragment.id) { write(edit @disk, edit @catalog, fragment, now) }
     @disk[fragment.id].restored = now
   }
 
@@ -304,7 +308,7 @@ pub fn Node.answer(edit self, request: Request, now: Tick) -> Reply? {
     :fetch(id) => :fetched((try @disk.get(id)).fragment)
     :store(upload, fragment) => {
       if @layout.is_home(@id) and fragment.id.index != @id { return none }
-      write(edit @disk, fragment, now)
+      write(edit @disk, edit @catalog, fragment, now)
       :stored(upload, fragment.id)
     }
   }
@@ -312,11 +316,12 @@ pub fn Node.answer(edit self, request: Request, now: Tick) -> Reply? {
 
 // A fragment that's already there keeps its times, or repeated uploads could put off a discard, or
 // hide a restore.
-fn write(edit disk: Map<FragmentId, OnDisk>, fragment: Fragment, now: Tick) {
+fn write(edit disk: Map<FragmentId, OnDisk>, edit catalog: Catalog, fragment: Fragment, now: Tick) {
   if edit disk.get(fragment.id) is some(kept) {
     kept.fragment = fragment
   } else {
     disk[fragment.id] = OnDisk { fragment, since: now }
+    catalog.add(fragment.id)
   }
 }
 
@@ -331,11 +336,7 @@ fn Node.holdings_of(self, scene: Text?, now: Tick) -> List<Holding> {
   }
 
   name = scene else return @disk.map((_, kept) => kept.holding(now))
-  @disk.filter_map((id, kept) => if id.version.scene == name {
-    some(kept.holding(now))
-  } else {
-    none
-  })
+  @catalog.of_scene(name).map(id => @disk[id].holding(now))
 }
 
 // A fragment that has been here for longer than a survey lasts was here when the asker's survey
@@ -439,7 +440,7 @@ fn Node.continue_rebuilds(edit self, now: Tick, edit output: Output) {
       id = FragmentId { version, index }
       if index != @id and not @needs_stand_in(id, now) { continue }
       fragment = rebuild.retrieval.assembly.rebuild(index) else continue
-      write(edit @disk, fragment, now)
+      write(edit @disk, edit @catalog, fragment, now)
       output.repairs.push(if index == @id { :rebuilt(id) } else { :stood_in(id) })
     }
   }
@@ -492,10 +493,12 @@ fn Node.finish_survey(edit self, now: Tick, edit output: Output) {
       :discard(id, _) | :release(id) if @is_restored_since(id, finished.started) => {}
       :discard(id, newer) => {
         @disk.swap_remove(id)
+        @catalog.remove(id)
         output.repairs.push(:discarded(id, newer))
       }
       :release(id) => {
         @disk.swap_remove(id)
+        @catalog.remove(id)
         output.repairs.push(:returned(id))
       }
       :send_home(id) =>

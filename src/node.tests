@@ -22,6 +22,22 @@ test "a stored fragment outlasts a crash, but not a lost disk" {
   expect node.answer(:fetch(alps_id(1, 0)), 0) is none
 }
 
+test "a node lists a scene's fragments as they're stored, dropped, wiped and restored" {
+  var node = surveying_later()
+  backup = node.fragments()
+  expect node.holdings_of("alps", 100) == [alps_holding(1, 0), alps_holding(2, 0)]
+  expect node.holdings_of("nile", 100) == []
+
+  for home in 1..3 { node.hear(home, 100, revision: 2) }
+  _ = node.tick(140)
+  expect node.holdings_of("alps", 140) == [alps_holding(2, 0)]
+
+  node.lose_disk()
+  expect node.holdings_of("alps", 140) == []
+  _ = node.restore(backup, 140)
+  expect node.holdings_of("alps", 200) == [alps_holding(1, 0), alps_holding(2, 0)]
+}
+
 test "a home refuses another home's fragment" {
   var node = Node(small, 0)
   expect node.answer(:store(0, alps_fragment(1, 1)), 0) is none
