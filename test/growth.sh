@@ -1,12 +1,13 @@
 #!/bin/sh
 # Twice the scenes or reads should take about twice as long. For each kind of script, this compares
-# one large run with eight that are an eighth of its size. They take about the same time, unless some
-# of the work grows with the square, which then takes eight times as long in the large one.
+# the time for each scene or read in a large run with that in runs of a 32nd of its size. The large
+# one doesn't fit in the processor's caches, so it may be 2 or 3 times slower for each. But any work
+# that grows with the square is 32 times slower.
 set -eu
 
 # The small cluster keeps the rest of the work cheap. Node 3 is down, so that surveys are slow, and
 # the nodes have answers in hand when a fault comes.
-opening() { printf 'cluster data=2 parity=0 substitutes=2\ncrash 3\n'; }
+opening() { printf 'cluster data=2 parity=1 substitutes=1\ncrash 3\n'; }
 uploads() { seq -f "upload scene%.0f $1 kiruna size=9" "$2"; }
 
 # The processor time of some runs of the script, which other work on the machine hardly changes.
@@ -24,12 +25,12 @@ status=0
 check() {
   size=$1
   shift
-  { opening; "$@" $((size / 8)); } | tr ';' '\n' > script
+  { opening; "$@" $((size / 32)); } | tr ';' '\n' > script
   small=$(set -e; milliseconds 8)
   { opening; "$@" "$size"; } | tr ';' '\n' > script
   large=$(set -e; milliseconds 1)
-  echo "$*: $small ms in eight parts, and $large ms in one"
-  test "$large" -le $((3 * small)) || { echo '  That grows too fast.'; status=1; }
+  echo "$*: $((4 * small)) ms in 32 parts, and $large ms in one"
+  test "$large" -le $((5 * 4 * small)) || { echo '  That grows too fast.'; status=1; }
 }
 
 reads_of_every_scene() {
@@ -38,8 +39,20 @@ reads_of_every_scene() {
   seq -f 'read scene%.0f' "$2"
 }
 
-for fault in '' 'wipe 0' 'crash 0' 'network loss=20 duplicates=20'; do
-  check 16000 reads_of_every_scene "$fault"
+for fault in '' 'wipe 0 1' 'crash 0' 'network loss=20 duplicates=20'; do
+  check 32000 reads_of_every_scene "$fault"
+done
+
+# Revision 1 is backed up, and the nodes are about to discard it for revision 2.
+report_just_after() {
+  uploads 1 "$2"
+  echo 'wait 10; backup 0 1 2'
+  uploads 2 "$2"
+  echo "wait 80; $1"
+}
+
+for fault in 'crash 0' 'partition 0' 'wipe 0' 'wipe 0 1; restore 0 1 2'; do
+  check 16000 report_just_after "$fault"
 done
 
 exit $status
