@@ -18,10 +18,17 @@ pub type Outlook {
 
   // The versions that a node may wrongly find fully stored, and by how many fragments at most.
   shortfalls: Map<Version, Int>,
+  doubted: Map<Text, List<Version>>,  // The same versions, by scene.
 
   // The copies of restored versions that will last in spite of those mistakes.
   sheltered: Census,
 }
+  claim every version, _ in @shortfalls {
+    @doubted.get(version.scene) is some(listed) and listed.has(version)
+  }
+  claim every _, listed in @doubted {
+    every version in listed { @shortfalls.has(version) }
+  }
   claim @sheltered.layout == @lasting.layout
   claim every node: NodeId {
     every id: FragmentId {
@@ -71,23 +78,21 @@ pub fn Outlook.new(cluster: Cluster, told: Census, reachable: [NodeId]) -> Outlo
   }
 
   running = cluster.census(cluster.running())
-  doubted = shortfalls(cluster, told, reachable, found, running)
+  worst = shortfalls(cluster, told, reachable, found, running)
   restored = shelter.restored_versions(cluster)
-  if doubted.is_empty() or restored.is_empty() {
-    return Outlook { found, lasting, shortfalls: doubted, sheltered: Census(cluster.layout) }
+  sheltered = if worst.is_empty() or restored.is_empty() {
+    Census(cluster.layout)
+  } else {
+    mistakes = cluster.nodes.map(member => {
+      at_home = if reachable.has(member.id) { found } else { running }
+      mistaken_by(member, worst.keys(), at_home, told)
+    })
+
+    shelter.sheltered(cluster, lasting, restored, mistakes)
   }
 
-  mistakes = cluster.nodes.map(member => {
-    mistaken_by(
-      member,
-      doubted.keys(),
-      if reachable.has(member.id) { found } else { running },
-      told,
-    )
-  })
-
-  sheltered = shelter.sheltered(cluster, lasting, restored, mistakes)
-  Outlook { found, lasting, shortfalls: doubted, sheltered }
+  doubted = worst.keys().group_by(version => version.scene)
+  Outlook { found, lasting, shortfalls: worst, doubted, sheltered }
 }
 
 // A node behind the cut can do this side harm only after the cut heals, so what it's been told is
@@ -181,8 +186,8 @@ fn Outlook.spare_if_replaced(self, version: Version) -> Int {
   }
 
   var worst = 0
-  for newer, shortfall in @shortfalls {
-    if newer.is_newer_than(version) { worst = max(worst, shortfall) }
+  for newer in @doubted.get(version.scene) else [] {
+    if newer.is_newer_than(version) { worst = max(worst, @shortfalls[newer]) }
   }
 
   @found.layout.parity - worst
