@@ -1,6 +1,7 @@
 #!/bin/sh
-# Reads back every scene of a large batch, as a user does to learn what a loss has cost. Each run
-# takes seconds, but minutes if the time grows with the square of the batch.
+# Reads back every scene of a large batch, as a user does to learn what a loss has cost, and then one
+# scene many times. Each run takes seconds, but minutes if the time grows with the square of the
+# reads.
 set -eu
 
 read_back() {
@@ -15,3 +16,10 @@ read_back() {
 
 read_back 16000 'wipe 0 1 2' "couldn't read any version"
 read_back 40000 '' 'exactly as uploaded'
+
+{
+  printf 'upload alps 1 kiruna\nsettle\n'
+  yes 'read alps' | head -n 50000
+} > script
+timeout 30 "$PROGRAM" run script > out || { echo "the rereads failed, or took over 30 s"; exit 1; }
+test "$(grep -c 'exactly as uploaded' out)" = 50000
