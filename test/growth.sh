@@ -55,4 +55,18 @@ for fault in 'crash 0' 'partition 0' 'wipe 0' 'wipe 0 1; restore 0 1 2'; do
   check 16000 report_just_after "$fault"
 done
 
+# One station has all the jobs, and starts them in this many ticks.
+jobs_on_one_scene() {
+  echo "upload alps 1 kiruna size=9; wait 10; $3"
+  for _ in $(seq "$2"); do
+    yes "$1" | head -n $(($4 / $2))
+    echo 'wait 1'
+  done
+}
+
+check 16000 jobs_on_one_scene 'read alps' 1 ''
+check 16000 jobs_on_one_scene 'read alps' 1 'wipe 0 1'
+check 16000 jobs_on_one_scene 'read alps' 50 'network duplicates=20 late=20'
+check 16000 jobs_on_one_scene 'read alps kiruna; upload alps 2 kiruna size=9' 1 ''
+
 exit $status
