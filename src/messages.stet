@@ -1,7 +1,7 @@
 // What nodes and ground stations say to each other. Any message may be lost, repeated or late, so
 // every request is safe to repeat, and every reply says what it's about.
 import ./layout { NodeId }
-import ./versions { Fragment, FragmentId }
+import ./versions { Fragment, FragmentId, Version }
 
 // Simulated time. A message normally takes a few ticks.
 pub type Tick = Int where it >= 0
@@ -35,12 +35,17 @@ pub spec fn vouches_for(held: [Holding], id: FragmentId) -> Bool {
   any holding in held { holding.id == id and not holding.is_recent }
 }
 
-// Returns none for a list of all scenes.
-pub fn Reply.scene(self) -> Text? {
+// What a reply is about. An upload or a read waits for replies on one subject at a time.
+pub type Subject =
+  | survey(started: Tick, scene: Text?)
+  | upload(started: Tick, version: Version)
+  | fragments(Version)
+
+pub fn Reply.subject(self) -> Subject {
   match self {
-    :holdings(_, scene, _) => scene
-    :stored(_, id) => id.version.scene
-    :fetched(fragment) => fragment.id.version.scene
+    :holdings(started, scene, _) => :survey(started, scene)
+    :stored(started, id) => :upload(started, id.version)
+    :fetched(fragment) => :fragments(fragment.id.version)
   }
 }
 

@@ -2,7 +2,7 @@
 // it finds enough of. If that stalls, perhaps because the version has just been replaced, it
 // surveys again.
 import ./layout { Layout, NodeId }
-import ./messages { Call, Reply, Tick }
+import ./messages { Call, Reply, Subject, Tick }
 import ./retrieval { Retrieval, Stalled }
 import ./survey { Survey, survey_ticks }
 import ./versions { Version }
@@ -37,6 +37,13 @@ pub fn Reading.new(layout: Layout, scene: Str, now: Tick) -> Reading {
     layout,
     stage: :surveying(Survey(layout, now, scene)),
     deadline: now + read_ticks,
+  }
+}
+
+pub fn Reading.subject(self) -> Subject {
+  match @stage {
+    :surveying(asking) => :survey(asking.started, asking.scene)
+    :fetching(fetching, _) => :fragments(fetching.assembly.version)
   }
 }
 

@@ -1,7 +1,7 @@
 // A ground station's upload of one version. It offers each fragment to its home, and then to each
 // substitute in turn, until one of them acknowledges it.
 import ./layout { Index, Layout, NodeId }
-import ./messages { Call, Tick, retry_ticks }
+import ./messages { Call, Subject, Tick, retry_ticks }
 import ./versions { Fragment, FragmentId, Version }
 
 const ticks_per_node = 3 * retry_ticks
@@ -37,6 +37,8 @@ pub fn Upload.calls(self, now: Tick) -> List<Call> {
     request: :store(@started, fragment),
   })
 }
+
+pub fn Upload.subject(self) -> Subject { :upload(@started, @receipt.version) }
 
 pub fn Upload.acknowledge(edit self, sender: NodeId, upload: Tick, id: FragmentId) {
   // An answer to another upload neither counts, nor stops a fragment from being sent again.
