@@ -59,6 +59,14 @@ pub fn Census.holders_of(self, id: FragmentId) -> [NodeId] {
 
 pub fn Census.holds(self, node: NodeId, id: FragmentId) -> Bool { @holders_of(id).has(node) }
 
+pub spec fn Census.is_part_of(self, whole: Census) -> Bool {
+  @layout == whole.layout and every node: NodeId {
+    every id: FragmentId {
+      if @holds(node, id) { whole.holds(node, id) }
+    }
+  }
+}
+
 pub fn Census.has_copy(self, id: FragmentId) -> Bool { not @holders_of(id).is_empty() }
 
 // The fragment was already at home when the census began.

@@ -18,7 +18,7 @@ pub spec fn is_safe(chore: Chore, node: NodeId, census: Census) -> Bool {
   }
 }
 
-spec fn is_replaced(version: Version, census: Census) -> Bool {
+pub spec fn is_replaced(version: Version, census: Census) -> Bool {
   any newer: Version {
     newer.is_newer_than(version) and census.is_fully_stored(newer)
   }

@@ -77,7 +77,7 @@ spec fn has_true_times(member: Node, history: [List<Node>], now: Tick) -> Bool {
 spec fn gives_true_times(message: Message, history: [List<Node>], now: Tick) -> Bool {
   match message {
     :call(:node(_), call) => call.is_possible_at(now)
-    :reply(sender, :node(_), :holdings(survey, _, held)) => every id: FragmentId {
+    :reply(sender, :node(_), :holdings(survey, _, held)) => survey < now and every id: FragmentId {
       if id.index == sender and messages.vouches_for(held, id) and now - survey <= survey_ticks {
         was_at_home(history, survey - 1, id)
       }
@@ -244,7 +244,9 @@ pub fn Cluster.tick(edit self) -> Activity {
     invariant every holder: NodeId {
       every id: FragmentId {
         if (old self).is_secure(holder, id) and not @is_on(id.index, id) {
-          @is_secure(holder, id) and every other in arrived { not @brings_word(other, holder, id) }
+          @is_secure(holder, id)
+            and (@nodes[holder].spares(id)
+              or every other in arrived { not @brings_word(other, holder, id) })
         }
       }
     }
@@ -266,6 +268,14 @@ fn Cluster.tick_node(edit self, id: NodeId, edit activity: Activity) {
 
 fn Cluster.deliver(edit self, message: Message, edit activity: Activity) {
   proved require is_truthful(message, @reached_home) and gives_true_times(message, @history, @now)
+  proved require if message is :call(:node(_), Call { request: :list_holdings(survey, _), .. }) {
+    survey < @now
+  }
+
+  claim every at, member in old @nodes {
+    every id: FragmentId { @nodes[at].spares(id) == member.spares(id) }
+  }
+
   claim every holder: NodeId {
     every survey: Tick {
       if @is_open(holder, survey) { (old self).is_open(holder, survey) }

@@ -348,7 +348,11 @@ fn OnDisk.holding(self, now: Tick) -> Holding {
 pub fn Node.receive(edit self, sender: NodeId, reply: Reply, now: Tick) {
   claim every id: FragmentId {
     if @has_confirmed(id) {
-      (old self).has_confirmed(id) or (id.index == sender and reply.lists(id))
+      (old self).has_confirmed(id)
+        or (id.index == sender
+          and reply.lists(id)
+          and reply is :holdings(started, _, _)
+          and started == @survey_start())
     }
   }
 
@@ -384,7 +388,17 @@ pub fn Node.receive(edit self, sender: NodeId, reply: Reply, now: Tick) {
 pub fn Node.tick(edit self, now: Tick) -> Output {
   claim every id: FragmentId {
     if @has_confirmed(id) {
-      (old self).has_confirmed(id) or (id.index == @id and @disk.has(id))
+      ((old self).has_confirmed(id) and @survey_start() == (old self).survey_start())
+        or (id.index == @id and @disk.has(id))
+    }
+  }
+
+  // A fragment is spared until the survey ends, and no answer to that survey counts afterward.
+  claim every id: FragmentId {
+    if (old self).spares(id) and not @spares(id) {
+      (id.index == @id or not @has_confirmed(id)) and every started: Tick {
+        if started < now { @has_closed(started, now) }
+      }
     }
   }
 
@@ -507,6 +521,22 @@ fn Node.finish_survey(edit self, now: Tick, edit output: Output) {
     }
   }
 
+  prove @rebuilds_newest(finished.census)
+  prove every id, _ in old @disk {
+    (old self).has_reason_to_drop(id)
+      == (chores.is_replaced(id.version, finished.census)
+        or (id.index != @id and finished.census.holds(id.index, id)))
+  }
+
+  prove every id, _ in @disk {
+    (old self).spares(id) or not (old self).has_reason_to_drop(id)
+  }
+
+  prove every id, _ in @disk {
+    id.index == @id or (old self).has_reason_to_drop(id) or planned.has(:send_home(id))
+  }
+
+  prove @has_tidied(old self, output.calls)
   if @layout.can_stand_in(@id) { @begin_stand_ins(finished, now) }
 }
 

@@ -29,12 +29,7 @@ pub type Outlook {
   claim every _, listed in @doubted {
     every version in listed { @shortfalls.has(version) }
   }
-  claim @sheltered.layout == @lasting.layout
-  claim every node: NodeId {
-    every id: FragmentId {
-      if @sheltered.holds(node, id) { @lasting.holds(node, id) }
-    }
-  }
+  claim @sheltered.is_part_of(@lasting)
 
 // A reachable home has the fragment, or else the copy's holder will act on no word that one does.
 spec fn will_last(cluster: Cluster, reachable: [NodeId], holder: NodeId, id: FragmentId) -> Bool {
@@ -186,7 +181,12 @@ fn Outlook.spare_if_replaced(self, version: Version) -> Int {
   }
 
   var worst = 0
-  for newer in @doubted.get(version.scene) else [] {
+  candidates = @doubted.get(version.scene) else []
+  for at, newer in candidates {
+    invariant every done in candidates[..at] {
+      if done.is_newer_than(version) { @shortfalls[done] <= worst }
+    }
+
     if newer.is_newer_than(version) { worst = max(worst, @shortfalls[newer]) }
   }
 

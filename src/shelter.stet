@@ -27,12 +27,7 @@ pub fn sheltered(
   restored: Set<Version>,
   mistakes: Mistakes,
 ) -> Census {
-  claim result.layout == lasting.layout
-  claim every node: NodeId {
-    every id: FragmentId {
-      if result.holds(node, id) { lasting.holds(node, id) }
-    }
-  }
+  claim result.is_part_of(lasting)
 
   everywhere = cluster.census(cluster.layout.nodes())
   recoverable = everywhere.versions()
@@ -41,8 +36,12 @@ pub fn sheltered(
 
   var safe = Census(lasting.layout)
   for version in restored {
+    invariant safe.is_part_of(lasting)
+
     successors = (recoverable.get(version.scene) else []).filter(it => it.is_newer_than(version))
     for index in cluster.layout.indexes() {
+      invariant safe.is_part_of(lasting)
+
       // The version may rightly be discarded for a newer one, just before that is wrongly discarded
       // in turn. So it can count on no more fragments than that one can.
       later = successors.map(newer => FragmentId { version: newer, index })
@@ -54,6 +53,8 @@ pub fn sheltered(
 
       id = FragmentId { version, index }
       for holder in lasting.holders_of(id) {
+        invariant safe.is_part_of(lasting)
+
         if not may_lose(cluster, mistakes, holder, id) { safe.add(holder, [id]) }
       }
     }
