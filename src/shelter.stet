@@ -30,24 +30,17 @@ pub fn sheltered(
   claim result.is_part_of(lasting)
 
   everywhere = cluster.census(cluster.layout.nodes())
-  recoverable = everywhere.versions()
-    .filter(version => everywhere.is_recoverable(version))
-    .group_by(version => version.scene)
-
+  exposed = cluster.layout.indexes().map(home => exposed_on(cluster, mistakes, everywhere, home))
   var safe = Census(lasting.layout)
   for version in restored {
     invariant safe.is_part_of(lasting)
 
-    successors = (recoverable.get(version.scene) else []).filter(it => it.is_newer_than(version))
     for index in cluster.layout.indexes() {
       invariant safe.is_part_of(lasting)
 
       // The version may rightly be discarded for a newer one, just before that is wrongly discarded
       // in turn. So it can count on no more fragments than that one can.
-      later = successors.map(newer => FragmentId { version: newer, index })
-      if later.any(
-        id => everywhere.holds(index, id) and may_discard(cluster, mistakes, index, id)
-      ) {
+      if exposed[index].get(version.scene) is some(newer) and newer.is_newer_than(version) {
         continue
       }
 
@@ -61,6 +54,20 @@ pub fn sheltered(
   }
 
   safe
+}
+
+// Of each scene, the newest recoverable version whose fragment this home may wrongly discard.
+fn exposed_on(
+  cluster: Cluster,
+  mistakes: Mistakes,
+  everywhere: Census,
+  home: NodeId,
+) -> Map<Text, Version> {
+  ids = cluster.nodes[home].disk.keys().filter(id => {
+    may_discard(cluster, mistakes, home, id) and everywhere.is_recoverable(id.version)
+  })
+
+  versions.newest_by_scene(ids.map(id => id.version))
 }
 
 fn may_discard(cluster: Cluster, mistakes: Mistakes, node: NodeId, id: FragmentId) -> Bool {
