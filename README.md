@@ -86,8 +86,16 @@ A restored fragment counts toward "fully stored" only once it has been back for 
 
 - **A correction needs a higher revision number.** The highest revision wins, whenever it arrives. A tie goes by station and then by SHA-256, so a correction under the same number may be acknowledged, and then discarded for its original.
 - **A read in an outage may give an older version than an earlier read did,** if it can't find enough of the newer one.
-- **A restore protects only what's in that node's own backup.** For 40 ticks after a wipe or a crash, a node may still drop anything else on answers from before it, even a fragment that a restored substitute is about to release to it. So restore every node that has a backup of the version, and not just those that were wiped. If the report still says `at risk`, wait 80 ticks and restore them again.
+- **A restore protects only what's in that node's own backup.** For 40 ticks after a wipe or a crash, a node may still drop anything else on answers from before it, even a fragment that a restored substitute is about to release to it. So restore every node that has a backup of the version, and not just those that were wiped. If the report still says `at risk`, wait 40 ticks and restore them again.
 - **A very bad network may stall reads, repairs and discards until it improves,** since answers count only within their survey. With `late=100` almost nothing is read or rebuilt, and with `loss=60` a cluster of 256 homes discards almost nothing.
+
+## Limits
+
+Twice the scenes or reads take about twice as long. Uploading 40,000 small scenes and reading them all back takes 13 s. A read that fails keeps asking for 200 ticks, so for 16,000 lost scenes it's 20 s. Three things cost much more. All of these figures were measured on one machine, with `stet build`.
+
+- **Long waits with many scenes.** Every node lists every scene in every survey, even when nothing is happening. Uploading 1,000 scenes and then `wait 86400` takes 90 s.
+- **The memory that a wide cluster needs.** Each node's survey holds every other node's list. With `cluster data=200 parity=56 substitutes=16`, uploading and settling 300 scenes of 1,000 bytes takes 6.4 GB.
+- **Thousands of revisions of one scene at once.** Until the older ones are discarded, each read lists them all, and a report just after a fault compares each with every other. With 5,000 revisions, 500 reads take 16 s and 5 GB. With 20,000, a run that ends in such a report takes 15 s.
 
 ## The report
 
@@ -102,9 +110,9 @@ A restored fragment counts toward "fully stored" only once it has been back for 
 | VERSION | The scene, revision, station and the start of the bytes' SHA-256. A scene's newest is last. |
 | STATE | `readable`; `readable behind the cut`, so only by a station that's cut off with it; `out of reach` until nodes restart or reconnect; `at risk`, if nodes may be about to drop what it needs, on answers that are no longer true; `partial`, with too few fragments anywhere; or `gone`, with none. |
 | FRAGMENTS | How many different fragments can be reached, leaving out copies in parentheses. |
-| CAN LOSE | How many more losses, at worst, leave it readable, or else a newer version that replaces it. A substitute takes with it every fragment that only it holds. A second copy is never a spare fragment, and one loss may take both once the home has the fragment back. If a node may still take a newer version for fully stored, each fragment which that one has just lost counts against the parity. |
+| CAN LOSE | How many more losses, at worst, leave it readable, or else a newer version that replaces it. A substitute takes with it every fragment that only it holds. A second copy is never a spare fragment, and one loss may take both once the home has the fragment back. If a node may still take a newer version for fully stored, each fragment which that one has just lost counts against the parity. A restored version has at least the margin of its copies that no such mistake can cost. |
 | HOMES | For each home, `#` if it has its fragment, `x` if it has but can't be reached, and `.` if it hasn't. |
-| PARKED | The fragments on each substitute. One in parentheses counts for nothing, as it may be about to be released: its home confirmed it, and has since been wiped, crashed or been cut off. |
+| PARKED | The fragments on each substitute. One in parentheses counts for nothing, as it may be about to be released: its home confirmed it, and has since been wiped, crashed or been cut off, and the copy hasn't been restored since. |
 
 ## Scripts
 
@@ -132,15 +140,16 @@ A station that's named in `crash` or `partition` has to be one that an upload or
 
 **Proved**
 - **Nothing goes too soon.** Whatever crashes, and however messages are lost, repeated or delayed, a node drops a fragment for only two reasons: a newer version of that scene was once whole on its homes, all at one moment, or the copy was parked and the fragment has reached its home. Those homes may have been wiped since. That a node's evidence is at most 40 ticks old is only tested. So is keeping a restored version whose replacement was once whole, and has since been lost.
-- **Nothing is left undone.** As its survey ends, a node drops every fragment that the survey shows it can, and sends home whatever else is parked on it. A home starts each rebuild that's due. It's only tested that surveys keep running and gather their answers, that rebuilds finish, and that the right keeper makes each stand-in.
+- **Nothing is left undone.** As its survey ends, a node drops every fragment that the survey shows it can, and sends home whatever else is parked on it. Only one that was restored during that survey may be left for the next. A home starts each rebuild that's due. It's only tested that surveys keep running and gather their answers, that rebuilds finish, and that the right keeper makes each stand-in.
 - **The newest is picked.** A read, a rebuild or a stand-in takes the newest version that its survey found enough of, and a read always picks one if there is one. The survey may have missed nodes, and fetching the version is only tested.
 - **A read gives a version of the scene that was asked for.**
 - **Bytes stay with their name.** A node keeps exactly the fragment that it acknowledges, and that's what it gives back or sends home. Otherwise it writes only restored fragments, its own rebuilt ones and, if it's a substitute with `stand-in-after`, stand-ins. A fragment is made only by encoding its version's own bytes, or from other fragments of that version, and the compiler lets nothing change it after that. That the arithmetic of a rebuild or a stand-in gives the original bytes is only tested.
 - **A stand-in waits for the whole delay.** A substitute makes one only if it lacks that fragment, and has had no reply from the home since a survey that began at least N ticks ago. A crash or a wipe starts the wait again. That its surveys ask the home is only tested.
 - **Versions aren't mixed, and copies count once.** The fragments that a read or a rebuild collects all belong to one version, and no two are copies of each other. The count of a version's fragments counts each once, however many nodes hold it.
-- **The fragments that a report counts will last.** Each stays with its holder or its home, unless a disk that has it is wiped, or a newer version has been whole on its homes. CAN LOSE never gives more fragments than the version has to spare of those. Its number of nodes is only tested, and so is whether enough of that newer version is left.
+- **The fragments that a report counts will last.** Each stays with its holder or its home, unless a disk that has it is wiped, or a newer version has been whole on its homes. CAN LOSE never gives more fragments than the version has to spare of those. Its number of nodes is only tested, and so is whether enough of that newer version is left, and which copies of a restored version are safe from outdated answers.
 - **A crash keeps a node's disk, and a wipe empties it.** Both make it forget its survey, its rebuilds and how long homes have been silent.
 - **A backup goes back exactly, and only to its own node.** It holds just the fragments that were on that node's disk, and only that node's next backup changes it. A restore puts back each one that the disk lacks, with the same bytes, and adds nothing else to any disk. Neither removes or changes a fragment, takes time, sends a message or interrupts a node.
+- **Older answers don't undo a restore.** A node drops a fragment of its backup only on answers to a survey that began after that fragment's last restore, whether it was put back or was still on the disk.
 - **Uploads have one winner.** Of two versions of a scene, one is newer, and never in a circle.
 
 For all of these, it's only tested that a script's commands and the network's messages reach the right nodes, that a wipe leaves every other disk as it was, and that the results are printed correctly. No proof says that the program finishes, or that it can't stop with a panic.
@@ -156,6 +165,9 @@ For all of these, it's only tested that a script's commands and the network's me
 - That a discard comes within 200 ticks of a newer version being whole, while the homes are up and no message is lost or late, even if uploads keep coming, and that a wipe only delays it.
 - That stand-ins restore the margin within N + 200 ticks, after random storms and after 16 homes fail in turn, and that each is announced and counted once. The storms that watch the disks, the report and the 200 ticks for a discard are tried with stand-ins too.
 - That the nodes still converge, the report is true and stand-ins come in time, in storms with backups and restores added, and that a replaced version is discarded again within 200 ticks of its restore.
+- That the report is true in drills that restore nodes just after a fault, and gives a version that's restored to all its homes its whole margin at once. The real disks show that the reason for each drop has been true since the restore.
+- That `--quiet` hides only commands and routine events, and that a station's jobs do what they would if each were given every reply.
+- That the time grows in step with the scenes or the reads, for reads and reports after each of several faults, and for one station's jobs on one scene.
 - That an upload counts only fragments that were on a disk while it ran.
 - That nothing happens after a `settle`, not even a stand-in, if no message is lost or late.
 - Scripts, including the refusal of unknown stations and of a restore with no backup, and the rest of uploads and of the report.
