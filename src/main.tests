@@ -613,3 +613,78 @@ test "a quiet run says when settle gives up, in order among its reports" with sc
     ])
   })
 }
+
+// Revision 1 is backed up while some of it is parked. Node 6's surveys are then put out of step, so
+// that it asks the homes after the restore, but before they discard what their backups lack.
+fn restore_after_outage(absent: Str, backed_up: Str) -> Text {
+  [
+    "crash {absent} 7; upload alps 1 kiruna; wait 80; backup {backed_up}; restart {absent}",
+    "wait 20; crash 6; restart 6; upload alps 2 troll; wait 75; wipe 0 1 2; restore {backed_up}",
+  ].join("; ")
+}
+
+test "a restored copy isn't released to a home that's about to discard it" with scenarios {
+  commands =
+    each(restore_after_outage("3 4 5", "0 1 2 3 4 5 6 7"), restore_after_outage("5", "0 1 2 6"))
+  with_tool(() => {
+    expect run_quietly("{commands}; wait 400") == printing([
+      "At tick 575; down: 7",
+      "VERSION               STATE     FRAGMENTS  CAN LOSE                HOMES   PARKED",
+      "alps/1/kiruna/2a45d9  readable  6 of 6     2 fragments or 2 nodes  ######",
+      "alps/2/troll/1152e5   partial   3 of 6     -                       ...###",
+    ])
+    output = run_command("run -", input: "{commands}; settle; read alps".replace("; ", "\n")).stdout
+    expect output.contains("desk read alps/1/kiruna/2a45d9")
+  })
+}
+
+// Node 6 is backed up with fragment 0, and has since released it.
+const released = "crash 0; upload alps 1 kiruna; wait 80; backup 6; restart 0; wait 120"
+
+test "a restored copy is released, but not within 40 ticks of its last restore" with scenarios {
+  (commands, tick) = each(("wait 10; restore 6", 210), ("restore 6; wait 30; restore 6", 230))
+  with_tool(() => {
+    expect run_quietly("{released}; {commands}; wait 40; report; wait 160") == printing([
+      "At tick {tick + 40}",
+      "VERSION               STATE     FRAGMENTS  CAN LOSE                HOMES   PARKED",
+      "alps/1/kiruna/2a45d9  readable  6 of 6     2 fragments or 2 nodes  ######  0 on node 6",
+      "",
+      "At tick {tick + 200}",
+      "VERSION               STATE     FRAGMENTS  CAN LOSE                HOMES   PARKED",
+      "alps/1/kiruna/2a45d9  readable  6 of 6     2 fragments or 2 nodes  ######",
+    ])
+  })
+}
+
+test "a restored copy is sent home while it waits" with scenarios {
+  with_tool(() => {
+    expect run_quietly("{released}; wait 30; wipe 0 1 2; restore 6; wait 35") == printing([
+      "At tick 265",
+      "VERSION               STATE     FRAGMENTS  CAN LOSE                HOMES   PARKED",
+      "alps/1/kiruna/2a45d9  readable  6 of 6     2 fragments or 2 nodes  ######  0 on node 6",
+    ])
+  })
+}
+
+test "a copy that the restored backup lacks doesn't wait" with scenarios {
+  commands = "backup 6; crash 0; upload alps 1 kiruna; wait 80; restart 0; wait 30; restore 6"
+  with_tool(() => {
+    expect run_quietly("{commands}; wait 30") == printing([
+      "At tick 140",
+      "VERSION               STATE     FRAGMENTS  CAN LOSE                HOMES   PARKED",
+      "alps/1/kiruna/2a45d9  readable  6 of 6     2 fragments or 2 nodes  ######",
+    ])
+  })
+}
+
+test "nor does the discard of a restored copy" with scenarios {
+  with_tool(() => {
+    expect run_quietly("{released}; upload alps 2 troll; wait 190; restore 6; wait 30")
+      == printing([
+        "At tick 420",
+        "VERSION               STATE     FRAGMENTS  CAN LOSE                HOMES   PARKED",
+        "alps/1/kiruna/2a45d9  gone      0 of 6     -                       ......",
+        "alps/2/troll/1152e5   readable  6 of 6     2 fragments or 2 nodes  ######",
+      ])
+  })
+}
