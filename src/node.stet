@@ -50,7 +50,7 @@ pub type Node {
   }
 
   // Whatever a node is sent, it drops a fragment only on the evidence of its current survey, and
-  // only if that survey began after the fragment's last restore.
+  // only if that survey began late enough after the fragment's last restore.
   claim every method except [lose_disk] {
     every id, _ in old @disk { @disk.has(id) or (old self).may_drop(id) }
   }
@@ -108,15 +108,27 @@ pub spec fn Node.has_confirmed_all(self, version: Version) -> Bool {
   }
 }
 
+// Another node answers a survey a tick after it began at the soonest. So a restored copy is released
+// only on an answer that was given more than 40 ticks after the restore.
 pub spec fn Node.may_drop(self, id: FragmentId) -> Bool {
-  @has_reason_to_drop(id)
-    and if @disk.get(id)?.restored is some(restored) { restored < @survey_start() } else { true }
+  if @disk.get(id)?.restored is some(restored) {
+    (@has_reason_to_discard(id) and restored < @survey_start())
+      or (@has_reason_to_release(id) and restored + 40 <= @survey_start())
+  } else {
+    @has_reason_to_drop(id)
+  }
 }
 
 spec fn Node.has_reason_to_drop(self, id: FragmentId) -> Bool {
-  (id.index != @id and @has_confirmed(id)) or any newer: Version {
-    newer.is_newer_than(id.version) and @has_confirmed_all(newer)
-  }
+  @has_reason_to_release(id) or @has_reason_to_discard(id)
+}
+
+spec fn Node.has_reason_to_release(self, id: FragmentId) -> Bool {
+  id.index != @id and @has_confirmed(id)
+}
+
+spec fn Node.has_reason_to_discard(self, id: FragmentId) -> Bool {
+  any newer: Version { newer.is_newer_than(id.version) and @has_confirmed_all(newer) }
 }
 
 // The node has dropped all that it may, and is sending home each parked copy that it has no reason

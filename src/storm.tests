@@ -58,10 +58,14 @@ fn Watcher.best(self, scene: Str, copies: [Held]) -> Version? {
   recoverable.max_by(rank)
 }
 
-// A reason to drop a copy has to have been true lately, and since the copy was last restored.
-fn Watcher.still_counts(self, last_seen: Int?, held: Held) -> Bool {
+// A reason to drop a copy has to have been true lately, and at least `wait` ticks after the copy
+// was last restored.
+fn Watcher.still_counts(self, last_seen: Int?, held: Held, wait: Int = 1) -> Bool {
   seen = last_seen else return false
-  if @last_restore.get((held.node, held.id)) is some(restored) and seen <= restored { return false }
+  if @last_restore.get((held.node, held.id)) is some(restored) and seen < restored + wait {
+    return false
+  }
+
   @world.cluster.now - seen <= evidence_ticks
 }
 
@@ -71,7 +75,12 @@ fn Watcher.has_just_lost_disk(self) -> Bool {
 
 fn Watcher.may_drop(self, held: Held) -> Bool {
   dropped = held.id.version
-  if held.node != held.id.index and @still_counts(@last_at_home.get(held.id), held) { return true }
+
+  // What a home has as the 40th tick ends, it can answer for in the 41st.
+  if held.node != held.id.index and @still_counts(@last_at_home.get(held.id), held, wait: 40) {
+    return true
+  }
+
   @world.uploaded.any(newer => {
     newer.scene == dropped.scene
       and rank(newer) > rank(dropped)
@@ -113,19 +122,6 @@ fn Watcher.note_homes(edit self, copies: [Held]) {
   }
 }
 
-// A restored copy has gone to a home that has since discarded it, just after a disk was lost. The
-// release can come a whole survey after that discard.
-fn Watcher.is_released_in_vain(self, held: Held) -> Bool {
-  nodes = @world.cluster.nodes
-  held.node != held.id.index
-    and @last_restore.has((held.node, held.id))
-    and not nodes[held.node].disk.has(held.id)
-    and not nodes[held.id.index].disk.has(held.id)
-    and @last_wipe is some(wiped)
-    and @last_at_home.get(held.id) is some(seen)
-    and wiped < seen <= wiped + evidence_ticks
-}
-
 fn Watcher.check_change(self, earlier: [Held], later: [Held]) {
   for held in earlier {
     expect @world.cluster.nodes[held.node].disk.has(held.id) or @may_drop(held)
@@ -134,7 +130,7 @@ fn Watcher.check_change(self, earlier: [Held], later: [Held]) {
   for held in later { expect @payloads.get(held.id) == held.payload }
 
   // Only a lost disk can set a scene back.
-  if @has_just_lost_disk() or earlier.any(held => @is_released_in_vain(held)) { return }
+  if @has_just_lost_disk() { return }
   for scene in scenes {
     was = @best(scene, earlier) else continue
     expect @best(scene, later) is some(best) and rank(best) >= rank(was)
@@ -613,11 +609,9 @@ fn drill_layout(seed: u64) -> Layout {
   Layout { needed: rng.between(1, 4), parity: rng.below(3), substitutes: rng.between(2, 4) }
 }
 
-// A storm seldom restores a node whose answers have just gone stale. Here a version is backed up,
-// perhaps while it's parked, and then goes home or is replaced, while surveys are slow and may be
-// out of step. Faults and restores then follow a few ticks apart.
-fn drill(layout: Layout, seed: u64) -> List<Step> {
-  var rng = random.stream(seed, 5)
+// Revision 1 is backed up, perhaps while it's parked. The last substitute stays down, so that
+// surveys are slow, and they may be out of step.
+fn drill_opening(layout: Layout, edit rng: random.Rng) -> List<Step> {
   slow = NodeId(layout.node_count() - 1)
   others = layout.nodes().filter(id => id != slow)
   absent = layout.indexes().filter(_ => rng.chance(0.3)) + [slow]
@@ -627,6 +621,14 @@ fn drill(layout: Layout, seed: u64) -> List<Step> {
     steps += [:wait(u32(rng.below(40))), :crash([:node(id)]), :restart([id])]
   }
 
+  steps
+}
+
+// A storm seldom restores a node whose answers have just gone stale. Here the version that's backed
+// up goes home or is replaced. Faults and restores then follow a few ticks apart.
+fn drill(layout: Layout, seed: u64) -> List<Step> {
+  var rng = random.stream(seed, 5)
+  var steps = drill_opening(layout, edit rng)
   for revision in 2..rng.between(2, 4) {
     steps += [uploading(u32(revision)), :wait(u32(rng.below(60)))]
     if rng.chance(0.3) { steps.push(:backup(some_nodes(layout, edit rng))) }
@@ -653,9 +655,38 @@ test "a restored node drops its backup's fragments only for what's been true sin
   _ = watch_storm(layout, seed, drill(layout, seed) + [:wait(41)])
 }
 
-test "that holds where a restored copy is released to a home that has just discarded it" {
+test "that holds where a home discards a fragment just after answering for it" {
   layout = drill_layout(100217)
   _ = watch_storm(layout, 100217, drill(layout, 100217) + [:wait(41)])
+}
+
+test "restoring every node saves the scene, whenever disks are lost as it's replaced" (seed: u64) {
+  set_time_limit(120s)
+  var rng = random.new(seed)
+  layout = drill_layout(seed)
+  var world = Simulation(layout, seed)
+  for step in drill_opening(layout, edit rng) + [uploading(2)] { world.apply(step) }
+  for _ in 0..20 {
+    world.apply(:wait(8))
+    var fork = copy world
+    fork.apply(:wipe(some_nodes(layout, edit rng)))
+    fork.apply(:restore(layout.nodes()))
+    expect report(fork).lines()[2].contains(" readable ")
+    fork.apply(:settle)
+    expect fork.uploaded.any(version => is_whole(fork, version))
+  }
+}
+
+test "a restored copy is gone within 200 ticks, and settling waits for that" (seed: u64) {
+  layout = drill_layout(seed)
+  var world = Simulation(layout, seed)
+  homes = layout.nodes().filter(id => layout.is_home(id))
+  ending: List<Step> = [:partition([]), :restart(homes), :restore(layout.nodes())]
+  for step in drill(layout, seed) + ending + [each(Step.wait(200), Step.settle)] {
+    world.apply(step)
+  }
+
+  expect world.cluster.running().all(id => homes.has(id) or world.cluster.nodes[id].disk.is_empty())
 }
 
 // A report that promised nothing would always be true.
