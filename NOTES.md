@@ -1,7 +1,7 @@
 # Notes
 
 ## Open questions
-1. **Should a restored copy wait 40 ticks before it's released?** A substitute releases one on any answer from after its restore, as the owner asked. But the home that answers may be about to discard the fragment on answers from before, if its own backup lacks it. Both copies then go, even if every node was restored. The report allows for that, and a second restore mends it. `first_row_before_release` in src/report.tests has the script.
+None.
 
 ## Rules that must always hold
 1. A read gives me exactly the bytes of one uploaded version, never a mixture of two.
@@ -16,6 +16,8 @@
 10. A restored fragment has exactly the bytes that were backed up, and goes back only to the node that it came from.
 11. Neither `backup` nor `restore` removes anything from a disk.
 12. Once I restore a node, it drops nothing in that backup on answers from before the restore, whether the fragment was put back or was still there.
+13. A substitute releases nothing in its backup on an answer from before its restore, or from the 40 ticks after it. Each restore starts that wait again.
+14. While a restored copy's home is up and within reach, and no message is lost or late, it's released within 200 ticks of its last restore.
 
 Rules 1 to 7 hold with stand-ins too, which are parked fragments like any other. All the rules hold with restored fragments, whose 200 ticks in rule 7 start no earlier than their last restore. Rule 6 holds straight after a restore too.
 
@@ -31,6 +33,7 @@ Rules 1 to 7 hold with stand-ins too, which are parked fragments like any other.
 - A fragment counts toward "fully stored" once it has been on its home's disk for over 40 ticks. A crash or a repeated upload doesn't start them again, but a wipe does. A restored fragment starts them at its restore, however old it was when it was backed up, or rule 2 would break. The nodes' clocks have to run at one rate, though they needn't agree.
 - A node acts on answers that are up to 40 ticks old. So a disk that's lost just after it answered may still count toward a discard or a release. The effect is that of losing the disk just afterward.
 - The survey that's under way at a restore drops none of that backup's fragments, even on answers that come later, and doesn't send home one that it would have dropped. The next survey deals with them. What isn't in the backup is dropped as usual.
+- A restored copy is released only by a survey that starts 40 ticks or more after its last restore, even if an earlier survey gets its answer late enough.
 - A report assumes that nodes will act on every answer that's no longer true. So for up to 40 ticks after a fault or a discard, it may promise less than turns out to be kept.
 - A partition or a crash stops a message only as it arrives. One that's sent across a cut gets through if the cut heals first.
 - A wiped node forgets its survey and its rebuilds too. If it was down, it stays down.

@@ -78,6 +78,8 @@ Both commands take no time, send no messages, and work on a home or a substitute
 
 A restored node neither discards nor releases any fragment of that backup on answers from before the restore, even one that was still on its disk. It leaves them to its next survey.
 
+A substitute waits longer before it releases one: the home has to say that it has the fragment more than 40 ticks after the copy's last restore. By then the home has acted on all of its own older answers. Meanwhile the copy is read, and sent home if its home lacks it, and `settle` waits for its release. That comes within 200 ticks of the restore, while the home is up and within reach, and no message is lost or late. A discard has no such wait.
+
 Reads, rebuilds and the report can use restored fragments at once. Parked ones are sent home as usual, and a restored stand-in isn't announced or counted as newly made. Fragments of a replaced version are discarded again once a node finds a newer one fully stored. If the newer one has been lost since, the nodes recover the restored one.
 
 A restored fragment counts toward "fully stored" only once it has been back for over 40 ticks, like any other that's new to a disk. Otherwise homes that were restored in turn could pass for having held a version all at once.
@@ -86,7 +88,7 @@ A restored fragment counts toward "fully stored" only once it has been back for 
 
 - **A correction needs a higher revision number.** The highest revision wins, whenever it arrives. A tie goes by station and then by SHA-256, so a correction under the same number may be acknowledged, and then discarded for its original.
 - **A read in an outage may give an older version than an earlier read did,** if it can't find enough of the newer one.
-- **A restore protects only what's in that node's own backup.** For 40 ticks after a wipe or a crash, a node may still drop anything else on answers from before it, even a fragment that a restored substitute is about to release to it. So restore every node that has a backup of the version, and not just those that were wiped. If the report still says `at risk`, wait 40 ticks and restore them again.
+- **A restore protects only what's in that node's own backup.** For 40 ticks after a wipe or a crash, a node may still drop anything else on answers from before it. So restore every node that has a backup of the version, and not just those that were wiped. If the report still says `at risk`, wait 40 ticks and restore them again.
 - **A very bad network may stall reads, repairs and discards until it improves,** since answers count only within their survey. With `late=100` almost nothing is read or rebuilt, and with `loss=60` a cluster of 256 homes discards almost nothing.
 
 ## Limits
@@ -112,7 +114,7 @@ Twice the scenes or reads take about twice as long. Uploading 40,000 small scene
 | FRAGMENTS | How many different fragments can be reached, leaving out copies in parentheses. |
 | CAN LOSE | How many more losses, at worst, leave it readable, or else a newer version that replaces it. A substitute takes with it every fragment that only it holds. A second copy is never a spare fragment, and one loss may take both once the home has the fragment back. If a node may still take a newer version for fully stored, each fragment which that one has just lost counts against the parity. A restored version has at least the margin of its copies that no such mistake can cost. |
 | HOMES | For each home, `#` if it has its fragment, `x` if it has but can't be reached, and `.` if it hasn't. |
-| PARKED | The fragments on each substitute. One in parentheses counts for nothing, as it may be about to be released: its home confirmed it, and has since been wiped, crashed or been cut off, and the copy hasn't been restored since. |
+| PARKED | The fragments on each substitute. One in parentheses counts for nothing, as it may be about to be released: its home confirmed it, and has since been wiped, crashed or been cut off, and the copy isn't waiting after a restore. |
 
 ## Scripts
 

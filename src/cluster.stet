@@ -132,7 +132,7 @@ pub spec fn Cluster.is_secure(self, holder: NodeId, id: FragmentId) -> Bool {
 }
 
 pub spec fn Cluster.may_release(self, holder: NodeId, id: FragmentId) -> Bool {
-  holder < @nodes.size and @has_word(holder, id) and not @nodes[holder].spares(id)
+  holder < @nodes.size and @has_word(holder, id) and not @nodes[holder].holds_back(id)
 }
 
 pub spec fn Cluster.is_on(self, holder: NodeId, id: FragmentId) -> Bool {
@@ -245,7 +245,7 @@ pub fn Cluster.tick(edit self) -> Activity {
       every id: FragmentId {
         if (old self).is_secure(holder, id) and not @is_on(id.index, id) {
           @is_secure(holder, id)
-            and (@nodes[holder].spares(id)
+            and (@nodes[holder].holds_back(id)
               or every other in arrived { not @brings_word(other, holder, id) })
         }
       }
@@ -273,7 +273,7 @@ fn Cluster.deliver(edit self, message: Message, edit activity: Activity) {
   }
 
   claim every at, member in old @nodes {
-    every id: FragmentId { @nodes[at].spares(id) == member.spares(id) }
+    every id: FragmentId { @nodes[at].holds_back(id) == member.holds_back(id) }
   }
 
   claim every holder: NodeId {

@@ -108,8 +108,8 @@ pub spec fn Node.has_confirmed_all(self, version: Version) -> Bool {
   }
 }
 
-// Another node answers a survey a tick after it began at the soonest. So a restored copy is released
-// only on an answer that was given more than 40 ticks after the restore.
+// Another node answers a survey a tick after it began at the soonest. So a restored copy is
+// released only on an answer that was given more than 40 ticks after the restore.
 pub spec fn Node.may_drop(self, id: FragmentId) -> Bool {
   if @disk.get(id)?.restored is some(restored) {
     (@has_reason_to_discard(id) and restored < @survey_start())
@@ -128,7 +128,9 @@ spec fn Node.has_reason_to_release(self, id: FragmentId) -> Bool {
 }
 
 spec fn Node.has_reason_to_discard(self, id: FragmentId) -> Bool {
-  any newer: Version { newer.is_newer_than(id.version) and @has_confirmed_all(newer) }
+  any newer: Version {
+    newer.is_newer_than(id.version) and @has_confirmed_all(newer)
+  }
 }
 
 // The node has dropped all that it may, and is sending home each parked copy that it has no reason
@@ -186,9 +188,20 @@ pub fn Node.spares(self, id: FragmentId) -> Bool {
   @survey is some(current) and @is_restored_since(id, current.started)
 }
 
+// Says whether that survey is too soon after a restore to release the copy.
+pub fn Node.holds_back(self, id: FragmentId) -> Bool {
+  @survey is some(current) and current.started < @held_until(id)
+}
+
 // A restore comes after its tick's work, and so after the start of a survey in the same tick.
 fn Node.is_restored_since(self, id: FragmentId, started: Tick) -> Bool {
   @disk.get(id)?.restored is some(restored) and restored >= started
+}
+
+// Only a survey that starts at this tick or later may release the copy. Until then, its home may
+// answer for the fragment, and then discard it on answers from before the restore.
+pub fn Node.held_until(self, id: FragmentId) -> Tick {
+  if @disk.get(id)?.restored is some(restored) { restored + survey_ticks } else { 0 }
 }
 
 // Says whether it's too late for an answer to the survey that began at `started`.
@@ -405,9 +418,9 @@ pub fn Node.tick(edit self, now: Tick) -> Output {
     }
   }
 
-  // A fragment is spared until the survey ends, and no answer to that survey counts afterward.
+  // A copy is held back until the survey ends, and no answer to that survey counts afterward.
   claim every id: FragmentId {
-    if (old self).spares(id) and not @spares(id) {
+    if (old self).holds_back(id) and not @holds_back(id) {
       (id.index == @id or not @has_confirmed(id)) and every started: Tick {
         if started < now { @has_closed(started, now) }
       }
@@ -507,7 +520,8 @@ fn Node.finish_survey(edit self, now: Tick, edit output: Output) {
     invariant every version, _ in @rebuilds { planned.has(:rebuild(version)) }
     invariant every done in planned[..at] {
       match done {
-        :discard(id, _) | :release(id) => not @disk.has(id) or (old self).spares(id)
+        :discard(id, _) => not @disk.has(id) or (old self).spares(id)
+        :release(id) => not @disk.has(id) or (old self).holds_back(id)
         :send_home(id) =>
           (old @disk).get(id) is some(kept) and sends_home(output.calls, kept.fragment)
         :rebuild(version) => @rebuilds.has(version)
@@ -516,7 +530,8 @@ fn Node.finish_survey(edit self, now: Tick, edit output: Output) {
 
     match chore {
       // Some of the answers may be from before the restore, so this is left to the next survey.
-      :discard(id, _) | :release(id) if @is_restored_since(id, finished.started) => {}
+      :discard(id, _) if @is_restored_since(id, finished.started) => {}
+      :release(id) if finished.started < @held_until(id) => {}
       :discard(id, newer) => {
         @disk.swap_remove(id)
         @catalog.remove(id)
@@ -540,9 +555,7 @@ fn Node.finish_survey(edit self, now: Tick, edit output: Output) {
         or (id.index != @id and finished.census.holds(id.index, id)))
   }
 
-  prove every id, _ in @disk {
-    (old self).spares(id) or not (old self).has_reason_to_drop(id)
-  }
+  prove every id, _ in @disk { not (old self).may_drop(id) }
 
   prove every id, _ in @disk {
     id.index == @id or (old self).has_reason_to_drop(id) or planned.has(:send_home(id))

@@ -229,14 +229,15 @@ test "a node carries on with its survey through a restore, for all that isn't in
   expect node.tick(180).repairs == [:discarded(alps_id(1, 0), alps(3))]
 }
 
-test "a restored fragment is spared even if it's uploaded again, and only by that survey" {
+test "a restored copy waits for a survey that starts 40 ticks later, even if it's uploaded again" {
+  (restored, released) = each((0, 80), (1, 120), (39, 120))
   var node = surveying(3, [1])
-  node.hear(0, 0, revision: 1)
-  expect node.restore([alps_fragment(1, 0)], each(0, 2, 39)) == 0
-  _ = node.answer(:store(39, alps_fragment(1, 0)), 40)
-  expect node.tick(40).repairs == []
-  node.hear(0, 40, revision: 1)
-  expect node.tick(80).repairs == [:returned(alps_id(1, 0))]
+  expect node.restore([alps_fragment(1, 0)], restored) == 0
+  _ = node.answer(:store(39, alps_fragment(1, 0)), 39)
+  for ends in 40..=released by 40 {
+    node.hear(0, ends - 40, revision: 1)
+    expect node.tick(ends).repairs == if ends == released { [:returned(alps_id(1, 0))] } else { [] }
+  }
 }
 
 test "a stand-in that's restored while it's being fetched isn't made again" {

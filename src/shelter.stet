@@ -76,11 +76,10 @@ fn may_discard(cluster: Cluster, mistakes: Mistakes, node: NodeId, id: FragmentI
     and not cluster.nodes[node].spares(id)
 }
 
-// A parked copy may also be released to a home that then discards the fragment, unless its holder
-// will spare it until the home's survey is over.
+// A parked copy may also be released to a home that then discards the fragment, unless it's held
+// until the home's survey is over.
 fn may_lose(cluster: Cluster, mistakes: Mistakes, holder: NodeId, id: FragmentId) -> Bool {
-  keeper = cluster.nodes[holder]
-  outlasts_home = keeper.spares(id) and keeper.next_survey >= cluster.nodes[id.index].next_survey
+  outlasts_home = cluster.nodes[holder].held_until(id) >= cluster.nodes[id.index].next_survey
   may_discard(cluster, mistakes, holder, id)
     or (may_discard(cluster, mistakes, id.index, id) and not outlasts_home)
 }
