@@ -656,6 +656,15 @@ test "a restored copy is released, but not within 40 ticks of its last restore" 
   })
 }
 
+// The repeated upload gives up on home 0, and parks the fragment just after the wipe.
+test "the wait outlasts a wipe, if the fragment is parked there again" with scenarios {
+  commands = "{released}; crash 0; upload alps 1 kiruna; wait 23; restore 6; wipe 6; restart 0"
+  with_tool(() => {
+    expect run_quietly("{commands}; wait 40").stdout.ends_with("######  0 on node 6\n")
+    expect run_quietly("{commands}; wait 200").stdout.ends_with("######\n")
+  })
+}
+
 test "a restored copy is sent home while it waits" with scenarios {
   with_tool(() => {
     expect run_quietly("{released}; wait 30; wipe 0 1 2; restore 6; wait 35") == printing([
