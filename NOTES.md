@@ -33,7 +33,7 @@ Rules 1 to 7 hold with stand-ins too, which are parked fragments like any other.
 - A fragment counts toward "fully stored" once it has been on its home's disk for over 40 ticks. A crash or a repeated upload doesn't start them again, but a wipe does. A restored fragment starts them at its restore, however old it was when it was backed up, or rule 2 would break. The nodes' clocks have to run at one rate, though they needn't agree.
 - A node acts on answers that are up to 40 ticks old. So a disk that's lost just after it answered may still count toward a discard or a release. The effect is that of losing the disk just afterward.
 - The survey that's under way at a restore drops none of that backup's fragments, even on answers that come later, and doesn't send home one that it would have dropped. The next survey deals with them. What isn't in the backup is dropped as usual.
-- A restored copy is released only by a survey that starts 40 ticks or more after its last restore, even if an earlier survey gets its answer late enough.
+- A restored copy is released only by a survey that starts 40 ticks or more after its last restore, even if an earlier survey gets its answer late enough. The wait outlasts a crash or a wipe, so it applies if the fragment is parked there again.
 - A report assumes that nodes will act on every answer that's no longer true. So for up to 40 ticks after a fault or a discard, it may promise less than turns out to be kept.
 - A partition or a crash stops a message only as it arrives. One that's sent across a cut gets through if the cut heals first.
 - A wiped node forgets its survey and its rebuilds too. If it was down, it stays down.

@@ -11,8 +11,7 @@ import ./stand_ins
 import ./survey { Survey, survey_ticks }
 import ./versions { Fragment, FragmentId, Version }
 
-// `restored` is when the node was last restored from a backup that has the fragment.
-pub data OnDisk { fragment: Fragment, since: Tick, restored: Tick? = none }
+pub data OnDisk { fragment: Fragment, since: Tick }
 
 // One retrieval gives a home its own fragment of a version, or a substitute all of its stand-ins.
 data Rebuild { retrieval: Retrieval, indexes: List<Index> }
@@ -22,6 +21,10 @@ pub type Node {
   pub readonly layout: Layout,
   pub readonly disk: Map<FragmentId, OnDisk> = Map(),
   catalog: Catalog = Catalog(),
+
+  // When the node was last restored from a backup that has each fragment. Like the backup, this
+  // outlasts a wipe.
+  pub readonly restored: Map<FragmentId, Tick> = Map(),
 
   // A crash loses the rest.
   survey: Survey? = none,
@@ -56,9 +59,7 @@ pub type Node {
   }
 
   // Nothing but the next restore changes when a fragment was last restored.
-  claim every method except [restore] {
-    every id, kept in @disk { kept.restored == (old @disk).get(id)?.restored }
-  }
+  claim every method except [restore] { identical(@restored, old @restored) }
 
 spec fn Node.can_rebuild(self, fragment: Fragment) -> Bool {
   (fragment.id.index == @id or @layout.can_stand_in(@id))
@@ -111,7 +112,7 @@ pub spec fn Node.has_confirmed_all(self, version: Version) -> Bool {
 // Another node answers a survey a tick after it began at the soonest. So a restored copy is
 // released only on an answer that was given more than 40 ticks after the restore.
 pub spec fn Node.may_drop(self, id: FragmentId) -> Bool {
-  if @disk.get(id)?.restored is some(restored) {
+  if @restored.get(id) is some(restored) {
     (@has_reason_to_discard(id) and restored < @survey_start())
       or (@has_reason_to_release(id) and restored + 40 <= @survey_start())
   } else {
@@ -195,13 +196,13 @@ pub fn Node.holds_back(self, id: FragmentId) -> Bool {
 
 // A restore comes after its tick's work, and so after the start of a survey in the same tick.
 fn Node.is_restored_since(self, id: FragmentId, started: Tick) -> Bool {
-  @disk.get(id)?.restored is some(restored) and restored >= started
+  @restored.get(id) is some(restored) and restored >= started
 }
 
 // Only a survey that starts at this tick or later may release the copy. Until then, its home may
 // answer for the fragment, and then discard it on answers from before the restore.
 pub fn Node.held_until(self, id: FragmentId) -> Tick {
-  if @disk.get(id)?.restored is some(restored) { restored + survey_ticks } else { 0 }
+  if @restored.get(id) is some(restored) { restored + survey_ticks } else { 0 }
 }
 
 // Says whether it's too late for an answer to the survey that began at `started`.
@@ -245,22 +246,20 @@ pub fn Node.fragments(self) -> List<Fragment> {
   @disk.map((_, kept) => kept.fragment)
 }
 
-// What was there has its bytes and its age, nothing in the backup is lacking, and nothing else has
+// What was there is untouched, nothing in the backup is lacking, and nothing else has
 // been added. All of the backup, and only that, counts as restored now.
 pub spec fn Node.has_restored(self, earlier: Node, backup: [Fragment], now: Tick) -> Bool {
-  (every id, was in earlier.disk {
-    @disk.get(id) is some(kept) and kept.fragment == was.fragment and kept.since == was.since
-  })
-    and (every fragment in backup { @disk.get(fragment.id)?.restored == now })
-    and every id, kept in @disk {
-      (earlier.disk.has(id) or backup.has(kept.fragment))
-        and (earlier.disk.get(id) == kept or any fragment in backup { fragment.id == id })
+  (every id, kept in earlier.disk { @disk.get(id) == kept })
+    and (every fragment in backup { @disk.has(fragment.id) and @restored.get(fragment.id) == now })
+    and (every id, kept in @disk { earlier.disk.has(id) or backup.has(kept.fragment) })
+    and every id: FragmentId {
+      @restored.get(id) == earlier.restored.get(id) or any fragment in backup { fragment.id == id }
     }
 }
 
-// Only the disk has changed, so the node goes on with what it was doing.
+// Only the disk and the times of restores have changed, so the node goes on with what it was doing.
 pub spec fn Node.carries_on_from(self, earlier: Node) -> Bool {
-  identical(self, Node { ..earlier, disk: @disk, catalog: @catalog })
+  identical(self, Node { ..earlier, disk: @disk, catalog: @catalog, restored: @restored })
 }
 
 // Puts back what the disk lacks, and returns how many fragments that was. They date from now. With
@@ -274,7 +273,7 @@ pub fn Node.restore(edit self, backup: [Fragment], now: Tick) -> Int {
   had = @disk.size
   for fragment in backup {
     if not @disk.has(fragment.id) { write(edit @disk, edit @catalog, fragment, now) }
-    @disk[fragment.id].restored = now
+    @restored[fragment.id] = now
   }
 
   @disk.size - had
@@ -339,8 +338,7 @@ pub fn Node.answer(edit self, request: Request, now: Tick) -> Reply? {
   }
 }
 
-// A fragment that's already there keeps its times, or repeated uploads could put off a discard, or
-// hide a restore.
+// A fragment that's already there keeps its age, or repeated uploads could put off a discard.
 fn write(edit disk: Map<FragmentId, OnDisk>, edit catalog: Catalog, fragment: Fragment, now: Tick) {
   if edit disk.get(fragment.id) is some(kept) {
     kept.fragment = fragment

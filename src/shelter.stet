@@ -13,7 +13,7 @@ pub fn restored_versions(cluster: Cluster) -> Set<Version> {
   var restored = Set<Version>()
   for member in cluster.nodes {
     for id, kept in member.disk {
-      if kept.restored is not none { restored.add(id.version) }
+      if member.restored.get(id) is some(tick) and kept.since <= tick { restored.add(id.version) }
     }
   }
 
