@@ -697,3 +697,25 @@ test "nor does the discard of a restored copy" with scenarios {
       ])
   })
 }
+
+// Home 2 is about to discard revision 2 for revision 3, which home 1 has lost. If revision 2 is
+// uploaded again, home 0 can find it fully stored just before that, and discard revision 1.
+test "a report doesn't promise a restored version that a later upload can cost" with scenarios {
+  commands = [
+    "cluster data=3 parity=0 substitutes=1; crash 3; upload alps 1 kiruna; wait 10; backup 0 1 2",
+    "upload alps 2 troll; upload alps 3 kiruna; wait 3; crash 2; restart 2; wait 45",
+    "wipe 1; restore 0 1 2",
+  ].join("; ")
+
+  sequel = "upload alps 2 troll; wait 3; partition 1; wait 41; heal; wait 400"
+  with_tool(() => {
+    expect run_quietly("{commands}; {sequel}").stdout.count(" partial ") == 3
+    expect run_quietly(commands) == printing([
+      "At tick 58; down: 3",
+      "VERSION               STATE    FRAGMENTS  CAN LOSE  HOMES  PARKED",
+      "alps/1/kiruna/2a45d9  at risk  3 of 3     -         ###",
+      "alps/2/troll/1152e5   partial  2 of 3     -         #.#",
+      "alps/3/kiruna/6eae73  partial  2 of 3     -         #.#",
+    ])
+  })
+}
