@@ -70,6 +70,20 @@ fn Promise.is_kept_in_losses(self, take world: Simulation, edit rng: random.Rng)
   @has_to_spare(world, 0, crashed)
 }
 
+// This looks at every tick, since a rebuild or an upload could soon hide a shortfall.
+fn Promise.is_kept_through(self, take world: Simulation, steps: [Step], spare: Int) -> Bool {
+  anywhere = Promise { ..self, among: world.cluster.layout.nodes() }
+  for step in steps + [:wait(aftermath_ticks)] {
+    parts = if step is :wait(ticks) { List.filled(ticks, Step.wait(1)) } else { [step] }
+    for part in parts {
+      world.apply(part)
+      if not anywhere.has_to_spare(world, spare, []) { return false }
+    }
+  }
+
+  true
+}
+
 // The rows of a report, made now, that promise too much.
 pub fn broken_promises(world: Simulation, edit rng: random.Rng) -> List<Text> {
   var broken = List<Text>()
@@ -78,6 +92,25 @@ pub fn broken_promises(world: Simulation, edit rng: random.Rng) -> List<Text> {
     is_kept = promise.is_kept_in_calm(world)
       and promise.is_kept_in_recovery(world)
       and (promise.nodes == 0 or promise.is_kept_in_losses(world, edit rng))
+    if not is_kept { broken.push("tick {world.cluster.now}: {row}") }
+  }
+
+  broken
+}
+
+// The rows of a report, made now, that promise too much if these steps follow. They may do anything
+// but wipe a disk. Each row is tried with no loss, and with all that it allows, among the steps.
+pub fn promises_broken_by(world: Simulation, sequel: [Step], edit rng: random.Rng) -> List<Text> {
+  var broken = List<Text>()
+  for row in report(world).lines() {
+    promise = promise_in(world, row) else continue
+    var with_losses = copy sequel
+    for node in rng.sample(promise.among, promise.nodes) {
+      with_losses.insert(rng.below(with_losses.size + 1), :wipe([node]))
+    }
+
+    is_kept = promise.is_kept_through(world, sequel, promise.fragments)
+      and (promise.nodes == 0 or promise.is_kept_through(world, with_losses, 0))
     if not is_kept { broken.push("tick {world.cluster.now}: {row}") }
   }
 

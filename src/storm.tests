@@ -6,7 +6,7 @@ import ./margins
 import ./messages { Call }
 import ./node { Repair }
 import ./outlook { Outlook }
-import ./promises { broken_promises }
+import ./promises { broken_promises, promises_broken_by }
 import ./report { report }
 import ./simulation { Event, Simulation, made_up_bytes }
 import ./versions { FragmentId, Version }
@@ -712,4 +712,56 @@ test "a report is true at each step of such a drill" (seed: u64) {
     if step is :restore(_) { is_restored = true }
     if is_restored { expect broken_promises(world, edit rng) == [] }
   }
+}
+
+// Uploads and restores bring back what was lost, or add to it. Reboots then start surveys out of
+// turn, and a cut or a bad network puts off their answers. None of that loses a disk.
+fn meddling(layout: Layout, wiped: [NodeId], edit rng: random.Rng) -> List<Step> {
+  var steps = List<Step>()
+  for _ in 0..rng.between(1, 2) {
+    restored = Step.restore(some_nodes(layout, edit rng))
+    choices = [uploading(2), uploading(2), uploading(u32(rng.between(1, 4))), restored]
+    steps += [choices[rng.below(choices.size)], :wait(u32(rng.between(1, 4)))]
+  }
+
+  cut_off = if rng.chance(0.8) { copy wiped } else { some_nodes(layout, edit rng) }
+  addresses = cut_off.map(id => Address.node(id))
+  steps.push(if rng.chance(0.8) { :partition(addresses) } else { :set_faults(Faults { loss: 40 }) })
+  steps.push(:wait(u32(rng.below(12))))
+  for id in layout.indexes().filter(_ => rng.chance(0.3)) {
+    steps += [:crash([:node(id)]), :restart([id])]
+  }
+
+  steps + [:wait(u32(rng.between(30, 42))), :partition([]), :set_faults(Faults {})]
+}
+
+// Revisions 2 and 3 come together, so that the nodes hold all three as they're about to discard
+// two.
+fn check_reports_before_meddling(seed: u64) {
+  var rng = random.new(seed)
+  layout = drill_layout(seed)
+  var world = Simulation(layout, seed)
+  homes = layout.nodes().filter(id => layout.is_home(id))
+  replaced: List<Step> = [uploading(2), uploading(3), :wait(40)]
+  for step in drill_opening(layout, edit rng) + replaced { world.apply(step) }
+  for _ in 0..16 {
+    world.apply(:wait(5))
+    var fork = copy world
+    wiped = rng.sample(homes, rng.between(1, layout.parity + 1))
+    if rng.chance(0.2) { fork.apply(:backup(some_nodes(layout, edit rng))) }
+    fork.apply(:wipe(wiped))
+    fork.apply(
+      :restore(if rng.chance(0.8) { layout.nodes() } else { some_nodes(layout, edit rng) })
+    )
+    expect promises_broken_by(fork, meddling(layout, wiped, edit rng), edit rng) == []
+  }
+}
+
+test "a report is true whatever is uploaded or restored afterward" (seed: u64) {
+  set_time_limit(120s)
+  check_reports_before_meddling(seed)
+}
+
+test "that holds where a revision between two others is brought back" {
+  check_reports_before_meddling(46404718521)
 }
