@@ -9,7 +9,7 @@ None.
 3. Two copies of one fragment count as one toward recovery.
 4. A substitute keeps a parked fragment until its home says that it has it, or rule 2 lets it go.
 5. Once the faults stop, the newest recoverable version ends up whole on its home nodes, with nothing older and nothing parked. One that the report calls `at risk` may be lost first, to answers from before the last wipe.
-6. If the report says that a version survives N losses, it survives any N. A version survives if a newer one replaces it.
+6. If the report says that a version survives N losses, it survives any N, whatever I upload or restore afterward. A version survives if a newer one replaces it.
 7. While every home is up and within reach, and no message is lost or late, each running node within reach discards the older versions within 200 ticks of rule 2's moment. A wipe delays a discard, and never prevents it for good.
 8. A stand-in has exactly the bytes of that uploaded fragment, and is made only for a home that its maker asked in vain for `stand-in-after` ticks on end.
 9. With `stand-in-after=N`, while no message is lost or late, and no more homes are out of reach than substitutes are within it, each scene's newest readable version can lose `parity` nodes again within N + 200 ticks of the last fault, restart, restore or upload's end.
@@ -37,7 +37,7 @@ Rules 1 to 7 hold with stand-ins too, which are parked fragments like any other.
 - A report assumes that nodes will act on every answer that's no longer true. So for up to 40 ticks after a fault or a discard, it may promise less than turns out to be kept.
 - A partition or a crash stops a message only as it arrives. One that's sent across a cut gets through if the cut heals first.
 - A wiped node forgets its survey and its rebuilds too. If it was down, it stays down.
-- A report counts on a restored version's copies that no such answer can cost. It leaves out a parked copy that may be released to a home that then discards it. It also leaves out a home that may wrongly discard a newer, recoverable version, since the restored one could be replaced by that first. It doesn't foresee an upload or a restore that makes such a version recoverable again within 40 ticks.
+- A report counts on a restored version's copies that no such answer can cost. It leaves out a parked copy that may be released to a home that then discards it. It also leaves out a home that may wrongly discard a newer version, even a partial one, since an upload or a restore could make that whole, and the restored one could be replaced by it first.
 - In a partition, a version's counts are for the side that its state names, or else for the side that has more of it.
 - A read or a rebuild that stalls keeps what it has fetched, and uses it if it picks the same version again.
 - A home rebuilds only the newest version of a scene that its survey found enough of. While messages are lost or late, that may be an older one, even after a `settle`. Parked fragments of any version that's still kept are sent home.

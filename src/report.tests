@@ -133,12 +133,16 @@ test "a restored version is at risk if it may be replaced by one that is" {
   expect rows_after("{commands}; wait 40; restart 0; settle")[0] == "partial 2 of 3 - ##."
 }
 
-test "a newer version that can't be recovered takes nothing from a restored one" {
+// Once revision 2 is uploaded again, home 3 discards revision 1 for it, and homes 4 and 5 discard
+// it for revision 3. Two losses are then too many.
+test "that holds for one that can't be recovered yet, until the outdated answers are spent" {
   homes = "0 1 2 3 4 5"
   backed_up = "crash 7; upload a 1 s; wait 40; backup {homes}"
-  expect rows_after(
-    "{backed_up}; upload a 2 s; upload a 3 s; wait 100; wipe 0 1 2; restore {homes}"
-  )[0] == "readable 6 of 6 2 fragments or 2 nodes ######"
+  restored = "{backed_up}; upload a 2 s; upload a 3 s; wait 100; wipe 0 1 2; restore {homes}"
+  revived = "upload a 2 s; wait 10; crash 3; restart 3; partition 0 1 2; wait 35; heal; wait 5"
+  expect rows_after(restored)[0] == "at risk 6 of 6 - ######"
+  expect rows_after("{restored}; {revived}; wipe 0 1; settle").all(row => row.contains("partial"))
+  expect rows_after("{restored}; wait 21")[0] == "readable 6 of 6 2 fragments or 2 nodes ######"
 }
 
 const stale_answers: Str = embed "../examples/stale-answers.txt"

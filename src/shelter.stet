@@ -29,8 +29,7 @@ pub fn sheltered(
 ) -> Census {
   claim result.is_part_of(lasting)
 
-  everywhere = cluster.census(cluster.layout.nodes())
-  exposed = cluster.layout.indexes().map(home => exposed_on(cluster, mistakes, everywhere, home))
+  exposed = cluster.layout.indexes().map(home => exposed_on(cluster, mistakes, home))
   var safe = Census(lasting.layout)
   for version in restored {
     invariant safe.is_part_of(lasting)
@@ -56,17 +55,11 @@ pub fn sheltered(
   safe
 }
 
-// Of each scene, the newest recoverable version whose fragment this home may wrongly discard.
-fn exposed_on(
-  cluster: Cluster,
-  mistakes: Mistakes,
-  everywhere: Census,
-  home: NodeId,
-) -> Map<Text, Version> {
-  ids = cluster.nodes[home].disk.keys().filter(id => {
-    may_discard(cluster, mistakes, home, id) and everywhere.is_recoverable(id.version)
-  })
-
+// Of each scene, the newest version whose fragment this home may wrongly discard. One that can't be
+// recovered counts too, since an upload or a restore may make it whole. A fragment that has yet to
+// arrive doesn't, since it will still be recent when the home's survey ends.
+fn exposed_on(cluster: Cluster, mistakes: Mistakes, home: NodeId) -> Map<Text, Version> {
+  ids = cluster.nodes[home].disk.keys().filter(id => may_discard(cluster, mistakes, home, id))
   versions.newest_by_scene(ids.map(id => id.version))
 }
 
