@@ -28,7 +28,7 @@ pub type Node {
 
   // A crash loses the rest.
   survey: Survey? = none,
-  pub readonly next_survey: Tick = 0,
+  next_survey: Tick = 0,
   rebuilds: Map<Version, Rebuild> = Map(),
   stalled: Stalled = Stalled(),
   pub readonly silences: Silences = Silences(),
@@ -191,7 +191,7 @@ pub fn Node.spares(self, id: FragmentId) -> Bool {
 
 // Says whether that survey is too soon after a restore to release the copy.
 pub fn Node.holds_back(self, id: FragmentId) -> Bool {
-  @survey is some(current) and current.started < @held_until(id)
+  @survey is some(current) and @is_too_soon_to_release(id, current.started)
 }
 
 // A restore comes after its tick's work, and so after the start of a survey in the same tick.
@@ -199,10 +199,15 @@ fn Node.is_restored_since(self, id: FragmentId, started: Tick) -> Bool {
   @restored.get(id) is some(restored) and restored >= started
 }
 
-// Only a survey that starts at this tick or later may release the copy. Until then, its home may
-// answer for the fragment, and then discard it on answers from before the restore.
-pub fn Node.held_until(self, id: FragmentId) -> Tick {
-  if @restored.get(id) is some(restored) { restored + survey_ticks } else { 0 }
+// For as long as a survey lasts after a restore, a home may answer for a fragment, and then discard
+// it on answers from before the restore.
+fn Node.is_too_soon_to_release(self, id: FragmentId, started: Tick) -> Bool {
+  @restored.get(id) is some(restored) and started - restored < survey_ticks
+}
+
+// Says whether the copy will be held back until its home's survey is over.
+pub fn Node.outlasts_survey_of(self, home: Node, id: FragmentId) -> Bool {
+  home.survey is some(current) and @is_restored_since(id, current.started)
 }
 
 // Says whether it's too late for an answer to the survey that began at `started`.
@@ -527,9 +532,10 @@ fn Node.finish_survey(edit self, now: Tick, edit output: Output) {
     }
 
     match chore {
-      // Some of the answers may be from before the restore, so this is left to the next survey.
+      // Some of the answers may be from before the restore, or too soon after it, so these are left
+      // to a later survey.
       :discard(id, _) if @is_restored_since(id, finished.started) => {}
-      :release(id) if finished.started < @held_until(id) => {}
+      :release(id) if @is_too_soon_to_release(id, finished.started) => {}
       :discard(id, newer) => {
         @disk.swap_remove(id)
         @catalog.remove(id)
@@ -548,13 +554,19 @@ fn Node.finish_survey(edit self, now: Tick, edit output: Output) {
 
   prove @rebuilds_newest(finished.census)
   prove every id, _ in old @disk {
-    (old self).has_reason_to_drop(id)
-      == (chores.is_replaced(id.version, finished.census)
-        or (id.index != @id and finished.census.holds(id.index, id)))
+    (old self).has_reason_to_discard(id) == chores.is_replaced(id.version, finished.census)
+      and (old self).has_confirmed(id) == finished.census.holds(id.index, id)
+  }
+
+  prove every id, _ in @disk {
+    (old self).spares(id) or not (old self).has_reason_to_discard(id)
+  }
+
+  prove every id, _ in @disk {
+    (old self).spares(id) or (old self).holds_back(id) or not (old self).has_reason_to_release(id)
   }
 
   prove every id, _ in @disk { not (old self).may_drop(id) }
-
   prove every id, _ in @disk {
     id.index == @id or (old self).has_reason_to_drop(id) or planned.has(:send_home(id))
   }

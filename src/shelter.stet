@@ -72,7 +72,7 @@ fn may_discard(cluster: Cluster, mistakes: Mistakes, node: NodeId, id: FragmentI
 // A parked copy may also be released to a home that then discards the fragment, unless it's held
 // until the home's survey is over.
 fn may_lose(cluster: Cluster, mistakes: Mistakes, holder: NodeId, id: FragmentId) -> Bool {
-  outlasts_home = cluster.nodes[holder].held_until(id) >= cluster.nodes[id.index].next_survey
+  outlasts_home = cluster.nodes[holder].outlasts_survey_of(cluster.nodes[id.index], id)
   may_discard(cluster, mistakes, holder, id)
     or (may_discard(cluster, mistakes, id.index, id) and not outlasts_home)
 }
