@@ -35,8 +35,6 @@ pub fn sheltered(
     invariant safe.is_part_of(lasting)
 
     for index in cluster.layout.indexes() {
-      invariant safe.is_part_of(lasting)
-
       // The version may rightly be discarded for a newer one, just before that is wrongly discarded
       // in turn. So it can count on no more fragments than that one can.
       if exposed[index].get(version.scene) is some(newer) and newer.is_newer_than(version) {
@@ -45,8 +43,6 @@ pub fn sheltered(
 
       id = FragmentId { version, index }
       for holder in lasting.holders_of(id) {
-        invariant safe.is_part_of(lasting)
-
         if not may_lose(cluster, mistakes, holder, id) { safe.add(holder, [id]) }
       }
     }
