@@ -112,7 +112,7 @@ Twice the scenes or reads take about twice as long. Uploading 40,000 small scene
 | VERSION | The scene, revision, station and the start of the bytes' SHA-256. A scene's newest is last. |
 | STATE | `readable`; `readable behind the cut`, so only by a station that's cut off with it; `out of reach` until nodes restart or reconnect; `at risk`, if nodes may be about to drop what it needs, on answers that are no longer true; `partial`, with too few fragments anywhere; or `gone`, with none. |
 | FRAGMENTS | How many different fragments can be reached, leaving out copies in parentheses. |
-| CAN LOSE | How many more losses, at worst, leave it readable, or else a newer version that replaces it. A substitute takes with it every fragment that only it holds. A second copy is never a spare fragment, and one loss may take both once the home has the fragment back. If a node may still take a newer version for fully stored, each fragment which that one has just lost counts against the parity. A restored version has at least the margin of its copies that no such mistake can cost. |
+| CAN LOSE | How many more losses, at worst, leave it readable, or else a newer version that replaces it. A substitute takes with it every fragment that only it holds. A second copy is never a spare fragment, and one loss may take both once the home has the fragment back. If a node may still take a newer version for fully stored, each fragment which that one has just lost counts against the parity. A restored version has at least the margin of its copies that no such mistake can cost, whatever is uploaded or restored afterward. |
 | HOMES | For each home, `#` if it has its fragment, `x` if it has but can't be reached, and `.` if it hasn't. |
 | PARKED | The fragments on each substitute. One in parentheses counts for nothing, as it may be about to be released: its home confirmed it, and has since been wiped, crashed or been cut off, and the copy isn't waiting after a restore. |
 
@@ -142,7 +142,7 @@ A station that's named in `crash` or `partition` has to be one that an upload or
 
 **Proved**
 - **Nothing goes too soon.** Whatever crashes, and however messages are lost, repeated or delayed, a node drops a fragment for only two reasons: a newer version of that scene was once whole on its homes, all at one moment, or the copy was parked and the fragment has reached its home. Those homes may have been wiped since. That a node's evidence is at most 40 ticks old is only tested. So is keeping a restored version whose replacement was once whole, and has since been lost.
-- **Nothing is left undone.** As its survey ends, a node drops every fragment that the survey shows it can, and sends home whatever else is parked on it. Only one that was restored during that survey may be left for the next. A home starts each rebuild that's due. It's only tested that surveys keep running and gather their answers, that rebuilds finish, and that the right keeper makes each stand-in.
+- **Nothing is left undone.** As its survey ends, a node drops every fragment that the survey shows it can, and sends home whatever else is parked on it. It may leave for later only one that was restored during that survey, or the release of one that was restored less than 40 ticks before it. A home starts each rebuild that's due. It's only tested that surveys keep running and gather their answers, that rebuilds finish, and that the right keeper makes each stand-in.
 - **The newest is picked.** A read, a rebuild or a stand-in takes the newest version that its survey found enough of, and a read always picks one if there is one. The survey may have missed nodes, and fetching the version is only tested.
 - **A read gives a version of the scene that was asked for.**
 - **Bytes stay with their name.** A node keeps exactly the fragment that it acknowledges, and that's what it gives back or sends home. Otherwise it writes only restored fragments, its own rebuilt ones and, if it's a substitute with `stand-in-after`, stand-ins. A fragment is made only by encoding its version's own bytes, or from other fragments of that version, and the compiler lets nothing change it after that. That the arithmetic of a rebuild or a stand-in gives the original bytes is only tested.
@@ -152,6 +152,7 @@ A station that's named in `crash` or `partition` has to be one that an upload or
 - **A crash keeps a node's disk, and a wipe empties it.** Both make it forget its survey, its rebuilds and how long homes have been silent.
 - **A backup goes back exactly, and only to its own node.** It holds just the fragments that were on that node's disk, and only that node's next backup changes it. A restore puts back each one that the disk lacks, with the same bytes, and adds nothing else to any disk. Neither removes or changes a fragment, takes time, sends a message or interrupts a node.
 - **Older answers don't undo a restore.** A node drops a fragment of its backup only on answers to a survey that began after that fragment's last restore, whether it was put back or was still on the disk.
+- **A restored copy waits.** Unless a newer version has replaced it, a substitute drops a fragment of its backup only on its home's answer to a survey that began 40 ticks or more after the last restore. Crashes and wipes don't cut that short. That it's then released in time is only tested.
 - **Uploads have one winner.** Of two versions of a scene, one is newer, and never in a circle.
 
 For all of these, it's only tested that a script's commands and the network's messages reach the right nodes, that a wipe leaves every other disk as it was, and that the results are printed correctly. No proof says that the program finishes, or that it can't stop with a panic.
@@ -168,6 +169,8 @@ For all of these, it's only tested that a script's commands and the network's me
 - That stand-ins restore the margin within N + 200 ticks, after random storms and after 16 homes fail in turn, and that each is announced and counted once. The storms that watch the disks, the report and the 200 ticks for a discard are tried with stand-ins too.
 - That the nodes still converge, the report is true and stand-ins come in time, in storms with backups and restores added, and that a replaced version is discarded again within 200 ticks of its restore.
 - That the report is true in drills that restore nodes just after a fault, and gives a version that's restored to all its homes its whole margin at once. The real disks show that the reason for each drop has been true since the restore.
+- That a report stays true through later uploads, restores, reboots, cuts and lost messages, with the losses that it allows among them.
+- That restoring every node saves a version whose replacement is lost, that a restored copy is gone within 200 ticks, and that `settle` waits for that.
 - That `--quiet` hides only commands and routine events, and that a station's jobs do what they would if each were given every reply.
 - That the time grows in step with the scenes or the reads, for reads and reports after each of several faults, and for one station's jobs on one scene.
 - That an upload counts only fragments that were on a disk while it ran.

@@ -251,8 +251,8 @@ pub fn Node.fragments(self) -> List<Fragment> {
   @disk.map((_, kept) => kept.fragment)
 }
 
-// What was there is untouched, nothing in the backup is lacking, and nothing else has
-// been added. All of the backup, and only that, counts as restored now.
+// What was there is untouched, nothing in the backup is lacking, and nothing else has been added.
+// All of the backup, and only that, counts as restored now.
 pub spec fn Node.has_restored(self, earlier: Node, backup: [Fragment], now: Tick) -> Bool {
   (every id, kept in earlier.disk { @disk.get(id) == kept })
     and (every fragment in backup { @disk.has(fragment.id) and @restored.get(fragment.id) == now })

@@ -8,7 +8,7 @@ import ./versions { FragmentId, Version }
 // For each node and scene, the newest version that the node may wrongly find fully stored.
 pub type Mistakes = List<Map<Text, Version>>
 
-// Each version of which some disk has a restored copy.
+// Each version of which some disk has a restored copy, and not just one that was written later.
 pub fn restored_versions(cluster: Cluster) -> Set<Version> {
   var restored = Set<Version>()
   for member in cluster.nodes {
