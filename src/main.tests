@@ -329,10 +329,10 @@ test "a storm's delay adds only that setting to its script" with scenarios {
 }
 
 test "a storm refuses any other delay with the range" with scenarios {
-  delay = each("39", "-40", "4294967296", "99999999999999999999", "soon", "")
+  delay = each(" 39", "=39", "=-40", "=4294967296", "=99999999999999999999", "=soon", "=")
   stderr = "fragments: --stand-in-after has to be from 40 to 4294967295 (see --help)\n"
   with_tool(() => {
-    expect run_command("storm --stand-in-after={delay}") == CommandResult { exit_code: 2, stderr }
+    expect run_command("storm --stand-in-after{delay}") == CommandResult { exit_code: 2, stderr }
   })
 }
 
@@ -716,6 +716,142 @@ test "a report doesn't promise a restored version that a later upload can cost" 
       "alps/1/kiruna/2a45d9  at risk  3 of 3     -         ###",
       "alps/2/troll/1152e5   partial  2 of 3     -         #.#",
       "alps/3/kiruna/6eae73  partial  2 of 3     -         #.#",
+    ])
+  })
+}
+
+test "a run prints each upload, read and repair as it happens" with scenarios {
+  commands = [
+    "cluster data=2 parity=1 substitutes=1; crash 0; upload alps 1 kiruna; settle",
+    "restart 0; settle; wipe 1; settle; upload alps 2 troll; settle; read alps; read nile",
+  ].join("; ")
+
+  with_tool(() => {
+    expect run_command("run -", input: commands.replace("; ", "\n")) == printing([
+      "> cluster data=2 parity=1 substitutes=1 seed=1",
+      "> crash 0",
+      "> upload alps 1 kiruna size=1000",
+      "> settle",
+      "     27  upload of alps/1/kiruna/2a45d9 ended: 3 of 3 acknowledged, 1 parked",
+      "     40  settled",
+      "> restart 0",
+      "> settle",
+      "     47  node 3 released fragment 0 of alps/1/kiruna/2a45d9, which is now at home",
+      "     80  settled",
+      "> wipe 1",
+      "> settle",
+      "     92  node 1 rebuilt fragment 1 of alps/1/kiruna/2a45d9",
+      "    120  settled",
+      "> upload alps 2 troll size=1000",
+      "> settle",
+      "    126  upload of alps/2/troll/1152e5 ended: 3 of 3 acknowledged, 0 parked",
+      "    205  node 0 discarded fragment 0 of alps/1/kiruna/2a45d9, as alps/2/troll/1152e5 is fully stored",
+      "    205  node 2 discarded fragment 2 of alps/1/kiruna/2a45d9, as alps/2/troll/1152e5 is fully stored",
+      "    206  node 1 discarded fragment 1 of alps/1/kiruna/2a45d9, as alps/2/troll/1152e5 is fully stored",
+      "    240  settled",
+      "> read alps desk",
+      "> read nile desk",
+      "    252  desk read alps/2/troll/1152e5: 1,000 bytes, exactly as uploaded",
+      "    440  desk couldn't read any version of nile",
+      "At tick 441",
+      "VERSION               STATE     FRAGMENTS  CAN LOSE              HOMES  PARKED",
+      "alps/1/kiruna/2a45d9  gone      0 of 3     -                     ...",
+      "alps/2/troll/1152e5   readable  3 of 3     1 fragment or 1 node  ###",
+    ])
+  })
+}
+
+test "a version is at risk if the parked copies that it needs are about to be released"
+    with scenarios {
+  commands = [
+    "cluster substitutes=4; crash 0 1 2 9; upload alps 1 kiruna; settle",
+    "restart 0 1 2; wait 80; wipe 0 1 2; report; settle",
+  ].join("; ")
+
+  with_tool(() => {
+    expect run_quietly(commands) == printing([
+      "At tick 120; down: 9",
+      "VERSION               STATE    FRAGMENTS  CAN LOSE  HOMES   PARKED",
+      "alps/1/kiruna/2a45d9  at risk  3 of 6     -         ...###  (1) on node 7, (2) on node 8",
+      "",
+      "At tick 160; down: 9",
+      "VERSION               STATE    FRAGMENTS  CAN LOSE  HOMES   PARKED",
+      "alps/1/kiruna/2a45d9  partial  3 of 6     -         ...###",
+    ])
+  })
+}
+
+test "the winner of a tie is out of reach in a crash, and readable behind a cut" with scenarios {
+  commands = [
+    "upload alps 1 troll; settle; upload alps 1 kiruna; wait 300; crash 0 1 2; report",
+    "restart 0 1 2; wait 100; partition 0 1 2 3",
+  ].join("; ")
+
+  with_tool(() => {
+    expect run_quietly(commands) == printing([
+      "At tick 340; down: 0 1 2",
+      "VERSION               STATE         FRAGMENTS  CAN LOSE  HOMES   PARKED",
+      "alps/1/kiruna/2a45d9  gone          0 of 6     -         ......",
+      "alps/1/troll/ebeeeb   out of reach  3 of 6     -         xxx###",
+      "",
+      "At tick 440; cut off: 0 1 2 3",
+      "VERSION               STATE                    FRAGMENTS  CAN LOSE                HOMES   PARKED",
+      "alps/1/kiruna/2a45d9  gone                     0 of 6     -                       ......",
+      "alps/1/troll/ebeeeb   readable behind the cut  4 of 6     0 fragments or 0 nodes  ####xx",
+    ])
+  })
+}
+
+test "a fragment that's parked twice is listed twice, and counted once" with scenarios {
+  parked = "crash 0 1; upload alps 1 kiruna; settle"
+  with_tool(() => {
+    expect run_quietly("{parked}; crash 7; upload alps 1 kiruna; settle; restart 7") == printing([
+      "At tick 120; down: 0 1",
+      "VERSION               STATE     FRAGMENTS  CAN LOSE                HOMES   PARKED",
+      "alps/1/kiruna/2a45d9  readable  6 of 6     2 fragments or 2 nodes  ..####  0 1 on node 6, 1 on node 7",
+    ])
+  })
+}
+
+test "a node that's named twice in a restore gets two lines" with scenarios {
+  with_tool(() => {
+    expect run_command("run -", input: "backup 3\nrestore 3 3\n") == printing([
+      "> cluster data=4 parity=2 substitutes=2 seed=1",
+      "> backup 3",
+      "> restore 3 3",
+      "      0  node 3 restored 0 fragments",
+      "      0  node 3 restored 0 fragments",
+      "At tick 0",
+      "Nothing has been uploaded.",
+    ])
+  })
+}
+
+test "a restore with no backup is reported before a later mistake, or an unknown station"
+    with scenarios {
+  stderr = "fragments: line 3: no earlier line backs up node 0\n"
+  with_tool(() => {
+    expect run_command(
+      "run -",
+      input: "crash kirunna\nupload alps 1 kiruna\nrestore 0\nwait soon\n",
+    ) == CommandResult { exit_code: 2, stderr }
+  })
+}
+
+test "a quiet storm prints a report before its recovery, and one after" with scenarios {
+  with_tool(() => {
+    expect run_command("--quiet storm --seed 7 --incidents 12 --stand-in-after 40") == printing([
+      "At tick 207; stand-ins made: 0",
+      "VERSION               STATE     FRAGMENTS  CAN LOSE                HOMES   PARKED",
+      "alps/3/kiruna/6eae73  readable  6 of 6     2 fragments or 2 nodes  ######  3 on node 7",
+      "nile/2/kiruna/8d12bc  readable  6 of 6     2 fragments or 2 nodes  ######",
+      "nile/3/awarua/1db15c  partial   1 of 6     -                       #.....",
+      "",
+      "At tick 259; stand-ins made: 0",
+      "VERSION               STATE     FRAGMENTS  CAN LOSE                HOMES   PARKED",
+      "alps/3/kiruna/6eae73  readable  6 of 6     2 fragments or 2 nodes  ######",
+      "nile/2/kiruna/8d12bc  readable  6 of 6     2 fragments or 2 nodes  ######",
+      "nile/3/awarua/1db15c  partial   1 of 6     -                       #.....",
     ])
   })
 }
