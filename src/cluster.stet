@@ -65,7 +65,7 @@ spec fn is_truthful(message: Message, reached_home: SpecSet<FragmentId>) -> Bool
 }
 
 spec fn has_true_times(member: Node, history: [List<Node>], now: Tick) -> Bool {
-  has_true_disk = every id, kept in member.disk {
+  has_true_disk = every id, kept in member.disk.by_id {
     every moment in kept.since..now { id.index != member.id or was_at_home(history, moment, id) }
   }
 
@@ -91,7 +91,7 @@ spec fn Cluster.has_kept_what_is_needed(self, earlier: Cluster) -> Bool {
     and @nodes.size == earlier.nodes.size
     and @reached_home.has_all(earlier.reached_home)
     and every at, member in earlier.nodes {
-      every id, _ in member.disk { @nodes[at].disk.has(id) or @can_spare(at, id) }
+      every id, _ in member.disk.by_id { @nodes[at].disk.by_id.has(id) or @can_spare(at, id) }
     }
 }
 
@@ -114,7 +114,9 @@ spec fn Cluster.has_been_whole(self, version: Version) -> Bool {
 }
 
 spec fn was_at_home(history: [List<Node>], moment: Int, id: FragmentId) -> Bool {
-  history.get(moment) is some(nodes) and nodes.get(id.index) is some(home) and home.disk.has(id)
+  history.get(moment) is some(nodes)
+    and nodes.get(id.index) is some(home)
+    and home.disk.by_id.has(id)
 }
 
 spec fn Cluster.has_kept_secure(self, earlier: Cluster) -> Bool {
@@ -136,7 +138,7 @@ pub spec fn Cluster.may_release(self, holder: NodeId, id: FragmentId) -> Bool {
 }
 
 pub spec fn Cluster.is_on(self, holder: NodeId, id: FragmentId) -> Bool {
-  holder < @nodes.size and @nodes[holder].disk.has(id)
+  holder < @nodes.size and @nodes[holder].disk.by_id.has(id)
 }
 
 pub spec fn Cluster.has_word(self, holder: NodeId, id: FragmentId) -> Bool {
@@ -159,10 +161,11 @@ spec fn Cluster.is_open(self, holder: NodeId, survey: Tick) -> Bool {
 
 spec fn note_disk(reached_home: SpecSet<FragmentId>, member: Node) -> SpecSet<FragmentId> {
   claim every id: FragmentId {
-    result.has(id) == (reached_home.has(id) or (id.index == member.id and member.disk.has(id)))
+    result.has(id)
+      == (reached_home.has(id) or (id.index == member.id and member.disk.by_id.has(id)))
   }
 
-  reached_home.union(SpecSet.of(member.disk.keys()).filter(id => id.index == member.id))
+  reached_home.union(SpecSet.of(member.disk.by_id.keys()).filter(id => id.index == member.id))
 }
 
 // What came of one tick.
@@ -200,15 +203,15 @@ pub fn Cluster.wipe(edit self, wiped: NodeId) {
 pub fn Cluster.back_up(edit self, node: NodeId) {
   // The backup has just what's on that node's disk, and nothing else changes.
   claim @backups.get(node) is some(backup)
-    and (every fragment in backup { @nodes[node].holds(fragment) })
-    and every _, kept in @nodes[node].disk { backup.has(kept.fragment) }
+    and (every fragment in backup { @nodes[node].disk.holds(fragment) })
+    and every _, kept in @nodes[node].disk.by_id { backup.has(kept.fragment) }
   claim every other: NodeId {
     other == node or @backups.get(other) == (old @backups).get(other)
   }
 
   claim identical(self, Cluster { ..old self, backups: @backups })
 
-  @backups[node] = @nodes[node].fragments()
+  @backups[node] = @nodes[node].disk.fragments()
 }
 
 // Returns how many fragments were put back.
@@ -329,7 +332,7 @@ pub fn Cluster.census(self, ids: [NodeId]) -> Census {
   }
 
   var found = Census(@layout)
-  for id in ids { found.add(id, @nodes[id].disk.keys()) }
+  for id in ids { found.add(id, @nodes[id].disk.ids()) }
   found
 }
 
@@ -396,7 +399,7 @@ fn Cluster.has_no_chores(self) -> Bool {
   [true, false].all(is_cut_off => {
     side = @side(is_cut_off)
     found = @census(side)
-    left = side.flat_map(id => chores.plan(id, @nodes[id].disk.keys(), found))
+    left = side.flat_map(id => chores.plan(id, @nodes[id].disk.ids(), found))
     left.all(chore => chore is :send_home(parked) and not side.has(parked.index))
   })
 }
@@ -416,7 +419,7 @@ fn Cluster.will_stand_in(self, side: [NodeId]) -> Bool {
   silent = @layout.indexes().filter(home => not side.has(home))
   found = @census(side)
   substitutes.any(id => {
-    held = @nodes[id].disk.keys()
+    held = @nodes[id].disk.ids()
     @nodes[id].silences.missing_in_turn(@layout, silent, @now)
       .any(missing => not stand_ins.due(id, held, found, missing, substitutes).is_empty())
   })

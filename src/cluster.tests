@@ -19,7 +19,7 @@ fn Cluster.wait(edit self, ticks: Int) {
 
 fn Cluster.copies(self) -> List<(NodeId, u32, Index)> {
   @nodes
-    .flat_map(node => node.disk.map((id, _) => (node.id, id.version.revision, id.index)))
+    .flat_map(node => node.disk.by_id.map((id, _) => (node.id, id.version.revision, id.index)))
     .sorted()
 }
 

@@ -12,7 +12,7 @@ pub fn rank(version: Version) -> (u32, Text, [u8; 32]) {
 pub fn count_on(world: Simulation, nodes: [NodeId], version: Version) -> Int {
   var indexes = Set<Int>()
   for node in nodes {
-    for id, _ in world.cluster.nodes[node].disk {
+    for id, _ in world.cluster.nodes[node].disk.by_id {
       if id.version == version { indexes.add(id.index) }
     }
   }
@@ -24,5 +24,5 @@ pub fn count_on(world: Simulation, nodes: [NodeId], version: Version) -> Int {
 pub fn is_whole(world: Simulation, version: Version) -> Bool {
   cluster = world.cluster
   cluster.layout.indexes()
-    .all(index => cluster.nodes[index].disk.has(FragmentId { version, index }))
+    .all(index => cluster.nodes[index].disk.by_id.has(FragmentId { version, index }))
 }

@@ -1,17 +1,15 @@
 // A storage node. It knows only its own disk and what others tell it, and it does no input or
 // output, so whoever runs it carries its calls and replies.
-import ./catalog { Catalog }
 import ./census { Census }
 import ./chores
+import ./disk { Disk }
 import ./layout { Index, Layout, NodeId }
-import ./messages { Call, Holding, Reply, Request, Tick, retry_ticks }
+import ./messages { Call, Reply, Request, Tick, retry_ticks }
 import ./retrieval { Retrieval, Stalled }
 import ./silences { Silences }
 import ./stand_ins
 import ./survey { Survey, survey_ticks }
 import ./versions { Fragment, FragmentId, Version }
-
-pub data OnDisk { fragment: Fragment, since: Tick }
 
 // One retrieval gives a home its own fragment of a version, or a substitute all of its stand-ins.
 data Rebuild { retrieval: Retrieval, indexes: List<Index> }
@@ -19,8 +17,7 @@ data Rebuild { retrieval: Retrieval, indexes: List<Index> }
 pub type Node {
   pub readonly id: NodeId,
   pub readonly layout: Layout,
-  pub readonly disk: Map<FragmentId, OnDisk> = Map(),
-  catalog: Catalog = Catalog(),
+  pub readonly disk: Disk = Disk(),
 
   // When the node was last restored from a backup that has each fragment. Like the backup, this
   // outlasts a wipe.
@@ -36,14 +33,12 @@ pub type Node {
   claim if @survey is some(current) { current.census.layout == @layout and current.scene is none }
   claim every version, rebuild in @rebuilds { rebuild.retrieval.assembly.version == version }
   claim every _, rebuild in @rebuilds { @layout.can_stand_in(@id) or rebuild.indexes == [@id] }
-  claim every id: FragmentId { @catalog.has(id) == @disk.has(id) }
   claim every method { @id == old @id and @layout == old @layout }
 
-  // A fragment is kept under its own name, and only a store, a restore or a rebuild writes one.
-  claim every id, kept in @disk { kept.fragment.id == id }
+  // Only a store, a restore or a rebuild writes a fragment.
   claim every method except [answer, restore] {
-    every id, kept in @disk {
-      (old @disk).get(id) == kept or (old self).can_rebuild(kept.fragment)
+    every id, kept in @disk.by_id {
+      (old @disk.by_id).get(id) == kept or (old self).can_rebuild(kept.fragment)
     }
   }
 
@@ -55,7 +50,7 @@ pub type Node {
   // Whatever a node is sent, it drops a fragment only on the evidence of its current survey, and
   // only if that survey began late enough after the fragment's last restore.
   claim every method except [lose_disk] {
-    every id, _ in old @disk { @disk.has(id) or (old self).may_drop(id) }
+    every id, _ in old @disk.by_id { @disk.by_id.has(id) or (old self).may_drop(id) }
   }
 
   // Nothing but the next restore changes when a fragment was last restored.
@@ -69,10 +64,10 @@ spec fn Node.can_rebuild(self, fragment: Fragment) -> Bool {
 
 // Each stand-in that's been written is for a home that was first asked in vain a whole delay ago.
 spec fn Node.has_waited_for_homes(self, earlier: Node, now: Tick) -> Bool {
-  every id, kept in @disk {
-    earlier.disk.get(id) == kept
+  every id, kept in @disk.by_id {
+    earlier.disk.by_id.get(id) == kept
       or id.index == @id
-      or (not earlier.disk.has(id)
+      or (not earlier.disk.by_id.has(id)
         and @layout.stand_in_after is some(delay)
         and earlier.silences.since.get(id.index) is some(asked)
         and asked + delay <= now)
@@ -88,7 +83,7 @@ spec fn Node.has_true_silences(self, earlier: Node, now: Tick) -> Bool {
 
 // What was already on the disk has kept its age, and anything else dates from now.
 spec fn Node.has_true_ages(self, earlier: Node, now: Tick) -> Bool {
-  every id, kept in @disk { kept.since == (earlier.disk.get(id)?.since else now) }
+  every id, kept in @disk.by_id { kept.since == (earlier.disk.by_id.get(id)?.since else now) }
 }
 
 // The fragment's home has told the current survey that it holds the fragment.
@@ -137,7 +132,7 @@ spec fn Node.has_reason_to_discard(self, id: FragmentId) -> Bool {
 // The node has dropped all that it may, and is sending home each parked copy that it has no reason
 // to drop.
 spec fn Node.has_tidied(self, earlier: Node, calls: [Call]) -> Bool {
-  every id, kept in @disk {
+  every id, kept in @disk.by_id {
     not earlier.may_drop(id)
       and (id.index == @id or earlier.has_reason_to_drop(id) or sends_home(calls, kept.fragment))
   }
@@ -149,7 +144,7 @@ spec fn Node.rebuilds_newest(self, census: Census) -> Bool {
     if @rebuilds.has(version) {
       census.is_newest_recoverable(version)
     } else {
-      not chores.must_rebuild(version, @id, @disk.keys(), census)
+      not chores.must_rebuild(version, @id, @disk.by_id.keys(), census)
     }
   }
 }
@@ -232,31 +227,20 @@ pub fn Node.crash(edit self) {
 }
 
 pub fn Node.lose_disk(edit self) {
-  claim @remembers_nothing() and @disk.is_empty()
+  claim @remembers_nothing() and @disk.by_id.is_empty()
 
   @crash()
-  @disk.clear()
-  @catalog = Catalog()
-}
-
-// The disk has exactly these bytes under this name.
-pub spec fn Node.holds(self, fragment: Fragment) -> Bool {
-  @disk.get(fragment.id) is some(kept) and kept.fragment == fragment
-}
-
-pub fn Node.fragments(self) -> List<Fragment> {
-  claim every fragment in result { @holds(fragment) }
-  claim every _, kept in @disk { result.has(kept.fragment) }
-
-  @disk.map((_, kept) => kept.fragment)
+  @disk = Disk()
 }
 
 // What was there is untouched, nothing in the backup is lacking, and nothing else has been added.
 // All of the backup, and only that, counts as restored now.
 pub spec fn Node.has_restored(self, earlier: Node, backup: [Fragment], now: Tick) -> Bool {
-  (every id, kept in earlier.disk { @disk.get(id) == kept })
-    and (every fragment in backup { @disk.has(fragment.id) and @restored.get(fragment.id) == now })
-    and (every id, kept in @disk { earlier.disk.has(id) or backup.has(kept.fragment) })
+  (every id, kept in earlier.disk.by_id { @disk.by_id.get(id) == kept })
+    and (every fragment in backup {
+      @disk.by_id.has(fragment.id) and @restored.get(fragment.id) == now
+    })
+    and (every id, kept in @disk.by_id { earlier.disk.by_id.has(id) or backup.has(kept.fragment) })
     and every id: FragmentId {
       @restored.get(id) == earlier.restored.get(id) or any fragment in backup { fragment.id == id }
     }
@@ -264,7 +248,7 @@ pub spec fn Node.has_restored(self, earlier: Node, backup: [Fragment], now: Tick
 
 // Only the disk and the times of restores have changed, so the node goes on with what it was doing.
 pub spec fn Node.carries_on_from(self, earlier: Node) -> Bool {
-  identical(self, Node { ..earlier, disk: @disk, catalog: @catalog, restored: @restored })
+  identical(self, Node { ..earlier, disk: @disk, restored: @restored })
 }
 
 // Puts back what the disk lacks, and returns how many fragments that was. They date from now. With
@@ -272,16 +256,16 @@ pub spec fn Node.carries_on_from(self, earlier: Node) -> Bool {
 // discarded for a newer one that was never whole.
 pub fn Node.restore(edit self, backup: [Fragment], now: Tick) -> Int {
   claim @has_restored(old self, backup, now) and @has_true_ages(old self, now)
-  claim result == @disk.size - (old @disk).size
+  claim result == @disk.by_id.size - (old @disk.by_id).size
   claim @carries_on_from(old self)
 
-  had = @disk.size
+  had = @disk.by_id.size
   for fragment in backup {
-    if not @disk.has(fragment.id) { write(edit @disk, edit @catalog, fragment, now) }
+    if not @disk.has(fragment.id) { @disk.write(fragment, now) }
     @restored[fragment.id] = now
   }
 
-  @disk.size - had
+  @disk.by_id.size - had
 }
 
 // Returns none if the node lacks the fragment that's asked for, or is sent another home's.
@@ -289,19 +273,19 @@ pub fn Node.answer(edit self, request: Request, now: Tick) -> Reply? {
   // A node never says that it holds what it doesn't.
   claim if result is some(reply) {
     every id: FragmentId {
-      if reply.lists(id) { @disk.has(id) }
+      if reply.lists(id) { @disk.by_id.has(id) }
     }
   }
 
-  claim if result is some(:stored(_, id)) { @disk.has(id) }
+  claim if result is some(:stored(_, id)) { @disk.by_id.has(id) }
 
   // A store keeps exactly what was sent, and no request changes anything else.
   claim if request is :store(upload, sent)
       and (sent.id.index == @id or @id >= @layout.needed + @layout.parity) {
     result == :stored(upload, sent.id)
-      and @disk.get(sent.id)?.fragment == sent
+      and @disk.by_id.get(sent.id)?.fragment == sent
       and every other: FragmentId {
-        other == sent.id or @disk.get(other) == (old @disk).get(other)
+        other == sent.id or @disk.by_id.get(other) == (old @disk.by_id).get(other)
       }
   } else {
     identical(@disk, old @disk)
@@ -309,7 +293,11 @@ pub fn Node.answer(edit self, request: Request, now: Tick) -> Reply? {
 
   // A fetch gives exactly what's kept.
   claim if request is :fetch(id) {
-    if @disk.get(id) is some(kept) { result == :fetched(kept.fragment) } else { result is none }
+    if @disk.by_id.get(id) is some(kept) {
+      result == :fetched(kept.fragment)
+    } else {
+      result is none
+    }
   }
 
   // A list has all that's kept of the scenes that were asked about.
@@ -319,7 +307,7 @@ pub fn Node.answer(edit self, request: Request, now: Tick) -> Reply? {
       and about == scene
       and every id: FragmentId {
         messages.includes(held, id)
-          == (@disk.has(id) and (scene is none or scene == id.version.scene))
+          == (@disk.by_id.has(id) and (scene is none or scene == id.version.scene))
       }
   }
 
@@ -327,50 +315,20 @@ pub fn Node.answer(edit self, request: Request, now: Tick) -> Reply? {
   claim @has_true_ages(old self, now)
   claim if result is some(:holdings(_, _, held)) {
     request is :list_holdings(_, _) and every holding in held {
-      @disk.get(holding.id) is some(kept)
+      @disk.by_id.get(holding.id) is some(kept)
         and holding.is_recent == (now - kept.since <= survey_ticks)
     }
   }
 
   match request {
-    :list_holdings(survey, scene) => :holdings(survey, scene, @holdings_of(scene, now))
-    :fetch(id) => :fetched((try @disk.get(id)).fragment)
+    :list_holdings(survey, scene) => :holdings(survey, scene, @disk.holdings(scene, now))
+    :fetch(id) => :fetched((try @disk.by_id.get(id)).fragment)
     :store(upload, fragment) => {
       if @layout.is_home(@id) and fragment.id.index != @id { return none }
-      write(edit @disk, edit @catalog, fragment, now)
+      @disk.write(fragment, now)
       :stored(upload, fragment.id)
     }
   }
-}
-
-// A fragment that's already there keeps its age, or repeated uploads could put off a discard.
-fn write(edit disk: Map<FragmentId, OnDisk>, edit catalog: Catalog, fragment: Fragment, now: Tick) {
-  if edit disk.get(fragment.id) is some(kept) {
-    kept.fragment = fragment
-  } else {
-    disk[fragment.id] = OnDisk { fragment, since: now }
-    catalog.add(fragment.id)
-  }
-}
-
-fn Node.holdings_of(self, scene: Text?, now: Tick) -> List<Holding> {
-  claim every id: FragmentId {
-    messages.includes(result, id)
-      == (@disk.has(id) and (scene is none or scene == id.version.scene))
-  }
-
-  claim every holding in result {
-    @disk.get(holding.id) is some(kept) and holding.is_recent == (now - kept.since <= survey_ticks)
-  }
-
-  name = scene else return @disk.map((_, kept) => kept.holding(now))
-  @catalog.of_scene(name).map(id => @disk[id].holding(now))
-}
-
-// A fragment that has been here for longer than a survey lasts was here when the asker's survey
-// began. So the nodes' clocks don't have to agree on when that was.
-fn OnDisk.holding(self, now: Tick) -> Holding {
-  Holding { id: @fragment.id, is_recent: now - @since <= survey_ticks }
 }
 
 pub fn Node.receive(edit self, sender: NodeId, reply: Reply, now: Tick) {
@@ -417,7 +375,7 @@ pub fn Node.tick(edit self, now: Tick) -> Output {
   claim every id: FragmentId {
     if @has_confirmed(id) {
       ((old self).has_confirmed(id) and @survey_start() == (old self).survey_start())
-        or (id.index == @id and @disk.has(id))
+        or (id.index == @id and @disk.by_id.has(id))
     }
   }
 
@@ -447,7 +405,7 @@ pub fn Node.tick(edit self, now: Tick) -> Output {
   claim every id: FragmentId {
     if @has_confirmed_from_start(id) {
       ((old self).has_confirmed_from_start(id) and @survey_start() == (old self).survey_start())
-        or (id.index == @id and @disk.get(id) is some(kept) and kept.since < @survey_start())
+        or (id.index == @id and @disk.by_id.get(id) is some(kept) and kept.since < @survey_start())
     }
   }
 
@@ -464,7 +422,7 @@ fn Node.continue_rebuilds(edit self, now: Tick, edit output: Output) {
     if rebuild.retrieval.assembly.is_complete() {
       every index in rebuild.indexes {
         if index == @id or @silences.is_missing(@layout, index, now) {
-          @disk.has(FragmentId { version, index })
+          @disk.by_id.has(FragmentId { version, index })
         }
       }
     }
@@ -475,14 +433,15 @@ fn Node.continue_rebuilds(edit self, now: Tick, edit output: Output) {
   claim if (old output).is_possible_at(now) { output.is_possible_at(now) }
 
   for version, rebuild in @rebuilds {
-    invariant @has_true_ages(old self, now) and every id, _ in old @disk { @disk.has(id) }
+    invariant @has_true_ages(old self, now)
+      and every id, _ in old @disk.by_id { @disk.by_id.has(id) }
 
     output.calls += rebuild.retrieval.calls(now)
     for index in rebuild.indexes {
       id = FragmentId { version, index }
       if index != @id and not @needs_stand_in(id, now) { continue }
       fragment = rebuild.retrieval.assembly.rebuild(index) else continue
-      write(edit @disk, edit @catalog, fragment, now)
+      @disk.write(fragment, now)
       output.repairs.push(if index == @id { :rebuilt(id) } else { :stood_in(id) })
     }
   }
@@ -501,7 +460,7 @@ fn Node.finish_survey(edit self, now: Tick, edit output: Output) {
     @has_tidied(old self, output.calls) and @rebuilds_newest(ended.census)
   }
 
-  claim every id, kept in @disk { (old @disk).get(id) == kept }
+  claim every id, kept in @disk.by_id { (old @disk.by_id).get(id) == kept }
   claim @survey is none or identical(@survey, old @survey)
   claim if (old output).is_possible_at(now) { output.is_possible_at(now) }
 
@@ -513,20 +472,22 @@ fn Node.finish_survey(edit self, now: Tick, edit output: Output) {
   @stalled.forget_unneeded(finished.census)
   @rebuilds.clear()
 
-  planned = chores.plan(@id, @disk.keys(), finished.census)
+  planned = chores.plan(@id, @disk.ids(), finished.census)
   for at, chore in planned {
-    invariant every id, kept in @disk { (old @disk).get(id) == kept }
-    invariant every id, _ in old @disk {
-      if id.index == @id and finished.census.is_newest_recoverable(id.version) { @disk.has(id) }
+    invariant every id, kept in @disk.by_id { (old @disk.by_id).get(id) == kept }
+    invariant every id, _ in old @disk.by_id {
+      if id.index == @id and finished.census.is_newest_recoverable(id.version) {
+        @disk.by_id.has(id)
+      }
     }
 
     invariant every version, _ in @rebuilds { planned.has(:rebuild(version)) }
     invariant every done in planned[..at] {
       match done {
-        :discard(id, _) => not @disk.has(id) or (old self).spares(id)
-        :release(id) => not @disk.has(id) or (old self).holds_back(id)
+        :discard(id, _) => not @disk.by_id.has(id) or (old self).spares(id)
+        :release(id) => not @disk.by_id.has(id) or (old self).holds_back(id)
         :send_home(id) =>
-          (old @disk).get(id) is some(kept) and sends_home(output.calls, kept.fragment)
+          (old @disk.by_id).get(id) is some(kept) and sends_home(output.calls, kept.fragment)
         :rebuild(version) => @rebuilds.has(version)
       }
     }
@@ -537,37 +498,35 @@ fn Node.finish_survey(edit self, now: Tick, edit output: Output) {
       :discard(id, _) if @is_restored_since(id, finished.started) => {}
       :release(id) if @is_too_soon_to_release(id, finished.started) => {}
       :discard(id, newer) => {
-        @disk.swap_remove(id)
-        @catalog.remove(id)
+        @disk.remove(id)
         output.repairs.push(:discarded(id, newer))
       }
       :release(id) => {
-        @disk.swap_remove(id)
-        @catalog.remove(id)
+        @disk.remove(id)
         output.repairs.push(:returned(id))
       }
       :send_home(id) =>
-        output.calls.push(Call { to: id.index, request: :store(now, @disk[id].fragment) })
+        output.calls.push(Call { to: id.index, request: :store(now, @disk.by_id[id].fragment) })
       :rebuild(version) => @begin_rebuild(finished.census, version, [Index(@id)], now)
     }
   }
 
   prove @rebuilds_newest(finished.census)
-  prove every id, _ in old @disk {
+  prove every id, _ in old @disk.by_id {
     (old self).has_reason_to_discard(id) == chores.is_replaced(id.version, finished.census)
       and (old self).has_confirmed(id) == finished.census.holds(id.index, id)
   }
 
-  prove every id, _ in @disk {
+  prove every id, _ in @disk.by_id {
     (old self).spares(id) or not (old self).has_reason_to_discard(id)
   }
 
-  prove every id, _ in @disk {
+  prove every id, _ in @disk.by_id {
     (old self).spares(id) or (old self).holds_back(id) or not (old self).has_reason_to_release(id)
   }
 
-  prove every id, _ in @disk { not (old self).may_drop(id) }
-  prove every id, _ in @disk {
+  prove every id, _ in @disk.by_id { not (old self).may_drop(id) }
+  prove every id, _ in @disk.by_id {
     id.index == @id or (old self).has_reason_to_drop(id) or planned.has(:send_home(id))
   }
 
@@ -584,7 +543,7 @@ fn Node.begin_stand_ins(edit self, finished: Survey, now: Tick) {
 
   missing = @silences.missing(@layout, now)
   if missing.is_empty() { return }
-  due = stand_ins.due(@id, @disk.keys(), finished.census, missing, finished.substitutes())
+  due = stand_ins.due(@id, @disk.ids(), finished.census, missing, finished.substitutes())
   for version, indexes in due { @begin_rebuild(finished.census, version, indexes, now) }
 }
 
@@ -595,7 +554,7 @@ fn Node.begin_rebuild(edit self, census: Census, version: Version, indexes: [Ind
 
   // What's parked here needn't cross a network that may lose it.
   for index in @layout.indexes() {
-    if @disk.get(FragmentId { version, index }) is some(kept) {
+    if @disk.by_id.get(FragmentId { version, index }) is some(kept) {
       retrieval.assembly.add(kept.fragment)
     }
   }
@@ -612,7 +571,7 @@ fn Node.continue_survey(edit self, now: Tick, edit output: Output) {
     begun.started == now and every id: FragmentId {
       if @has_confirmed(id) {
         id.index == @id
-          and @disk.get(id) is some(kept)
+          and @disk.by_id.get(id) is some(kept)
           and if @has_confirmed_from_start(id) { kept.since < now }
       }
     }
@@ -627,7 +586,7 @@ fn Node.continue_survey(edit self, now: Tick, edit output: Output) {
 
     // This is as of the next tick, when the others can first answer. So none of them can find a
     // version fully stored that this survey won't, and discard the last one before it's asked.
-    fresh.record(@id, now, none, @holdings_of(none, now + 1))
+    fresh.record(@id, now, none, @disk.holdings(none, now + 1))
     @survey = fresh
     @next_survey = now + survey_ticks
     if @layout.can_stand_in(@id) { @silences.ask_homes(@layout, now) }

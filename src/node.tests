@@ -24,24 +24,24 @@ test "a stored fragment outlasts a crash, but not a lost disk" {
 
 test "a node lists a scene's fragments as they're stored, dropped, wiped and restored" {
   var node = surveying_later()
-  backup = node.fragments()
-  expect node.holdings_of("alps", 100) == [alps_holding(1, 0), alps_holding(2, 0)]
-  expect node.holdings_of("nile", 100) == []
+  backup = node.disk.fragments()
+  expect node.disk.holdings("alps", 100) == [alps_holding(1, 0), alps_holding(2, 0)]
+  expect node.disk.holdings("nile", 100) == []
 
   for home in 1..3 { node.hear(home, 100, revision: 2) }
   _ = node.tick(140)
-  expect node.holdings_of("alps", 140) == [alps_holding(2, 0)]
+  expect node.disk.holdings("alps", 140) == [alps_holding(2, 0)]
 
   node.lose_disk()
-  expect node.holdings_of("alps", 140) == []
+  expect node.disk.holdings("alps", 140) == []
   _ = node.restore(backup, 140)
-  expect node.holdings_of("alps", 200) == [alps_holding(1, 0), alps_holding(2, 0)]
+  expect node.disk.holdings("alps", 200) == [alps_holding(1, 0), alps_holding(2, 0)]
 }
 
 test "a home refuses another home's fragment" {
   var node = Node(small, 0)
   expect node.answer(:store(0, alps_fragment(1, 1)), 0) is none
-  expect node.disk.is_empty()
+  expect node.disk.by_id.is_empty()
 }
 
 // Home 0, which has held both revisions since tick 0, and began a survey at tick 100.
@@ -56,7 +56,7 @@ test "a node discards the old version after hearing from every home" {
   node.hear(1, 100, revision: 2)
   node.hear(2, 100, revision: 2)
   expect node.tick(140).repairs == [:discarded(alps_id(1, 0), alps(2))]
-  expect node.disk.keys() == [alps_id(2, 0)]
+  expect node.disk.by_id.keys() == [alps_id(2, 0)]
 }
 
 test "answers to different surveys don't add up to a confirmation" {
@@ -85,12 +85,12 @@ test "a fragment's age outlasts a crash or a repeated upload, but not a lost dis
   var node = surveying(0, [1])
   node.crash()
   _ = node.answer(:store(30, alps_fragment(1, 0)), 31)
-  expect node.holdings_of(none, 40) == [alps_holding(1, 0, is_recent: true)]
-  expect node.holdings_of(none, 41) == [alps_holding(1, 0)]
+  expect node.disk.holdings(none, 40) == [alps_holding(1, 0, is_recent: true)]
+  expect node.disk.holdings(none, 41) == [alps_holding(1, 0)]
 
   node.lose_disk()
   _ = node.answer(:store(0, alps_fragment(1, 0)), 50)
-  expect node.holdings_of(none, 90) == [alps_holding(1, 0, is_recent: true)]
+  expect node.disk.holdings(none, 90) == [alps_holding(1, 0, is_recent: true)]
 }
 
 test "a home rebuilds its fragment from the others" {
@@ -104,7 +104,7 @@ test "a home rebuilds its fragment from the others" {
   node.receive(1, :fetched(alps_fragment(1, 1)), 42)
   node.receive(2, :fetched(alps_fragment(1, 2)), 42)
   expect node.tick(42).repairs == [:rebuilt(alps_id(1, 0))]
-  expect node.disk[alps_id(1, 0)].fragment == alps_fragment(1, 0)
+  expect node.disk.by_id[alps_id(1, 0)].fragment == alps_fragment(1, 0)
 }
 
 // In each round, homes 1 and 2 may answer the survey, and each one's fragment may then get through.
@@ -123,7 +123,7 @@ test "a home rebuilds once it's been sent enough, over any number of surveys" (
     }
 
     _ = node.tick(started + survey_ticks + 1)
-    fragments = node.disk.map((_, kept) => kept.fragment)
+    fragments = node.disk.by_id.map((_, kept) => kept.fragment)
     expect fragments == if given.size == 2 { [alps_fragment(1, 0)] } else { [] }
   }
 }
@@ -131,10 +131,10 @@ test "a home rebuilds once it's been sent enough, over any number of surveys" (
 test "a substitute keeps a fragment that it has sent home until it's seen there" {
   var node = surveying(3, [1])
   expect node.tick(40).calls.has(Call { to: 0, request: :store(40, alps_fragment(1, 0)) })
-  expect node.disk.has(alps_id(1, 0))
+  expect node.disk.by_id.has(alps_id(1, 0))
   node.hear(0, 40, revision: 1)
   expect node.tick(80).repairs == [:returned(alps_id(1, 0))]
-  expect node.disk.is_empty()
+  expect node.disk.by_id.is_empty()
 }
 
 // Substitute 3, which began a survey at tick 0.
@@ -169,7 +169,7 @@ test "a stand-in is made once, after the first survey to end with its home missi
   (delay, made_at) = each((40, 42), (41, 82), (80, 82), (200, 202))
   var node = substitute_waiting(delay)
   expect node.run_without_home_0(1, 400) == [(made_at, :stood_in(alps_id(1, 0)))]
-  expect node.disk[alps_id(1, 0)].fragment == alps_fragment(1, 0)
+  expect node.disk.by_id[alps_id(1, 0)].fragment == alps_fragment(1, 0)
 }
 
 test "an answer starts a home's count again, even if it's late for its survey" {
@@ -203,18 +203,18 @@ test "a substitute that hears nothing makes a stand-in from its own disk" {
   for index in 0..2 { _ = node.answer(:store(0, alps_fragment(1, index)), 1) }
   for now in [40, 80] { expect node.tick(now).repairs == [] }
   expect node.tick(81).repairs == [:stood_in(alps_id(1, 2))]
-  expect node.disk[alps_id(1, 2)].fragment == alps_fragment(1, 2)
+  expect node.disk.by_id[alps_id(1, 2)].fragment == alps_fragment(1, 2)
 }
 
 test "a restored fragment dates from its restore, and one that was there keeps its age" {
-  backup = surveying(0, [1, 2]).fragments()
+  backup = surveying(0, [1, 2]).disk.fragments()
   var node = surveying(0, [2, 3])
   expect node.restore(backup, 100) == 1
   expect node.restore(backup, 120) == 0
   expect node.answer(:fetch(alps_id(1, 0)), 120) == :fetched(alps_fragment(1, 0))
-  expect node.holdings_of(none, 140)
+  expect node.disk.holdings(none, 140)
     == [alps_holding(2, 0), alps_holding(3, 0), alps_holding(1, 0, is_recent: true)]
-  expect node.holdings_of(none, 141).last() == alps_holding(1, 0)
+  expect node.disk.holdings(none, 141).last() == alps_holding(1, 0)
 }
 
 test "a node carries on with its survey through a restore, for all that isn't in the backup" {

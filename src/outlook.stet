@@ -67,7 +67,7 @@ pub fn Outlook.new(cluster: Cluster, told: Census, reachable: [NodeId]) -> Outlo
     }
 
     member = cluster.nodes[node]
-    lasting.add(node, member.disk.keys().filter(id => {
+    lasting.add(node, member.disk.ids().filter(id => {
       found.holds(id.index, id) or not told.holds(node, id) or member.holds_back(id)
     }))
   }

@@ -12,7 +12,7 @@ pub type Mistakes = List<Map<Text, Version>>
 pub fn restored_versions(cluster: Cluster) -> Set<Version> {
   var restored = Set<Version>()
   for member in cluster.nodes {
-    for id, kept in member.disk {
+    for id, kept in member.disk.by_id {
       if member.restored.get(id) is some(tick) and kept.since <= tick { restored.add(id.version) }
     }
   }
@@ -55,7 +55,7 @@ pub fn sheltered(
 // recovered counts too, since an upload or a restore may make it whole. A fragment that has yet to
 // arrive doesn't, since it will still be recent when the home's survey ends.
 fn exposed_on(cluster: Cluster, mistakes: Mistakes, home: NodeId) -> Map<Text, Version> {
-  ids = cluster.nodes[home].disk.keys().filter(id => may_discard(cluster, mistakes, home, id))
+  ids = cluster.nodes[home].disk.ids().filter(id => may_discard(cluster, mistakes, home, id))
   versions.newest_by_scene(ids.map(id => id.version))
 }
 

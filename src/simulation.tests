@@ -57,7 +57,7 @@ test "a repeated upload isn't satisfied by late answers to the first one" {
 }
 
 fn Simulation.indexes_on(self, nodes: [NodeId]) -> List<Int> {
-  nodes.flat_map(node => @cluster.nodes[node].disk.map((id, _) => Int(id.index)))
+  nodes.flat_map(node => @cluster.nodes[node].disk.by_id.map((id, _) => Int(id.index)))
 }
 
 test "an upload counts only fragments that were on a disk while it ran" (seed: u64) {

@@ -42,7 +42,7 @@ fn wide_layout(seed: u64) -> Layout {
 }
 
 fn Watcher.copies(self) -> List<Held> {
-  @world.cluster.nodes.flat_map(node => node.disk.map((id, kept) => Held {
+  @world.cluster.nodes.flat_map(node => node.disk.by_id.map((id, kept) => Held {
     node: node.id,
     id,
     payload: kept.fragment.payload,
@@ -124,7 +124,7 @@ fn Watcher.note_homes(edit self, copies: [Held]) {
 
 fn Watcher.check_change(self, earlier: [Held], later: [Held]) {
   for held in earlier {
-    expect @world.cluster.nodes[held.node].disk.has(held.id) or @may_drop(held)
+    expect @world.cluster.nodes[held.node].disk.by_id.has(held.id) or @may_drop(held)
   }
 
   for held in later { expect @payloads.get(held.id) == held.payload }
@@ -218,8 +218,9 @@ fn Watcher.check_converged(self, scene: Str, events: [Event]) {
 
 // A read needn't touch every fragment, so this checks that each rebuilt one is right too.
 fn Watcher.check_payloads(self, version: Version) {
-  payloads = @layout.indexes()
-    .map(index => @world.cluster.nodes[index].disk[FragmentId { version, index }].fragment.payload)
+  payloads = @layout.indexes().map(
+    index => @world.cluster.nodes[index].disk.by_id[FragmentId { version, index }].fragment.payload
+  )
   padded = payloads[..@layout.needed].flat_map(payload => copy payload.value)
   bytes = padded[..version.size]
   expect version.describes(bytes)
@@ -464,7 +465,7 @@ test "a stand-in is new to its disk, and follows a whole delay with no word from
 
     for _ in 0..ticks {
       note_replies(world, edit heard_at)
-      held = world.cluster.nodes.map(node => node.disk.keys())
+      held = world.cluster.nodes.map(node => node.disk.by_id.keys())
       world.apply(:wait(1))
       for (now, event) in world.take_events() {
         :repaired(maker, :stood_in(id)) = event else continue
@@ -686,7 +687,8 @@ test "a restored copy is gone within 200 ticks, and settling waits for that" (se
     world.apply(step)
   }
 
-  expect world.cluster.running().all(id => homes.has(id) or world.cluster.nodes[id].disk.is_empty())
+  expect world.cluster.running()
+    .all(id => homes.has(id) or world.cluster.nodes[id].disk.by_id.is_empty())
 }
 
 // A report that promised nothing would always be true.
