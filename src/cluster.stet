@@ -134,7 +134,7 @@ pub spec fn Cluster.is_secure(self, holder: NodeId, id: FragmentId) -> Bool {
 }
 
 pub spec fn Cluster.may_release(self, holder: NodeId, id: FragmentId) -> Bool {
-  holder < @nodes.size and @has_word(holder, id) and not @nodes[holder].holds_back(id)
+  holder < @nodes.size and @has_word(holder, id) and not @nodes[holder].delays_release(id)
 }
 
 pub spec fn Cluster.is_on(self, holder: NodeId, id: FragmentId) -> Bool {
@@ -248,7 +248,7 @@ pub fn Cluster.tick(edit self) -> Activity {
       every id: FragmentId {
         if (old self).is_secure(holder, id) and not @is_on(id.index, id) {
           @is_secure(holder, id)
-            and (@nodes[holder].holds_back(id)
+            and (@nodes[holder].delays_release(id)
               or every other in arrived { not @brings_word(other, holder, id) })
         }
       }
@@ -276,7 +276,7 @@ fn Cluster.deliver(edit self, message: Message, edit activity: Activity) {
   }
 
   claim every at, member in old @nodes {
-    every id: FragmentId { @nodes[at].holds_back(id) == member.holds_back(id) }
+    every id: FragmentId { @nodes[at].delays_release(id) == member.delays_release(id) }
   }
 
   claim every holder: NodeId {

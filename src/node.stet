@@ -5,6 +5,7 @@ import ./chores
 import ./disk { Disk }
 import ./layout { Index, Layout, NodeId }
 import ./messages { Call, Reply, Request, Tick, retry_ticks }
+import ./restores { Restores }
 import ./retrieval { Retrieval, Stalled }
 import ./silences { Silences }
 import ./stand_ins
@@ -18,13 +19,10 @@ pub type Node {
   pub readonly id: NodeId,
   pub readonly layout: Layout,
   pub readonly disk: Disk = Disk(),
-
-  // When the node was last restored from a backup that has each fragment. Like the backup, this
-  // outlasts a wipe.
-  pub readonly restored: Map<FragmentId, Tick> = Map(),
+  pub readonly restores: Restores = Restores(),  // Like a backup, this outlasts a wipe.
 
   // A crash loses the rest.
-  survey: Survey? = none,
+  pub readonly survey: Survey? = none,
   next_survey: Tick = 0,
   rebuilds: Map<Version, Rebuild> = Map(),
   stalled: Stalled = Stalled(),
@@ -54,7 +52,7 @@ pub type Node {
   }
 
   // Nothing but the next restore changes when a fragment was last restored.
-  claim every method except [restore] { identical(@restored, old @restored) }
+  claim every method except [restore] { identical(@restores, old @restores) }
 
 spec fn Node.can_rebuild(self, fragment: Fragment) -> Bool {
   (fragment.id.index == @id or @layout.can_stand_in(@id))
@@ -107,12 +105,19 @@ pub spec fn Node.has_confirmed_all(self, version: Version) -> Bool {
 // Another node answers a survey a tick after it began at the soonest. So a restored copy is
 // released only on an answer that was given more than 40 ticks after the restore.
 pub spec fn Node.may_drop(self, id: FragmentId) -> Bool {
-  if @restored.get(id) is some(restored) {
+  if @restores.last.get(id) is some(restored) {
     (@has_reason_to_discard(id) and restored < @survey_start())
       or (@has_reason_to_release(id) and restored + 40 <= @survey_start())
   } else {
     @has_reason_to_drop(id)
   }
+}
+
+// The survey that's under way began too soon after the copy's last restore to release it.
+pub spec fn Node.delays_release(self, id: FragmentId) -> Bool {
+  @survey is some(current)
+    and @restores.last.get(id) is some(restored)
+    and current.started < restored + 40
 }
 
 spec fn Node.has_reason_to_drop(self, id: FragmentId) -> Bool {
@@ -179,32 +184,6 @@ pub fn Node.may_find_fully_stored(self, version: Version) -> Bool {
   @survey is some(current) and not current.has_ruled_out(version)
 }
 
-// Says whether the survey that's under way will leave the fragment alone, whatever it finds.
-pub fn Node.spares(self, id: FragmentId) -> Bool {
-  @survey is some(current) and @is_restored_since(id, current.started)
-}
-
-// Says whether that survey is too soon after a restore to release the copy.
-pub fn Node.holds_back(self, id: FragmentId) -> Bool {
-  @survey is some(current) and @is_too_soon_to_release(id, current.started)
-}
-
-// A restore comes after its tick's work, and so after the start of a survey in the same tick.
-fn Node.is_restored_since(self, id: FragmentId, started: Tick) -> Bool {
-  @restored.get(id) is some(restored) and restored >= started
-}
-
-// For as long as a survey lasts after a restore, a home may answer for a fragment, and then discard
-// it on answers from before the restore.
-fn Node.is_too_soon_to_release(self, id: FragmentId, started: Tick) -> Bool {
-  @restored.get(id) is some(restored) and started - restored < survey_ticks
-}
-
-// Says whether the copy will be held back until its home's survey is over.
-pub fn Node.outlasts_survey_of(self, home: Node, id: FragmentId) -> Bool {
-  home.survey is some(current) and @is_restored_since(id, current.started)
-}
-
 // Says whether it's too late for an answer to the survey that began at `started`.
 pub fn Node.has_closed(self, started: Tick, now: Tick) -> Bool {
   started < now and @survey?.started != started
@@ -238,17 +217,18 @@ pub fn Node.lose_disk(edit self) {
 pub spec fn Node.has_restored(self, earlier: Node, backup: [Fragment], now: Tick) -> Bool {
   (every id, kept in earlier.disk.by_id { @disk.by_id.get(id) == kept })
     and (every fragment in backup {
-      @disk.by_id.has(fragment.id) and @restored.get(fragment.id) == now
+      @disk.by_id.has(fragment.id) and @restores.last.get(fragment.id) == now
     })
     and (every id, kept in @disk.by_id { earlier.disk.by_id.has(id) or backup.has(kept.fragment) })
     and every id: FragmentId {
-      @restored.get(id) == earlier.restored.get(id) or any fragment in backup { fragment.id == id }
+      @restores.last.get(id) == earlier.restores.last.get(id)
+        or any fragment in backup { fragment.id == id }
     }
 }
 
 // Only the disk and the times of restores have changed, so the node goes on with what it was doing.
 pub spec fn Node.carries_on_from(self, earlier: Node) -> Bool {
-  identical(self, Node { ..earlier, disk: @disk, restored: @restored })
+  identical(self, Node { ..earlier, disk: @disk, restores: @restores })
 }
 
 // Puts back what the disk lacks, and returns how many fragments that was. They date from now. With
@@ -262,7 +242,7 @@ pub fn Node.restore(edit self, backup: [Fragment], now: Tick) -> Int {
   had = @disk.by_id.size
   for fragment in backup {
     if not @disk.has(fragment.id) { @disk.write(fragment, now) }
-    @restored[fragment.id] = now
+    @restores.note(fragment.id, now)
   }
 
   @disk.by_id.size - had
@@ -379,9 +359,9 @@ pub fn Node.tick(edit self, now: Tick) -> Output {
     }
   }
 
-  // A copy is held back until the survey ends, and no answer to that survey counts afterward.
+  // A release is delayed until the survey ends, and no answer to that survey counts afterward.
   claim every id: FragmentId {
-    if (old self).holds_back(id) and not @holds_back(id) {
+    if (old self).delays_release(id) and not @delays_release(id) {
       (id.index == @id or not @has_confirmed(id)) and every started: Tick {
         if started < now { @has_closed(started, now) }
       }
@@ -484,19 +464,16 @@ fn Node.finish_survey(edit self, now: Tick, edit output: Output) {
     invariant every version, _ in @rebuilds { planned.has(:rebuild(version)) }
     invariant every done in planned[..at] {
       match done {
-        :discard(id, _) => not @disk.by_id.has(id) or (old self).spares(id)
-        :release(id) => not @disk.by_id.has(id) or (old self).holds_back(id)
+        :discard(id, _) => not @disk.by_id.has(id) or @restores.blocks_discard(id, finished.started)
+        :release(id) => not @disk.by_id.has(id) or (old self).delays_release(id)
         :send_home(id) =>
           (old @disk.by_id).get(id) is some(kept) and sends_home(output.calls, kept.fragment)
         :rebuild(version) => @rebuilds.has(version)
       }
     }
 
+    if @restores.blocks(chore, finished.started) { continue }
     match chore {
-      // Some of the answers may be from before the restore, or too soon after it, so these are left
-      // to a later survey.
-      :discard(id, _) if @is_restored_since(id, finished.started) => {}
-      :release(id) if @is_too_soon_to_release(id, finished.started) => {}
       :discard(id, newer) => {
         @disk.remove(id)
         output.repairs.push(:discarded(id, newer))
@@ -518,11 +495,13 @@ fn Node.finish_survey(edit self, now: Tick, edit output: Output) {
   }
 
   prove every id, _ in @disk.by_id {
-    (old self).spares(id) or not (old self).has_reason_to_discard(id)
+    @restores.blocks_discard(id, finished.started) or not (old self).has_reason_to_discard(id)
   }
 
   prove every id, _ in @disk.by_id {
-    (old self).spares(id) or (old self).holds_back(id) or not (old self).has_reason_to_release(id)
+    @restores.blocks_discard(id, finished.started)
+      or (old self).delays_release(id)
+      or not (old self).has_reason_to_release(id)
   }
 
   prove every id, _ in @disk.by_id { not (old self).may_drop(id) }

@@ -68,7 +68,9 @@ pub fn Outlook.new(cluster: Cluster, told: Census, reachable: [NodeId]) -> Outlo
 
     member = cluster.nodes[node]
     lasting.add(node, member.disk.ids().filter(id => {
-      found.holds(id.index, id) or not told.holds(node, id) or member.holds_back(id)
+      found.holds(id.index, id)
+        or not told.holds(node, id)
+        or member.restores.blocks_release(id, member.survey?.started)
     }))
   }
 

@@ -13,7 +13,9 @@ pub fn restored_versions(cluster: Cluster) -> Set<Version> {
   var restored = Set<Version>()
   for member in cluster.nodes {
     for id, kept in member.disk.by_id {
-      if member.restored.get(id) is some(tick) and kept.since <= tick { restored.add(id.version) }
+      if member.restores.last.get(id) is some(tick) and kept.since <= tick {
+        restored.add(id.version)
+      }
     }
   }
 
@@ -60,15 +62,17 @@ fn exposed_on(cluster: Cluster, mistakes: Mistakes, home: NodeId) -> Map<Text, V
 }
 
 fn may_discard(cluster: Cluster, mistakes: Mistakes, node: NodeId, id: FragmentId) -> Bool {
+  member = cluster.nodes[node]
   mistakes[node].get(id.version.scene) is some(newer)
     and newer.is_newer_than(id.version)
-    and not cluster.nodes[node].spares(id)
+    and not member.restores.blocks_discard(id, member.survey?.started)
 }
 
-// A parked copy may also be released to a home that then discards the fragment, unless it's held
-// until the home's survey is over.
+// A parked copy may also be released to a home that then discards the fragment. But if it was
+// restored during that home's survey, its release waits until the survey is over.
 fn may_lose(cluster: Cluster, mistakes: Mistakes, holder: NodeId, id: FragmentId) -> Bool {
-  outlasts_home = cluster.nodes[holder].outlasts_survey_of(cluster.nodes[id.index], id)
+  home_survey = cluster.nodes[id.index].survey?.started
+  outlasts_home_survey = cluster.nodes[holder].restores.blocks_discard(id, home_survey)
   may_discard(cluster, mistakes, holder, id)
-    or (may_discard(cluster, mistakes, id.index, id) and not outlasts_home)
+    or (may_discard(cluster, mistakes, id.index, id) and not outlasts_home_survey)
 }
