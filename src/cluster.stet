@@ -197,7 +197,7 @@ pub fn Cluster.wipe(edit self, wiped: NodeId) {
     }
   }
 
-  @nodes[wiped].lose_disk()
+  @nodes[wiped].wipe()
 }
 
 pub fn Cluster.back_up(edit self, node: NodeId) {

@@ -47,7 +47,7 @@ pub type Node {
 
   // Whatever a node is sent, it drops a fragment only on the evidence of its current survey, and
   // only if that survey began late enough after the fragment's last restore.
-  claim every method except [lose_disk] {
+  claim every method except [wipe] {
     every id, _ in old @disk.by_id { @disk.by_id.has(id) or (old self).may_drop(id) }
   }
 
@@ -162,7 +162,7 @@ spec fn sends_home(calls: [Call], fragment: Fragment) -> Bool {
 
 pub type Repair =
   | discarded(id: FragmentId, newer: Version)
-  | returned(id: FragmentId)
+  | released(id: FragmentId)
   | rebuilt(id: FragmentId)
   | stood_in(id: FragmentId)
 
@@ -205,7 +205,7 @@ pub fn Node.crash(edit self) {
   @silences = Silences()
 }
 
-pub fn Node.lose_disk(edit self) {
+pub fn Node.wipe(edit self) {
   claim @remembers_nothing() and @disk.by_id.is_empty()
 
   @crash()
@@ -480,7 +480,7 @@ fn Node.finish_survey(edit self, now: Tick, edit output: Output) {
       }
       :release(id) => {
         @disk.remove(id)
-        output.repairs.push(:returned(id))
+        output.repairs.push(:released(id))
       }
       :send_home(id) =>
         output.calls.push(Call { to: id.index, request: :store(now, @disk.by_id[id].fragment) })

@@ -13,12 +13,12 @@ fn Node.hear(edit self, home: Index, started: Tick, revision: u32) {
   @receive(home, :holdings(started, none, [alps_holding(revision, home)]), started + 2)
 }
 
-test "a stored fragment outlasts a crash, but not a lost disk" {
+test "a stored fragment outlasts a crash, but not a wipe" {
   var node = Node(small, 0)
   expect node.answer(:store(7, alps_fragment(1, 0)), 0) == :stored(7, alps_id(1, 0))
   node.crash()
   expect node.answer(:fetch(alps_id(1, 0)), 0) == :fetched(alps_fragment(1, 0))
-  node.lose_disk()
+  node.wipe()
   expect node.answer(:fetch(alps_id(1, 0)), 0) is none
 }
 
@@ -32,7 +32,7 @@ test "a node lists a scene's fragments as they're stored, dropped, wiped and res
   _ = node.tick(140)
   expect node.disk.holdings("alps", 140) == [alps_holding(2, 0)]
 
-  node.lose_disk()
+  node.wipe()
   expect node.disk.holdings("alps", 140) == []
   _ = node.restore(backup, 140)
   expect node.disk.holdings("alps", 200) == [alps_holding(1, 0), alps_holding(2, 0)]
@@ -81,14 +81,14 @@ test "nothing is discarded on a fragment that may be newer than the survey" {
   expect node.tick(141).repairs.is_empty()
 }
 
-test "a fragment's age outlasts a crash or a repeated upload, but not a lost disk" {
+test "a fragment's age outlasts a crash or a repeated upload, but not a wipe" {
   var node = surveying(0, [1])
   node.crash()
   _ = node.answer(:store(30, alps_fragment(1, 0)), 31)
   expect node.disk.holdings(none, 40) == [alps_holding(1, 0, is_recent: true)]
   expect node.disk.holdings(none, 41) == [alps_holding(1, 0)]
 
-  node.lose_disk()
+  node.wipe()
   _ = node.answer(:store(0, alps_fragment(1, 0)), 50)
   expect node.disk.holdings(none, 90) == [alps_holding(1, 0, is_recent: true)]
 }
@@ -133,7 +133,7 @@ test "a substitute keeps a fragment that it has sent home until it's seen there"
   expect node.tick(40).calls.has(Call { to: 0, request: :store(40, alps_fragment(1, 0)) })
   expect node.disk.by_id.has(alps_id(1, 0))
   node.hear(0, 40, revision: 1)
-  expect node.tick(80).repairs == [:returned(alps_id(1, 0))]
+  expect node.tick(80).repairs == [:released(alps_id(1, 0))]
   expect node.disk.by_id.is_empty()
 }
 
@@ -182,7 +182,7 @@ test "an answer starts a home's count again, even if it's late for its survey" {
 test "a crash or a wipe starts a substitute's counts again" {
   var node = substitute_waiting(80)
   expect node.run_without_home_0(1, 70) == []
-  if each(true, false) { node.crash() } else { node.lose_disk() }
+  if each(true, false) { node.crash() } else { node.wipe() }
   expect node.run_without_home_0(71, 400) == [(153, :stood_in(alps_id(1, 0)))]
 }
 
@@ -236,7 +236,7 @@ test "a restored copy waits for a survey that starts 40 ticks later, even if it'
   _ = node.answer(:store(39, alps_fragment(1, 0)), 39)
   for ends in 40..=released by 40 {
     node.hear(0, ends - 40, revision: 1)
-    expect node.tick(ends).repairs == if ends == released { [:returned(alps_id(1, 0))] } else { [] }
+    expect node.tick(ends).repairs == if ends == released { [:released(alps_id(1, 0))] } else { [] }
   }
 }
 

@@ -83,7 +83,7 @@ test "an upload counts only fragments that were on a disk while it ran" (seed: u
 
     for (_, event) in world.take_events() {
       // A copy may be released in the very tick that it's parked.
-      if event is :repaired(_, :returned(id)) { parked.add(id.index) }
+      if event is :repaired(_, :released(id)) { parked.add(id.index) }
       :uploaded(receipt) = event else continue
       expect receipt.at_home <= at_home.size
       expect receipt.at_home + receipt.parked <= at_home.union(parked).size

@@ -262,7 +262,7 @@ test "the same holds in the widest cluster" {
   layout = Layout { needed: 200, parity: 56, substitutes: 16 }
   repairs = watch_storm(layout, 1, heavy_incidents(layout, 1, 25))
   expect repairs.any(repair => repair is :discarded(_, _))
-  expect repairs.any(repair => repair is :returned(_))
+  expect repairs.any(repair => repair is :released(_))
   expect repairs.any(repair => repair is :rebuilt(_))
 }
 
@@ -423,7 +423,7 @@ test "with stand-ins, every fragment is right, none is dropped too soon, and the
 test "such a storm makes stand-ins, and releases them" {
   layout = Layout { stand_in_after: 40 }
   repairs = watch_storm(layout, 7, incidents(layout, 7, 80))
-  expect repairs.any(repair => repair is :stood_in(id) and repairs.has(:returned(id)))
+  expect repairs.any(repair => repair is :stood_in(id) and repairs.has(:released(id)))
 }
 
 test "with stand-ins, a report is true, and a version outlives its margin" (seed: u64) {

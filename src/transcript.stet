@@ -52,7 +52,7 @@ fn describe_repair(repair: Repair) -> Text {
   match repair {
     :discarded(id, newer) =>
       "discarded fragment {id.index} of {id.version}, as {newer} is fully stored"
-    :returned(id) => "released fragment {id.index} of {id.version}, which is now at home"
+    :released(id) => "released fragment {id.index} of {id.version}, which is now at home"
     :rebuilt(id) => "rebuilt fragment {id.index} of {id.version}"
     :stood_in(id) => "made a stand-in for fragment {id.index} of {id.version}"
   }
