@@ -5,15 +5,12 @@ import ./chores
 import ./disk { Disk }
 import ./layout { Index, Layout, NodeId }
 import ./messages { Call, Reply, Request, Tick, retry_ticks }
+import ./rebuilds { Rebuilds }
 import ./restores { Restores }
-import ./retrieval { Retrieval, Stalled }
 import ./silences { Silences }
 import ./stand_ins
 import ./survey { Survey, survey_ticks }
 import ./versions { Fragment, FragmentId, Version }
-
-// One retrieval gives a home its own fragment of a version, or a substitute all of its stand-ins.
-data Rebuild { retrieval: Retrieval, indexes: List<Index> }
 
 pub type Node {
   pub readonly id: NodeId,
@@ -24,13 +21,13 @@ pub type Node {
   // A crash loses the rest.
   pub readonly survey: Survey? = none,
   next_survey: Tick = 0,
-  rebuilds: Map<Version, Rebuild> = Map(),
-  stalled: Stalled = Stalled(),
+  rebuilds: Rebuilds = Rebuilds(),
   pub readonly silences: Silences = Silences(),
 }
   claim if @survey is some(current) { current.census.layout == @layout and current.scene is none }
-  claim every version, rebuild in @rebuilds { rebuild.retrieval.assembly.version == version }
-  claim every _, rebuild in @rebuilds { @layout.can_stand_in(@id) or rebuild.indexes == [@id] }
+  claim every _, rebuild in @rebuilds.under_way {
+    @layout.can_stand_in(@id) or rebuild.indexes == [@id]
+  }
   claim every method { @id == old @id and @layout == old @layout }
 
   // Only a store, a restore or a rebuild writes a fragment.
@@ -56,7 +53,7 @@ pub type Node {
 
 spec fn Node.can_rebuild(self, fragment: Fragment) -> Bool {
   (fragment.id.index == @id or @layout.can_stand_in(@id))
-    and @rebuilds.get(fragment.id.version) is some(rebuild)
+    and @rebuilds.under_way.get(fragment.id.version) is some(rebuild)
     and rebuild.retrieval.assembly.rebuild(fragment.id.index) == fragment
 }
 
@@ -146,7 +143,7 @@ spec fn Node.has_tidied(self, earlier: Node, calls: [Call]) -> Bool {
 // It's rebuilding what it lacks of each scene's newest recoverable version, and of no other.
 spec fn Node.rebuilds_newest(self, census: Census) -> Bool {
   every version: Version {
-    if @rebuilds.has(version) {
+    if @rebuilds.under_way.has(version) {
       census.is_newest_recoverable(version)
     } else {
       not chores.must_rebuild(version, @id, @disk.by_id.keys(), census)
@@ -189,10 +186,13 @@ pub fn Node.has_closed(self, started: Tick, now: Tick) -> Bool {
   started < now and @survey?.started != started
 }
 
-pub fn Node.is_idle(self) -> Bool { @survey is none and @rebuilds.is_empty() }
+pub fn Node.is_idle(self) -> Bool { @survey is none and @rebuilds.under_way.is_empty() }
 
 spec fn Node.remembers_nothing(self) -> Bool {
-  @survey is none and @rebuilds.is_empty() and @stalled.is_empty() and @silences.since.is_empty()
+  @survey is none
+    and @rebuilds.under_way.is_empty()
+    and @rebuilds.stalled.is_empty()
+    and @silences.since.is_empty()
 }
 
 pub fn Node.crash(edit self) {
@@ -200,8 +200,7 @@ pub fn Node.crash(edit self) {
 
   @survey = none
   @next_survey = 0
-  @rebuilds.clear()
-  @stalled = Stalled()
+  @rebuilds = Rebuilds()
   @silences = Silences()
 }
 
@@ -344,9 +343,7 @@ pub fn Node.receive(edit self, sender: NodeId, reply: Reply, now: Tick) {
       // Any later, and a fragment that isn't recent might still be newer than the survey.
       if now - started <= survey_ticks { current.record(sender, started, scene, held) }
     }
-    :fetched(fragment) => if edit @rebuilds.get(fragment.id.version) is some(rebuild) {
-      rebuild.retrieval.assembly.add(fragment)
-    }
+    :fetched(fragment) => @rebuilds.receive(fragment)
     :stored(_, _) => {}  // A parked copy is released by the next survey that finds it at home.
   }
 }
@@ -398,7 +395,7 @@ pub fn Node.tick(edit self, now: Tick) -> Output {
 
 fn Node.continue_rebuilds(edit self, now: Tick, edit output: Output) {
   // A rebuild that has enough fragments is written.
-  claim every version, rebuild in old @rebuilds {
+  claim every version, rebuild in old @rebuilds.under_way {
     if rebuild.retrieval.assembly.is_complete() {
       every index in rebuild.indexes {
         if index == @id or @silences.is_missing(@layout, index, now) {
@@ -412,7 +409,7 @@ fn Node.continue_rebuilds(edit self, now: Tick, edit output: Output) {
   claim @has_true_ages(old self, now)
   claim if (old output).is_possible_at(now) { output.is_possible_at(now) }
 
-  for version, rebuild in @rebuilds {
+  for version, rebuild in @rebuilds.under_way {
     invariant @has_true_ages(old self, now)
       and every id, _ in old @disk.by_id { @disk.by_id.has(id) }
 
@@ -426,7 +423,7 @@ fn Node.continue_rebuilds(edit self, now: Tick, edit output: Output) {
     }
   }
 
-  @rebuilds.retain((_, rebuild) => not rebuild.retrieval.assembly.is_complete())
+  @rebuilds.forget_complete()
 }
 
 // While a stand-in is being fetched, its home may answer, or an upload may park the fragment here.
@@ -447,10 +444,7 @@ fn Node.finish_survey(edit self, now: Tick, edit output: Output) {
   if @survey is some(current) and not current.is_over(now) { return }
   finished = @survey.take() else return
 
-  // Any rebuild that's still needed is resumed, from the holders that were just found.
-  for _, rebuild in @rebuilds { @stalled.keep(rebuild.retrieval) }
-  @stalled.forget_unneeded(finished.census)
-  @rebuilds.clear()
+  @rebuilds.set_aside(finished.census)
 
   planned = chores.plan(@id, @disk.ids(), finished.census)
   for at, chore in planned {
@@ -461,14 +455,14 @@ fn Node.finish_survey(edit self, now: Tick, edit output: Output) {
       }
     }
 
-    invariant every version, _ in @rebuilds { planned.has(:rebuild(version)) }
+    invariant every version, _ in @rebuilds.under_way { planned.has(:rebuild(version)) }
     invariant every done in planned[..at] {
       match done {
         :discard(id, _) => not @disk.by_id.has(id) or @restores.blocks_discard(id, finished.started)
         :release(id) => not @disk.by_id.has(id) or (old self).delays_release(id)
         :send_home(id) =>
           (old @disk.by_id).get(id) is some(kept) and sends_home(output.calls, kept.fragment)
-        :rebuild(version) => @rebuilds.has(version)
+        :rebuild(version) => @rebuilds.under_way.has(version)
       }
     }
 
@@ -484,7 +478,7 @@ fn Node.finish_survey(edit self, now: Tick, edit output: Output) {
       }
       :send_home(id) =>
         output.calls.push(Call { to: id.index, request: :store(now, @disk.by_id[id].fragment) })
-      :rebuild(version) => @begin_rebuild(finished.census, version, [Index(@id)], now)
+      :rebuild(version) => @rebuilds.begin(version, [Index(@id)], finished.census, @disk, now)
     }
   }
 
@@ -516,29 +510,16 @@ fn Node.finish_survey(edit self, now: Tick, edit output: Output) {
 fn Node.begin_stand_ins(edit self, finished: Survey, now: Tick) {
   proved require @layout.can_stand_in(@id)
   claim identical(self, Node { ..old self, rebuilds: @rebuilds })
-  claim every version, _ in @rebuilds {
-    (old @rebuilds).has(version) or finished.census.is_newest_recoverable(version)
+  claim every version, _ in @rebuilds.under_way {
+    (old @rebuilds.under_way).has(version) or finished.census.is_newest_recoverable(version)
   }
 
   missing = @silences.missing(@layout, now)
   if missing.is_empty() { return }
   due = stand_ins.due(@id, @disk.ids(), finished.census, missing, finished.substitutes())
-  for version, indexes in due { @begin_rebuild(finished.census, version, indexes, now) }
-}
-
-fn Node.begin_rebuild(edit self, census: Census, version: Version, indexes: [Index], now: Tick) {
-  proved require @layout.can_stand_in(@id) or indexes == [@id]
-
-  var retrieval = Retrieval(census, version, @stalled, now + 1)
-
-  // What's parked here needn't cross a network that may lose it.
-  for index in @layout.indexes() {
-    if @disk.by_id.get(FragmentId { version, index }) is some(kept) {
-      retrieval.assembly.add(kept.fragment)
-    }
+  for version, indexes in due {
+    @rebuilds.begin(version, indexes, finished.census, @disk, now)
   }
-
-  @rebuilds[version] = Rebuild { retrieval, indexes }
 }
 
 fn Node.continue_survey(edit self, now: Tick, edit output: Output) {
