@@ -441,11 +441,25 @@ fn Node.finish_survey(edit self, now: Tick, edit output: Output) {
   claim @survey is none or identical(@survey, old @survey)
   claim if (old output).is_possible_at(now) { output.is_possible_at(now) }
 
-  if @survey is some(current) and not current.is_over(now) { return }
-  finished = @survey.take() else return
+  finished = @survey else return
+  if not finished.is_over(now) { return }
 
   @rebuilds.set_aside(finished.census)
+  @do_chores(now, edit output)
+  if @layout.can_stand_in(@id) { @begin_stand_ins(now) }
+  @survey = none
+}
 
+// Does all that the survey calls for, unless a restore blocks it.
+fn Node.do_chores(edit self, now: Tick, edit output: Output) {
+  proved require @survey is not none and @rebuilds.under_way.is_empty()
+  claim @has_tidied(old self, output.calls)
+  claim @survey is some(ended) and @rebuilds_newest(ended.census)
+  claim identical(self, Node { ..old self, disk: @disk, rebuilds: @rebuilds })
+  claim every id, kept in @disk.by_id { (old @disk.by_id).get(id) == kept }
+  claim if (old output).is_possible_at(now) { output.is_possible_at(now) }
+
+  finished = @survey else panic("a survey has just ended")
   planned = chores.plan(@id, @disk.ids(), finished.census)
   for at, chore in planned {
     invariant every id, kept in @disk.by_id { (old @disk.by_id).get(id) == kept }
@@ -502,18 +516,17 @@ fn Node.finish_survey(edit self, now: Tick, edit output: Output) {
   prove every id, _ in @disk.by_id {
     id.index == @id or (old self).has_reason_to_drop(id) or planned.has(:send_home(id))
   }
-
-  prove @has_tidied(old self, output.calls)
-  if @layout.can_stand_in(@id) { @begin_stand_ins(finished, now) }
 }
 
-fn Node.begin_stand_ins(edit self, finished: Survey, now: Tick) {
-  proved require @layout.can_stand_in(@id)
+fn Node.begin_stand_ins(edit self, now: Tick) {
+  proved require @survey is not none and @layout.can_stand_in(@id)
   claim identical(self, Node { ..old self, rebuilds: @rebuilds })
   claim every version, _ in @rebuilds.under_way {
-    (old @rebuilds.under_way).has(version) or finished.census.is_newest_recoverable(version)
+    (old @rebuilds.under_way).has(version)
+      or (@survey is some(ended) and ended.census.is_newest_recoverable(version))
   }
 
+  finished = @survey else panic("a survey has just ended")
   missing = @silences.missing(@layout, now)
   if missing.is_empty() { return }
   due = stand_ins.due(@id, @disk.ids(), finished.census, missing, finished.substitutes())
