@@ -1,11 +1,8 @@
 // Runs the nodes on the simulated network, and lets them be crashed, wiped, backed up and restored.
-import ./census { Census }
-import ./chores
 import ./layout { Layout, NodeId }
-import ./messages { Call, Reply, Tick, retry_ticks }
+import ./messages { Call, Reply, Tick }
 import ./network { Address, Faults, Message, Network }
 import ./node { Node, Repair }
-import ./stand_ins
 import ./survey { survey_ticks }
 import ./versions { Fragment, FragmentId, Version }
 
@@ -147,7 +144,7 @@ pub spec fn Cluster.has_word(self, holder: NodeId, id: FragmentId) -> Bool {
   }
 }
 
-spec fn Cluster.brings_word(self, message: Message, holder: NodeId, id: FragmentId) -> Bool {
+pub spec fn Cluster.brings_word(self, message: Message, holder: NodeId, id: FragmentId) -> Bool {
   message is :reply(sender, :node(to), :holdings(survey, _, held))
     and sender == id.index
     and to == holder
@@ -320,114 +317,4 @@ pub fn Cluster.running(self) -> List<NodeId> { @layout.nodes().filter(id => not 
 // The running nodes on one side of the partition.
 pub fn Cluster.side(self, is_cut_off: Bool) -> List<NodeId> {
   @running().filter(id => @network.cut_off.has(:node(id)) == is_cut_off)
-}
-
-// What's really on these nodes' disks. This is for reports, and no node or station can see it.
-pub fn Cluster.census(self, ids: [NodeId]) -> Census {
-  claim result.layout == @layout
-  claim every holder: NodeId {
-    every id: FragmentId {
-      result.holds(holder, id) == (ids.has(holder) and @is_on(holder, id))
-    }
-  }
-
-  var found = Census(@layout)
-  for id in ids { found.add(id, @nodes[id].disk.ids()) }
-  found
-}
-
-pub spec fn Cluster.has_confirmations(self, told: Census) -> Bool {
-  every holder: NodeId {
-    every id: FragmentId { told.holds(holder, id) == @has_word(holder, id) }
-  }
-}
-
-// For each node, the fragments that their homes have confirmed to its survey, even in an answer
-// that's still on its way. This too is only for reports.
-pub fn Cluster.confirmations(self) -> Census {
-  claim @has_confirmations(result)
-
-  var told = Census(@layout)
-  for at, member in @nodes {
-    invariant every holder: NodeId {
-      every id: FragmentId {
-        told.holds(holder, id) == (holder < at and @nodes[holder].has_confirmed(id))
-      }
-    }
-
-    told.add(member.id, member.confirmed())
-  }
-
-  spec heard = told
-  for at, item in @network.in_flight {
-    invariant every holder: NodeId {
-      every id: FragmentId {
-        told.holds(holder, id)
-          == (heard.holds(holder, id)
-            or any i in 0..at { @brings_word(@network.in_flight[i].message, holder, id) })
-      }
-    }
-
-    :reply(home, :node(to), :holdings(survey, _, held)) = item.message else continue
-    if @nodes[to].has_closed(survey, @now) { continue }
-    told.add_answer(to, held.filter(holding => holding.id.index == home))
-  }
-
-  told
-}
-
-// Says whether the running nodes have done all that they can, on each side of any partition.
-pub fn Cluster.is_settled(self) -> Bool {
-  if @network.in_flight.any(item => @brings_new_fragment(item.message)) { return false }
-  @has_no_chores() and not @has_stand_ins_to_come() and not @is_about_to_repair()
-}
-
-// A node may be acting on answers from before the last change, which the disks don't show. So this
-// runs a copy for long enough to end a survey, and then a rebuild.
-fn Cluster.is_about_to_repair(self) -> Bool {
-  if @nodes.all(member => member.is_idle()) { return false }
-
-  var ahead = copy self
-  for _ in 0..survey_ticks + retry_ticks {
-    if not ahead.tick().repairs.is_empty() { return true }
-  }
-
-  false
-}
-
-fn Cluster.has_no_chores(self) -> Bool {
-  [true, false].all(is_cut_off => {
-    side = @side(is_cut_off)
-    found = @census(side)
-    left = side.flat_map(id => chores.plan(id, @nodes[id].disk.ids(), found))
-    left.all(chore => chore is :send_home(parked) and not side.has(parked.index))
-  })
-}
-
-fn Cluster.has_stand_ins_to_come(self) -> Bool {
-  if @layout.stand_in_after is none { return false }
-
-  // While every message is lost, each node is on a side of its own.
-  if @network.faults.loss == 100 { return @running().any(id => @will_stand_in([id])) }
-  [true, false].any(is_cut_off => @will_stand_in(@side(is_cut_off)))
-}
-
-// Shares grow as more homes go missing, so a stand-in may be due for the first few, though none
-// would be for all of them.
-fn Cluster.will_stand_in(self, side: [NodeId]) -> Bool {
-  substitutes = side.filter(id => not @layout.is_home(id))
-  silent = @layout.indexes().filter(home => not side.has(home))
-  found = @census(side)
-  substitutes.any(id => {
-    held = @nodes[id].disk.ids()
-    @nodes[id].silences.missing_in_turn(@layout, silent, @now)
-      .any(missing => not stand_ins.due(id, held, found, missing, substitutes).is_empty())
-  })
-}
-
-fn Cluster.brings_new_fragment(self, message: Message) -> Bool {
-  message is :call(sender, Call { to, request: :store(_, fragment) })
-    and @network.connects(sender, :node(to))
-    and not @down.has(to)
-    and not @nodes[to].disk.has(fragment.id)
 }

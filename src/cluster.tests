@@ -1,5 +1,6 @@
 import ./layout { Index }
 import ./samples { alps_fragment, small }
+import ./settling
 
 // Each of `copies` is a node, and the revision and index of a fragment that it holds.
 fn cluster_with(copies: [(NodeId, u32, Index)]) -> Cluster {
@@ -26,9 +27,9 @@ fn Cluster.copies(self) -> List<(NodeId, u32, Index)> {
 test "a mixture of versions converges on the newest recoverable one" {
   var cluster = cluster_with([(0, 1, 0), (1, 1, 1), (2, 1, 2), (0, 2, 0), (3, 2, 1), (4, 3, 2)])
   cluster.set_faults(each(Faults {}, Faults { loss: 30, duplicates: 20, late: 10 }))
-  expect not cluster.is_settled()
+  expect not settling.is_settled(cluster)
   cluster.wait(600)
-  expect cluster.is_settled()
+  expect settling.is_settled(cluster)
   expect cluster.copies() == [(0, 2, 0), (1, 2, 1), (2, 2, 2), (2, 3, 2)]
 }
 
@@ -44,7 +45,7 @@ test "nothing is discarded while a home is down or cut off" {
   var cluster = cluster_with(copies)
   if each(true, false) { cluster.crash(2) } else { cluster.partition([:node(2)]) }
   cluster.wait(200)
-  expect cluster.is_settled()
+  expect settling.is_settled(cluster)
   expect cluster.copies() == copies
 
   cluster.restart(2)

@@ -3,6 +3,7 @@
 // nodes have been told, as well as at their disks.
 import ./census { Census }
 import ./cluster { Cluster }
+import ./inspection
 import ./layout { NodeId }
 import ./margins { Margin }
 import ./node { Node }
@@ -40,7 +41,7 @@ spec fn will_last(cluster: Cluster, reachable: [NodeId], holder: NodeId, id: Fra
 // The outlook for a reader who can reach just these nodes. `told` is the cluster's confirmations,
 // which are slow to gather, so a report's outlooks share them.
 pub fn Outlook.new(cluster: Cluster, told: Census, reachable: [NodeId]) -> Outlook {
-  proved require cluster.has_confirmations(told)
+  proved require inspection.are_confirmations(told, cluster)
   claim result.lasting.layout == cluster.layout
   claim every node: NodeId {
     every id: FragmentId {
@@ -56,7 +57,7 @@ pub fn Outlook.new(cluster: Cluster, told: Census, reachable: [NodeId]) -> Outlo
     }
   }
 
-  found = cluster.census(reachable)
+  found = inspection.census(cluster, reachable)
   var lasting = Census(cluster.layout)
   for at, node in reachable {
     invariant every holder: NodeId {
@@ -74,7 +75,7 @@ pub fn Outlook.new(cluster: Cluster, told: Census, reachable: [NodeId]) -> Outlo
     }))
   }
 
-  running = cluster.census(cluster.running())
+  running = inspection.census(cluster, cluster.running())
   worst = shortfalls(cluster, told, reachable, found, running)
   restored = shelter.restored_versions(cluster)
   sheltered = if worst.is_empty() or restored.is_empty() {

@@ -1,6 +1,7 @@
 // The table that says which versions are readable, and how many losses each can survive.
 import unicode
 import ./census { Census }
+import ./inspection
 import ./outlook { Outlook }
 import ./script { spaced }
 import ./simulation { Simulation }
@@ -24,7 +25,7 @@ pub fn report(world: Simulation) -> Text {
   }
 
   if world.uploaded.is_empty() { return "{title}\nNothing has been uploaded." }
-  told = cluster.confirmations()
+  told = inspection.confirmations(cluster)
   views = Views {
     everywhere: Outlook(cluster, told, cluster.layout.nodes()),
     main_side: Outlook(cluster, told, cluster.side(is_cut_off: false)),

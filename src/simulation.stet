@@ -7,6 +7,7 @@ import ./messages { Tick }
 import ./network { Address, Faults }
 import ./node { Repair }
 import ./reading { Reading }
+import ./settling
 import ./station { Finished, Station }
 import ./survey { survey_ticks }
 import ./upload { Receipt, Upload }
@@ -124,7 +125,7 @@ fn Simulation.wait(edit self, ticks: Int) {
 fn Simulation.settle(edit self) {
   for _ in 0..max_settle_ticks by survey_ticks {
     @wait(survey_ticks)
-    if @stations.is_empty() and @cluster.is_settled() {
+    if @stations.is_empty() and settling.is_settled(@cluster) {
       @events.push((@cluster.now, :settled))
       return
     }

@@ -1,4 +1,5 @@
 import ./disks { count_on, is_whole, rank }
+import ./inspection
 import ./samples { small }
 import ./script
 
@@ -21,7 +22,9 @@ fn Simulation.read_back(edit self) -> Text? {
   "{version.revision}/{version.station}"
 }
 
-fn Simulation.version_count(self) -> Int { @cluster.census(small.nodes()).versions().size }
+fn Simulation.version_count(self) -> Int {
+  inspection.census(@cluster, small.nodes()).versions().size
+}
 
 test "of uploads at the same time, one wins and the rest are discarded" {
   var world = after([uploading(2, "awarua"), uploading(2, "troll"), uploading(1, "troll"), :settle])
@@ -193,7 +196,7 @@ test "while the homes are up and no message is lost, a discard takes under 200 t
 test "settling waits for fragments that are still on their way" {
   late = Step.set_faults(Faults { late: 100 })
   world = after([late, uploading(1, "troll"), :wait(1), :crash([:station("troll")]), :settle])
-  expect world.cluster.census(small.nodes()).newest_fully_stored().has("alps")
+  expect inspection.census(world.cluster, small.nodes()).newest_fully_stored().has("alps")
 }
 
 // Settles, and returns what happens after that.
@@ -254,13 +257,13 @@ test "restored fragments of a replaced version are discarded within 200 ticks" {
 test "a home finishes rebuilding a fragment that's restored meanwhile, and settling waits for it" {
   var world = after_script("upload a 1 s; settle; backup 0; wipe 0; wait 8; restore 0")
   expect world.take_events().last() == (48, :restored(0, 1))
-  expect not world.cluster.is_settled()
+  expect not settling.is_settled(world.cluster)
   world.apply(:settle)
   expect world.take_events() is [(_, :repaired(0, :rebuilt(_))), (_, :settled)]
 }
 
 // How a `settle` after these commands ends, how long it takes and the stand-ins made by then.
-fn settling(commands: Str) -> (Event, Int, Int) {
+fn settle_after(commands: Str) -> (Event, Int, Int) {
   var world = after_script(commands)
   began = world.cluster.now
   world.apply(:settle)
@@ -270,8 +273,8 @@ fn settling(commands: Str) -> (Event, Int, Int) {
 
 test "settling waits for a stand-in whose home isn't missing yet, for up to 10,000 ticks" {
   outage = "upload a 1 s; wait 40; crash 0"
-  expect settling("cluster stand-in-after=1000; {outage}") == (:settled, 1040, 1)
-  expect settling("cluster stand-in-after=20000; {outage}") == (:did_not_settle, 10000, 0)
+  expect settle_after("cluster stand-in-after=1000; {outage}") == (:settled, 1040, 1)
+  expect settle_after("cluster stand-in-after=20000; {outage}") == (:did_not_settle, 10000, 0)
 }
 
 test "settling doesn't wait for a home that will need no stand-in" {
@@ -282,21 +285,21 @@ test "settling doesn't wait for a home that will need no stand-in" {
     "upload a 1 s; wait 40; partition 6 7",
     "crash 0 1; upload a 1 s; wait 40",
   )
-  expect settling("cluster stand-in-after=4294967295; {commands}") == (:settled, 40, 0)
+  expect settle_after("cluster stand-in-after=4294967295; {commands}") == (:settled, 40, 0)
 }
 
 // Nodes 6 and 7 are parked two fragments each. But homes 0 and 2 go missing first, and node 6 can
 // then keep only one of theirs.
 test "settling waits for a stand-in that's due only until more homes are missing" {
   shape = "cluster data=2 parity=4 stand-in-after=1000"
-  expect settling("{shape}; crash 0 2; wait 200; crash 1 3; upload a 1 s; wait 40")
+  expect settle_after("{shape}; crash 0 2; wait 200; crash 1 3; upload a 1 s; wait 40")
     == (:settled, 800, 1)
 }
 
 // Home 1 has the fragment, so the stand-in is then due for a release that no message can bring.
 test "settling waits for a stand-in for a home whose messages are all lost" {
   shape = "cluster data=1 parity=1 substitutes=1 stand-in-after=1000"
-  expect settling("{shape}; crash 0; upload a 1 s; wait 40; network loss=100")
+  expect settle_after("{shape}; crash 0; upload a 1 s; wait 40; network loss=100")
     == (:did_not_settle, 10000, 1)
 }
 

@@ -2,6 +2,7 @@
 // none of the nodes' own ways of counting or comparing.
 import ./disks { count_on, is_whole, rank }
 import ./erasure { Payload }
+import ./inspection
 import ./margins
 import ./messages { Call }
 import ./node { Repair }
@@ -302,7 +303,7 @@ test "nothing is dropped too soon, however often disks are wiped and filled agai
 }
 
 fn Watcher.outlook(self) -> Outlook {
-  Outlook(@world.cluster, @world.cluster.confirmations(), @world.cluster.running())
+  Outlook(@world.cluster, inspection.confirmations(@world.cluster), @world.cluster.running())
 }
 
 fn check_margins_hold(layout: Layout, seed: u64, steps: [Step]) {
@@ -389,7 +390,7 @@ fn check_fresh_margins(seed: u64) {
       cluster.side(is_cut_off: true),
       cluster.running(),
     ] {
-      view = Outlook(cluster, cluster.confirmations(), reachable)
+      view = Outlook(cluster, inspection.confirmations(cluster), reachable)
       for _, version in view.found.newest_recoverable() {
         expect view.margin(version) == margins.margin(view.found, version)
       }
@@ -505,7 +506,7 @@ fn check_margins_return(layout: Layout, seed: u64, steps: [Step]) {
       })
 
       newest = readable.max_by(rank) else continue
-      view = Outlook(world.cluster, world.cluster.confirmations(), side)
+      view = Outlook(world.cluster, inspection.confirmations(world.cluster), side)
       expect view.margin(newest)?.nodes == layout.parity
       row = rows.first_where(line => line.starts_with("{newest} ")) else panic("each has a row")
       expect is_cut_off or row.contains(" or {layout.parity} node")
