@@ -1,4 +1,7 @@
 // Runs the nodes on the simulated network, and lets them be crashed, wiped, backed up and restored.
+// The terms that its claims use are in cluster_spec.stet.
+part cluster_spec
+
 import ./layout { Layout, NodeId }
 import ./messages { Call, Reply, Tick }
 import ./network { Address, Faults, Message, Network }
@@ -51,120 +54,6 @@ pub type Cluster {
   // A backup outlasts everything but the next one.
   claim every method except [back_up] { identical(@backups, old @backups) }
 
-spec fn is_truthful(message: Message, reached_home: SpecSet<FragmentId>) -> Bool {
-  if message is :reply(sender, _, reply) {
-    every id: FragmentId {
-      if id.index == sender and reply.lists(id) { reached_home.has(id) }
-    }
-  } else {
-    true
-  }
-}
-
-spec fn has_true_times(member: Node, history: [List<Node>], now: Tick) -> Bool {
-  has_true_disk = every id, kept in member.disk.by_id {
-    every moment in kept.since..now { id.index != member.id or was_at_home(history, moment, id) }
-  }
-
-  has_true_disk and member.survey_start() <= now and every id: FragmentId {
-    if member.has_confirmed_from_start(id) { was_at_home(history, member.survey_start() - 1, id) }
-  }
-}
-
-spec fn gives_true_times(message: Message, history: [List<Node>], now: Tick) -> Bool {
-  match message {
-    :call(:node(_), call) => call.is_possible_at(now)
-    :reply(sender, :node(_), :holdings(survey, _, held)) => survey < now and every id: FragmentId {
-      if id.index == sender and messages.vouches_for(held, id) and now - survey <= survey_ticks {
-        was_at_home(history, survey - 1, id)
-      }
-    }
-    else => true
-  }
-}
-
-spec fn Cluster.has_kept_what_is_needed(self, earlier: Cluster) -> Bool {
-  @layout == earlier.layout
-    and @nodes.size == earlier.nodes.size
-    and @reached_home.has_all(earlier.reached_home)
-    and every at, member in earlier.nodes {
-      every id, _ in member.disk.by_id { @nodes[at].disk.by_id.has(id) or @can_spare(at, id) }
-    }
-}
-
-// The copy was parked and its home has had the fragment, or a newer version has been whole.
-spec fn Cluster.can_spare(self, holder: Int, id: FragmentId) -> Bool {
-  (holder != id.index and @reached_home.has(id)) or @has_replaced(id.version)
-}
-
-spec fn Cluster.has_replaced(self, version: Version) -> Bool {
-  any newer: Version { newer.is_newer_than(version) and @has_been_whole(newer) }
-}
-
-// At one moment, every fragment of the version was on its own home's disk.
-spec fn Cluster.has_been_whole(self, version: Version) -> Bool {
-  any moment: Int {
-    every index in 0..@layout.needed + @layout.parity {
-      was_at_home(@history, moment, FragmentId { version, index })
-    }
-  }
-}
-
-spec fn was_at_home(history: [List<Node>], moment: Int, id: FragmentId) -> Bool {
-  history.get(moment) is some(nodes)
-    and nodes.get(id.index) is some(home)
-    and home.disk.by_id.has(id)
-}
-
-spec fn Cluster.has_kept_secure(self, earlier: Cluster) -> Bool {
-  every holder: NodeId {
-    every id: FragmentId {
-      if earlier.is_secure(holder, id) { @is_secure(holder, id) or @has_replaced(id.version) }
-    }
-  }
-}
-
-// The fragment is on its home's disk, or else this holder has it, and will act on no word that it's
-// at home.
-pub spec fn Cluster.is_secure(self, holder: NodeId, id: FragmentId) -> Bool {
-  @is_on(id.index, id) or (@is_on(holder, id) and not @may_release(holder, id))
-}
-
-pub spec fn Cluster.may_release(self, holder: NodeId, id: FragmentId) -> Bool {
-  holder < @nodes.size and @has_word(holder, id) and not @nodes[holder].delays_release(id)
-}
-
-pub spec fn Cluster.is_on(self, holder: NodeId, id: FragmentId) -> Bool {
-  holder < @nodes.size and @nodes[holder].disk.by_id.has(id)
-}
-
-pub spec fn Cluster.has_word(self, holder: NodeId, id: FragmentId) -> Bool {
-  (holder < @nodes.size and @nodes[holder].has_confirmed(id)) or any message: Message {
-    @network.carries(message) and @brings_word(message, holder, id)
-  }
-}
-
-pub spec fn Cluster.brings_word(self, message: Message, holder: NodeId, id: FragmentId) -> Bool {
-  message is :reply(sender, :node(to), :holdings(survey, _, held))
-    and sender == id.index
-    and to == holder
-    and messages.includes(held, id)
-    and @is_open(holder, survey)
-}
-
-spec fn Cluster.is_open(self, holder: NodeId, survey: Tick) -> Bool {
-  holder < @nodes.size and not @nodes[holder].has_closed(survey, @now)
-}
-
-spec fn note_disk(reached_home: SpecSet<FragmentId>, member: Node) -> SpecSet<FragmentId> {
-  claim every id: FragmentId {
-    result.has(id)
-      == (reached_home.has(id) or (id.index == member.id and member.disk.by_id.has(id)))
-  }
-
-  reached_home.union(SpecSet.of(member.disk.by_id.keys()).filter(id => id.index == member.id))
-}
-
 // What came of one tick.
 pub data Activity {
   replies: Map<Text, List<(NodeId, Reply)>> = Map(),  // By the station that they're for.
@@ -173,6 +62,92 @@ pub data Activity {
 
 pub fn Cluster.new(layout: Layout, seed: u64) -> Cluster {
   Cluster { layout, nodes: layout.nodes().map(id => Node(layout, id)), network: Network(seed) }
+}
+
+// Delivers the messages that are due, and then gives each running node its turn.
+pub fn Cluster.tick(edit self) -> Activity {
+  claim identical(@history, old @history + [old @nodes])
+
+  @history = proof_only(@history + [@nodes])
+  @now += 1
+  var activity = Activity {}
+  arrived = @network.arrivals(@now)
+  for message in arrived {
+    invariant every holder: NodeId {
+      every id: FragmentId {
+        if (old self).is_secure(holder, id) and not @is_on(id.index, id) {
+          @is_secure(holder, id)
+            and (@nodes[holder].delays_release(id)
+              or every other in arrived { not @brings_word(other, holder, id) })
+        }
+      }
+    }
+
+    @deliver(message, edit activity)
+  }
+
+  for id in @running() { @tick_node(id, edit activity) }
+
+  activity
+}
+
+fn Cluster.deliver(edit self, message: Message, edit activity: Activity) {
+  proved require is_truthful(message, @reached_home) and gives_true_times(message, @history, @now)
+  proved require if message is :call(:node(_), Call { request: :list_holdings(survey, _), .. }) {
+    survey < @now
+  }
+
+  claim every at, member in old @nodes {
+    every id: FragmentId { @nodes[at].delays_release(id) == member.delays_release(id) }
+  }
+
+  claim every holder: NodeId {
+    every survey: Tick {
+      if @is_open(holder, survey) { (old self).is_open(holder, survey) }
+    }
+  }
+
+  claim every holder: NodeId {
+    every id: FragmentId {
+      if (old self).is_on(holder, id) { @is_on(holder, id) }
+    }
+  }
+
+  // Any new word that a fragment is at home is true.
+  claim every holder: NodeId {
+    every id: FragmentId {
+      if @has_word(holder, id) and not @is_on(id.index, id) {
+        (old self).has_word(holder, id) or (old self).brings_word(message, holder, id)
+      }
+    }
+  }
+
+  match message {
+    :call(sender, call) => {
+      if @down.has(call.to) { return }
+      reply = @nodes[call.to].answer(call.request, @now) else return
+      @reached_home = proof_only(note_disk(@reached_home, @nodes[call.to]))
+      @network.send(:reply(call.to, sender, reply), @now)
+    }
+    :reply(sender, :node(id), reply) => if not @down.has(id) {
+      @nodes[id].receive(sender, reply, @now)
+    }
+    :reply(sender, :station(station), reply) =>
+      activity.replies.get_or_insert(station, []).push((sender, reply))
+  }
+}
+
+fn Cluster.tick_node(edit self, id: NodeId, edit activity: Activity) {
+  output = @nodes[id].tick(@now)
+  @reached_home = proof_only(note_disk(@reached_home, @nodes[id]))
+  for repair in output.repairs { activity.repairs.push((id, repair)) }
+  @send(:node(id), output.calls)
+}
+
+pub fn Cluster.send(edit self, sender: Address, take calls: List<Call>) {
+  proved require sender is :station(_) or every call in calls { call.is_possible_at(@now) }
+
+  for call in take calls { @network.send(:call(sender, call), @now) }
 }
 
 pub fn Cluster.set_faults(edit self, faults: Faults) { @network.faults = faults }
@@ -225,91 +200,6 @@ pub fn Cluster.restore(edit self, node: NodeId) -> Int {
   count = @nodes[node].restore(backup, @now)
   @reached_home = proof_only(note_disk(@reached_home, @nodes[node]))
   count
-}
-
-pub fn Cluster.send(edit self, sender: Address, take calls: List<Call>) {
-  proved require sender is :station(_) or every call in calls { call.is_possible_at(@now) }
-
-  for call in take calls { @network.send(:call(sender, call), @now) }
-}
-
-pub fn Cluster.tick(edit self) -> Activity {
-  claim identical(@history, old @history + [old @nodes])
-
-  @history = proof_only(@history + [@nodes])
-  @now += 1
-  var activity = Activity {}
-  arrived = @network.arrivals(@now)
-  for message in arrived {
-    invariant every holder: NodeId {
-      every id: FragmentId {
-        if (old self).is_secure(holder, id) and not @is_on(id.index, id) {
-          @is_secure(holder, id)
-            and (@nodes[holder].delays_release(id)
-              or every other in arrived { not @brings_word(other, holder, id) })
-        }
-      }
-    }
-
-    @deliver(message, edit activity)
-  }
-
-  for id in @running() { @tick_node(id, edit activity) }
-
-  activity
-}
-
-fn Cluster.tick_node(edit self, id: NodeId, edit activity: Activity) {
-  output = @nodes[id].tick(@now)
-  @reached_home = proof_only(note_disk(@reached_home, @nodes[id]))
-  for repair in output.repairs { activity.repairs.push((id, repair)) }
-  @send(:node(id), output.calls)
-}
-
-fn Cluster.deliver(edit self, message: Message, edit activity: Activity) {
-  proved require is_truthful(message, @reached_home) and gives_true_times(message, @history, @now)
-  proved require if message is :call(:node(_), Call { request: :list_holdings(survey, _), .. }) {
-    survey < @now
-  }
-
-  claim every at, member in old @nodes {
-    every id: FragmentId { @nodes[at].delays_release(id) == member.delays_release(id) }
-  }
-
-  claim every holder: NodeId {
-    every survey: Tick {
-      if @is_open(holder, survey) { (old self).is_open(holder, survey) }
-    }
-  }
-
-  claim every holder: NodeId {
-    every id: FragmentId {
-      if (old self).is_on(holder, id) { @is_on(holder, id) }
-    }
-  }
-
-  // Any new word that a fragment is at home is true.
-  claim every holder: NodeId {
-    every id: FragmentId {
-      if @has_word(holder, id) and not @is_on(id.index, id) {
-        (old self).has_word(holder, id) or (old self).brings_word(message, holder, id)
-      }
-    }
-  }
-
-  match message {
-    :call(sender, call) => {
-      if @down.has(call.to) { return }
-      reply = @nodes[call.to].answer(call.request, @now) else return
-      @reached_home = proof_only(note_disk(@reached_home, @nodes[call.to]))
-      @network.send(:reply(call.to, sender, reply), @now)
-    }
-    :reply(sender, :node(id), reply) => if not @down.has(id) {
-      @nodes[id].receive(sender, reply, @now)
-    }
-    :reply(sender, :station(station), reply) =>
-      activity.replies.get_or_insert(station, []).push((sender, reply))
-  }
 }
 
 pub fn Cluster.running(self) -> List<NodeId> { @layout.nodes().filter(id => not @down.has(id)) }
