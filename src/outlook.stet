@@ -6,7 +6,7 @@ import ./cluster { Cluster }
 import ./inspection
 import ./layout { NodeId }
 import ./margins { Margin }
-import ./node { Node }
+import ./mistakes { Mistakes }
 import ./shelter
 import ./versions { FragmentId, Version }
 
@@ -17,19 +17,11 @@ pub type Outlook {
   // reach.
   pub readonly lasting: Census,
 
-  // The versions that a node may wrongly find fully stored, and by how many fragments at most.
-  shortfalls: Map<Version, Int>,
-  doubted: Map<Text, List<Version>>,  // The same versions, by scene.
+  mistakes: Mistakes,
 
   // The copies of restored versions that will last in spite of those mistakes.
   sheltered: Census,
 }
-  claim every version, _ in @shortfalls {
-    @doubted.get(version.scene) is some(listed) and listed.has(version)
-  }
-  claim every _, listed in @doubted {
-    every version in listed { @shortfalls.has(version) }
-  }
   claim @sheltered.is_part_of(@lasting)
 
 // A reachable home has the fragment, or else the copy's holder will act on no word that one does.
@@ -75,76 +67,9 @@ pub fn Outlook.new(cluster: Cluster, told: Census, reachable: [NodeId]) -> Outlo
     }))
   }
 
-  running = inspection.census(cluster, cluster.running())
-  worst = shortfalls(cluster, told, reachable, found, running)
-  restored = shelter.restored_versions(cluster)
-  sheltered = if worst.is_empty() or restored.is_empty() {
-    Census(cluster.layout)
-  } else {
-    mistakes = cluster.nodes.map(member => {
-      at_home = if reachable.has(member.id) { found } else { running }
-      mistaken_by(member, worst.keys(), at_home, told)
-    })
-
-    shelter.sheltered(cluster, lasting, restored, mistakes)
-  }
-
-  doubted = worst.keys().group_by(version => version.scene)
-  Outlook { found, lasting, shortfalls: worst, doubted, sheltered }
-}
-
-// A node behind the cut can do this side harm only after the cut heals, so what it's been told is
-// compared with all the running nodes.
-fn shortfalls(
-  cluster: Cluster,
-  told: Census,
-  reachable: [NodeId],
-  found: Census,
-  running: Census,
-) -> Map<Version, Int> {
-  claim every member in cluster.nodes {
-    every version in told.versions() {
-      if member.may_find_fully_stored(version) {
-        outdated(version, if reachable.has(member.id) { found } else { running }, told)
-            .count(id => told.holds(member.id, id))
-          <= (result.get(version) else 0)
-      }
-    }
-  }
-
-  var worst = Map<Version, Int>()
-  for version in told.versions() {
-    missing_here = outdated(version, found, told)
-    missing_if_healed = outdated(version, running, told)
-    for member in cluster.nodes {
-      missing = if reachable.has(member.id) { missing_here } else { missing_if_healed }
-      shortfall = missing.count(id => told.holds(member.id, id))
-      if shortfall > (worst.get(version) else 0) and member.may_find_fully_stored(version) {
-        worst[version] = shortfall
-      }
-    }
-  }
-
-  worst
-}
-
-// Of each scene, the newest of these versions that the node may wrongly find fully stored.
-fn mistaken_by(
-  member: Node,
-  doubted: [Version],
-  found: Census,
-  told: Census,
-) -> Map<Text, Version> {
-  versions.newest_by_scene(doubted.filter(version => {
-    member.may_find_fully_stored(version)
-      and outdated(version, found, told).any(id => told.holds(member.id, id))
-  }))
-}
-
-// The version's fragments that some node has been told are at home, but that aren't found there.
-fn outdated(version: Version, found: Census, told: Census) -> List<FragmentId> {
-  ids = found.layout.indexes().map(index => FragmentId { version, index })
-  ids.filter(id => told.has_copy(id) and not found.holds(id.index, id))
+  mistakes = Mistakes(cluster, told, reachable, found)
+  sheltered = shelter.sheltered(cluster, lasting, mistakes)
+  Outlook { found, lasting, mistakes, sheltered }
 }
 
 pub fn Outlook.leaves_out(self, node: NodeId, id: FragmentId) -> Bool {
@@ -175,23 +100,5 @@ pub fn Outlook.margin(self, version: Version) -> Margin? {
 
 // A version may be discarded for any newer one, and can then lose no more than that one can.
 fn Outlook.spare_if_replaced(self, version: Version) -> Int {
-  claim every newer, shortfall in @shortfalls {
-    if newer.is_newer_than(version) { result <= @found.layout.parity - shortfall }
-  }
-
-  claim result == @found.layout.parity or any newer, shortfall in @shortfalls {
-    newer.is_newer_than(version) and result == @found.layout.parity - shortfall
-  }
-
-  var worst = 0
-  candidates = @doubted.get(version.scene) else []
-  for at, newer in candidates {
-    invariant every done in candidates[..at] {
-      if done.is_newer_than(version) { @shortfalls[done] <= worst }
-    }
-
-    if newer.is_newer_than(version) { worst = max(worst, @shortfalls[newer]) }
-  }
-
-  @found.layout.parity - worst
+  @found.layout.parity - @mistakes.shortfall_if_replaced(version)
 }
