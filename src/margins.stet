@@ -7,6 +7,17 @@ import ./versions { FragmentId, Version }
 // take it, since they're all dropped once its home has it.
 pub data Margin { fragments: Int, nodes: Int }
 
+pub fn Margin.at_most(self, losses: Int) -> Margin {
+  Margin { fragments: min(@fragments, losses), nodes: min(@nodes, losses) }
+}
+
+// If two margins are both true of a version, so is the higher of each count.
+pub fn better(first: Margin?, second: Margin?) -> Margin? {
+  one = first else return second
+  other = second else return first
+  Margin { fragments: max(one.fragments, other.fragments), nodes: max(one.nodes, other.nodes) }
+}
+
 // Returns none if the version can't be recovered even now.
 pub fn margin(census: Census, version: Version) -> Margin? {
   claim (result is not none) == census.is_recoverable(version)

@@ -1,6 +1,16 @@
 // What a report can count on. A node acts on answers that may no longer be true, and asking again
 // wouldn't cure that, since a disk can be lost just after any answer. So a report looks at what the
-// nodes have been told, as well as at their disks.
+// nodes have been told, as well as at their disks. A version's margin is reached like this:
+//
+// 1. `told` has the fragments that each node's survey has heard are at home (inspection.stet).
+// 2. `found` has the copies on the disks that the reader can reach.
+// 3. `lasting` is `found`, without each parked copy that may be released on an outdated answer.
+// 4. `mistakes` has the versions that a node may wrongly find fully stored (mistakes.stet). An
+//    older version may be discarded for one of those, and can then lose no more than that one can.
+// 5. `sheltered` has the lasting copies of restored versions that no mistake can cost
+//    (shelter.stet).
+// 6. The losses that a set of copies can bear are counted (margins.stet), for the lasting ones
+//    within the limit of step 4, and for the sheltered ones. The margin is the better of the two.
 import ./census { Census }
 import ./cluster { Cluster }
 import ./inspection
@@ -12,17 +22,14 @@ import ./versions { FragmentId, Version }
 
 pub type Outlook {
   pub readonly found: Census,
-
-  // Leaves out each parked copy that may be released to a home that's been wiped or is out of
-  // reach.
   pub readonly lasting: Census,
-
   mistakes: Mistakes,
-
-  // The copies of restored versions that will last in spite of those mistakes.
   sheltered: Census,
 }
   claim @sheltered.is_part_of(@lasting)
+
+// The copies that a margin rests on. Each kind gives a true margin by itself.
+type Basis = sheltered | lasting
 
 // A reachable home has the fragment, or else the copy's holder will act on no word that one does.
 spec fn will_last(cluster: Cluster, reachable: [NodeId], holder: NodeId, id: FragmentId) -> Bool {
@@ -50,6 +57,13 @@ pub fn Outlook.new(cluster: Cluster, told: Census, reachable: [NodeId]) -> Outlo
   }
 
   found = inspection.census(cluster, reachable)
+  lasting = lasting_copies(cluster, told, reachable, found)
+  mistakes = Mistakes(cluster, told, reachable, found)
+  sheltered = shelter.sheltered(cluster, lasting, mistakes)
+  Outlook { found, lasting, mistakes, sheltered }
+}
+
+fn lasting_copies(cluster: Cluster, told: Census, reachable: [NodeId], found: Census) -> Census {
   var lasting = Census(cluster.layout)
   for at, node in reachable {
     invariant every holder: NodeId {
@@ -67,9 +81,7 @@ pub fn Outlook.new(cluster: Cluster, told: Census, reachable: [NodeId]) -> Outlo
     }))
   }
 
-  mistakes = Mistakes(cluster, told, reachable, found)
-  sheltered = shelter.sheltered(cluster, lasting, mistakes)
-  Outlook { found, lasting, mistakes, sheltered }
+  lasting
 }
 
 pub fn Outlook.leaves_out(self, node: NodeId, id: FragmentId) -> Bool {
@@ -78,8 +90,7 @@ pub fn Outlook.leaves_out(self, node: NodeId, id: FragmentId) -> Bool {
 
 // Says whether the version, or a newer one that replaces it, stays readable with no further fault.
 pub fn Outlook.keeps(self, version: Version) -> Bool {
-  @sheltered.is_recoverable(version)
-    or (@lasting.is_recoverable(version) and @spare_if_replaced(version) >= 0)
+  Basis.all.any(basis => @keeps_on(basis, version))
 }
 
 pub fn Outlook.margin(self, version: Version) -> Margin? {
@@ -88,17 +99,31 @@ pub fn Outlook.margin(self, version: Version) -> Margin? {
     0 <= spare.fragments <= @lasting.distinct_fragments(version) - @lasting.layout.needed
   }
 
-  if not @keeps(version) { return none }
-  own = try margins.margin(@lasting, version)
-  limit = @spare_if_replaced(version)
-  capped = Margin { fragments: min(own.fragments, limit), nodes: min(own.nodes, limit) }
-
-  // What's sheltered lasts whatever the version is wrongly discarded for, so both margins are true.
-  safe = margins.margin(@sheltered, version) else return capped
-  Margin { fragments: max(capped.fragments, safe.fragments), nodes: max(capped.nodes, safe.nodes) }
+  margins.better(@margin_on(:sheltered, version), @margin_on(:lasting, version))
 }
 
-// A version may be discarded for any newer one, and can then lose no more than that one can.
-fn Outlook.spare_if_replaced(self, version: Version) -> Int {
-  @found.layout.parity - @mistakes.shortfall_if_replaced(version)
+fn Outlook.keeps_on(self, basis: Basis, version: Version) -> Bool {
+  @copies(basis).is_recoverable(version) and @most_losses(basis, version) >= 0
+}
+
+fn Outlook.margin_on(self, basis: Basis, version: Version) -> Margin? {
+  if not @keeps_on(basis, version) { return none }
+  own = try margins.margin(@copies(basis), version)
+  own.at_most(@most_losses(basis, version))
+}
+
+fn Outlook.copies(self, basis: Basis) -> read Census {
+  match basis {
+    :sheltered => @sheltered
+    :lasting => @lasting
+  }
+}
+
+// The limit on a margin, however many copies there are. It's negative if a mistake alone may lose
+// the scene.
+fn Outlook.most_losses(self, basis: Basis, version: Version) -> Int {
+  match basis {
+    :sheltered => @found.layout.parity
+    :lasting => @found.layout.parity - @mistakes.shortfall_if_replaced(version)
+  }
 }
