@@ -6,71 +6,89 @@ import ./layout {
 import ./network { Address, Faults }
 import ./simulation { NewUpload, Step, stations_used }
 
+const default_seed = 1
 const default_size = 1000
 const default_reader = "desk"
 
-pub data Script { layout: Layout = Layout {}, seed: u32 = 1, steps: List<Step> = [] }
+pub data Script { layout: Layout = Layout {}, seed: u32 = default_seed, steps: List<Step> = [] }
 
 pub data Invalid { line_number: Int, message: Text }
 data Mistake { message: Text }
 
+// A `cluster` command gives a script that has no steps yet.
+type Command = cluster(Script) | step(Step)
+
 pub fn parse(text: Str) -> Script {
-  var script = Script {}, is_first = true
-  var line_numbers = List<Int>()  // One for each step.
-  var backed_up = Set<NodeId>()
+  var script = Script {}, mentions = Mentions {}, is_first = true
   for at, line in text.lines() {
+    line_number = at + 1
     words = line.cut('#').0.words().list()
-    command = words.first() else continue
-    script.add(command, words[1..], is_first, edit backed_up) catch e {
-      fail Invalid { line_number: at + 1, message: e.message }
+    if words.is_empty() { continue }
+    command = parse_command(words, script.layout, is_first) catch e {
+      fail Invalid { line_number, message: e.message }
     }
 
-    line_numbers.grow_to(script.steps.size, at + 1)
+    match take command {
+      :cluster(shaped) => script = shaped
+      :step(step) => {
+        mentions.add(step, line_number)
+        script.steps.push(step)
+      }
+    }
+
     is_first = false
   }
 
-  refuse_unknown_stations(script.steps, line_numbers)
+  mentions.finish(script.steps)
   script
 }
 
-// A fault on a station that nothing uses would do nothing, and the drill would seem to pass.
-fn refuse_unknown_stations(steps: [Step], line_numbers: [Int]) {
-  used = stations_used(steps)
-  for at, step in steps {
-    :crash(addresses) | :partition(addresses) = step else continue
-    for address in addresses {
-      if address is :station(name) and not used.has(name) {
-        message = "'{name}' isn't a station that an upload or a read uses"
-        fail Invalid { line_number: line_numbers[at], message }
-      }
+// The nodes and stations that the lines so far have named, for the checks that span lines. Each
+// mistake is refused as soon as no later line could mend it.
+type Mentions {
+  backed_up: Set<NodeId> = Set(),
+  in_faults: Map<Text, Int> = Map(),  // The first line whose fault names each station.
+}
+
+fn Mentions.add(edit self, step: Step, line_number: Int) {
+  match step {
+    :backup(ids) => @backed_up.extend(ids)
+    :restore(ids) => if ids.first_where(id => not @backed_up.has(id)) is some(node) {
+      fail Invalid { line_number, message: "no earlier line backs up node {node}" }
     }
+    :crash(addresses) | :partition(addresses) => for address in addresses {
+      if address is :station(name) and not @in_faults.has(name) { @in_faults[name] = line_number }
+    }
+    else => {}
   }
 }
 
-// Notes the nodes that a step backs up, and refuses a restore of any other.
-fn track_backups(step: Step, edit backed_up: Set<NodeId>) {
-  if step is :backup(ids) { backed_up.extend(ids) }
-  if step is :restore(ids) and ids.first_where(id => not backed_up.has(id)) is some(node) {
-    fail Mistake { message: "no earlier line backs up node {node}" }
+// A fault on a station that nothing uses would do nothing, and the drill would seem to pass.
+fn Mentions.finish(self, steps: [Step]) {
+  used = stations_used(steps)
+  for name, line_number in @in_faults {
+    if used.has(name) { continue }
+    fail Invalid { line_number, message: "'{name}' isn't a station that an upload or a read uses" }
   }
 }
 
-fn Script.add(edit self, command: Str, words: [Str], is_first: Bool, edit backed_up: Set<NodeId>) {
-  var arguments = Arguments { words: words.map(word => Text(word)) }
-  if command == "cluster" {
+fn parse_command(words: [Str], layout: Layout, is_first: Bool) -> Command {
+  var arguments = Arguments { words: words[1..].map(word => Text(word)) }
+  command: Command = if words[0] == "cluster" {
     if not is_first {
       fail Mistake { message: "cluster has to be the first command" }
     }
 
-    @layout = arguments.layout()
-    @seed = arguments.setting("seed") else @seed
+    :cluster(Script {
+      layout: arguments.layout(),
+      seed: arguments.setting("seed") else default_seed,
+    })
   } else {
-    step = arguments.step(command, @layout)
-    track_backups(step, edit backed_up)
-    @steps.push(step)
+    :step(arguments.step(words[0], layout))
   }
 
   if arguments.words.first() is some(word) { fail Mistake { message: "didn't expect '{word}'" } }
+  command
 }
 
 // The words of a line that haven't been used yet.

@@ -44,6 +44,9 @@ test complaint {
   "backup 0\nrestore troll"     => "2: 'troll' isn't a node from 0 to 7"
   "# backup 0\nrestore 0"       => "2: no earlier line backs up node 0"
   "crash troll\nrestore 7\nfly" => "2: no earlier line backs up node 7"
+  "crash troll\nfly"            => "2: 'fly' isn't a command"
+  "crash troll\nrestore 7"      => "2: no earlier line backs up node 7"
+  "fly\nrestore 7"              => "1: 'fly' isn't a command"
   "network loss=101"            => "1: loss has to be from 0 to 100"
   "wait 4294967296"             => "1: '4294967296' isn't a number from 0 to 4294967295"
 }
