@@ -3,13 +3,11 @@
 import cli
 import io
 import system
-import ./layout {
-  DataCount, Layout, ParityCount, StandInDelay, SubstituteCount, max_fragments, max_stand_in_delay,
-  min_stand_in_delay,
-}
+import ./layout { DataCount, Layout, ParityCount, StandInDelay, SubstituteCount, max_fragments }
 import ./script { Script }
 import ./storm
 import ./transcript
+import ./wording { stand_in_delay_range }
 
 // Simulates storage nodes that hold parity-protected fragments of mixed versions.
 data Options {
@@ -54,7 +52,7 @@ fn read_script(file: cli.FileOrDash) -> Script {
 // cli gives the range only for a value that fits in an Int.
 fn with_delay_range(e: cli.Error) -> cli.Error {
   if "{e.name}" != "--stand-in-after" or e.reason is :unknown_option { return e }
-  cli.invalid("fragments", "{e.name} has to be from {min_stand_in_delay} to {max_stand_in_delay}")
+  cli.invalid("fragments", "{e.name} {system.unquoted_line(stand_in_delay_range)}")
 }
 
 fn main() -> u8 {

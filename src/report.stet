@@ -3,9 +3,9 @@ import unicode
 import ./census { Census }
 import ./inspection
 import ./outlook { Outlook }
-import ./script { spaced }
 import ./simulation { Simulation }
 import ./versions { FragmentId, Version }
+import ./wording { spaced }
 
 const headings: List<Text> = ["VERSION", "STATE", "FRAGMENTS", "CAN LOSE", "HOMES", "PARKED"]
 

@@ -1,3 +1,5 @@
+import ./script
+
 // The report's rows after a script, without the versions' names, and with single spaces.
 fn rows_after(commands: Str) -> List<Text> {
   parsed = script.parse(commands.replace("; ", "\n"))

@@ -1,10 +1,8 @@
 // Reads and writes the scripts that drive a simulation. README.md has the commands.
-import ./layout {
-  Layout, NodeId, StandInDelay, max_fragments, max_stand_in_delay, max_substitutes,
-  min_stand_in_delay,
-}
+import ./layout { Layout, NodeId, StandInDelay, max_fragments, max_substitutes }
 import ./network { Address, Faults }
 import ./simulation { NewUpload, Step, stations_used }
+import ./wording { spaced, stand_in_delay_range }
 
 const default_seed = 1
 const default_size = 1000
@@ -109,9 +107,7 @@ fn Arguments.layout(edit self) -> Layout {
 fn Arguments.stand_in_delay(edit self) -> StandInDelay? {
   word = try @setting_text("stand-in-after")
   if word.to_u64() is some(number) and StandInDelay.of(number) is some(delay) { return delay }
-  fail Mistake {
-    message: "stand-in-after has to be from {min_stand_in_delay} to {max_stand_in_delay}",
-  }
+  fail Mistake { message: "stand-in-after {stand_in_delay_range}" }
 }
 
 fn Arguments.step(edit self, command: Str, layout: Layout) -> Step {
@@ -238,5 +234,3 @@ pub fn line_of(step: Step) -> Text {
     :report => "report"
   }
 }
-
-pub fn spaced<T: Shown>(items: [T]) -> Text { items.map(item => "{item}").join(" ") }
