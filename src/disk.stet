@@ -40,6 +40,12 @@ pub fn Disk.fragments(self) -> List<Fragment> {
 
 // A fragment that's already there keeps its age, or repeated uploads could put off a discard.
 pub fn Disk.write(edit self, fragment: Fragment, now: Tick) {
+  claim @by_id.get(fragment.id)
+    == OnDisk { fragment, since: (old @by_id).get(fragment.id)?.since else now }
+  claim every other: FragmentId {
+    other == fragment.id or @by_id.get(other) == (old @by_id).get(other)
+  }
+
   if edit @by_id.get(fragment.id) is some(kept) {
     kept.fragment = fragment
   } else {

@@ -4,14 +4,18 @@ import ./cluster { Cluster }
 import ./layout { NodeId }
 import ./versions { FragmentId }
 
+pub spec fn is_census(found: Census, cluster: Cluster, ids: [NodeId]) -> Bool {
+  every holder: NodeId {
+    every id: FragmentId {
+      found.holds(holder, id) == (ids.has(holder) and cluster.is_on(holder, id))
+    }
+  }
+}
+
 // What's really on these nodes' disks.
 pub fn census(cluster: Cluster, ids: [NodeId]) -> Census {
   claim result.layout == cluster.layout
-  claim every holder: NodeId {
-    every id: FragmentId {
-      result.holds(holder, id) == (ids.has(holder) and cluster.is_on(holder, id))
-    }
-  }
+  claim is_census(result, cluster, ids)
 
   var found = Census(cluster.layout)
   for id in ids { found.add(id, cluster.nodes[id].disk.ids()) }

@@ -1,7 +1,6 @@
 // What the nodes may wrongly find fully stored, on answers that are no longer true.
 import ./census { Census }
 import ./cluster { Cluster }
-import ./inspection
 import ./layout { NodeId }
 import ./node { Node }
 import ./versions { FragmentId, Version }
@@ -22,17 +21,35 @@ pub spec fn Mistakes.has(self, mistake: Mistake) -> Bool {
   @by_scene.get(mistake.version.scene) is some(listed) and listed.has(mistake)
 }
 
-// The mistakes that matter to a reader who can reach just these nodes, and finds `found` on them.
-// `told` is the cluster's confirmations.
+// The mistakes that matter to a reader who can reach just these nodes. `told` is the cluster's
+// confirmations, `found` is what's on the reachable nodes, and `running` is what's on all that run.
 pub fn Mistakes.new(
   cluster: Cluster,
   told: Census,
   reachable: [NodeId],
   found: Census,
+  running: Census,
 ) -> Mistakes {
-  running = inspection.census(cluster, cluster.running())
+  // None is left out.
+  claim every version in told.versions() {
+    if mistake_about(version, cluster, told, reachable, found, running) is some(mistake) {
+      result.has(mistake)
+    }
+  }
+
   var mistakes = Mistakes {}
-  for version in told.versions() {
+  heard_of = told.versions()
+  for at, version in heard_of {
+    invariant every scene, listed in mistakes.by_scene {
+      every mistake in listed { mistake.version.scene == scene }
+    }
+
+    invariant every done in heard_of[..at] {
+      if mistake_about(done, cluster, told, reachable, found, running) is some(mistake) {
+        mistakes.has(mistake)
+      }
+    }
+
     mistake = mistake_about(version, cluster, told, reachable, found, running) else continue
     mistakes.by_scene.get_or_insert(version.scene, []).push(mistake)
   }
@@ -50,6 +67,7 @@ fn mistake_about(
   found: Census,
   running: Census,
 ) -> Mistake? {
+  claim if result is some(mistake) { mistake.version == version }
   claim every member in cluster.nodes {
     if member.may_find_fully_stored(version) {
       outdated(version, if reachable.has(member.id) { found } else { running }, told)

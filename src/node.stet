@@ -263,13 +263,7 @@ pub fn Node.tick(edit self, now: Tick) -> Output {
 fn Node.continue_rebuilds(edit self, now: Tick, edit output: Output) {
   // A rebuild that has enough fragments is written.
   claim every version, rebuild in old @rebuilds.under_way {
-    if rebuild.retrieval.assembly.is_complete() {
-      every index in rebuild.indexes {
-        if index == @id or @silences.is_missing(@layout, index, now) {
-          @disk.by_id.has(FragmentId { version, index })
-        }
-      }
-    }
+    if rebuild.retrieval.assembly.is_complete() { @has_made(version, rebuild.indexes, now) }
   }
 
   claim @has_waited_for_homes(old self, now)
@@ -277,11 +271,31 @@ fn Node.continue_rebuilds(edit self, now: Tick, edit output: Output) {
   claim if (old output).is_possible_at(now) { output.is_possible_at(now) }
 
   for version, rebuild in @rebuilds.under_way {
-    invariant @has_true_ages(old self, now)
-      and every id, _ in old @disk.by_id { @disk.by_id.has(id) }
+    invariant @has_true_ages(old self, now) and @has_waited_for_homes(old self, now)
+    invariant every id, _ in old @disk.by_id { @disk.by_id.has(id) }
+    invariant every id, kept in @disk.by_id {
+      (old @disk.by_id).get(id) == kept or (old self).can_rebuild(kept.fragment)
+    }
+
+    invariant every done, earlier in @rebuilds.under_way {
+      if not _rest.has(done) and earlier.retrieval.assembly.is_complete() {
+        @has_made(done, earlier.indexes, now)
+      }
+    }
 
     output.calls += rebuild.retrieval.calls(now)
-    for index in rebuild.indexes {
+    spec had = @disk.by_id
+    for at, index in rebuild.indexes {
+      invariant @has_true_ages(old self, now) and @has_waited_for_homes(old self, now)
+      invariant every id, _ in had { @disk.by_id.has(id) }
+      invariant every id, kept in @disk.by_id {
+        (old @disk.by_id).get(id) == kept or (old self).can_rebuild(kept.fragment)
+      }
+
+      invariant if rebuild.retrieval.assembly.is_complete() {
+        @has_made(version, rebuild.indexes[..at], now)
+      }
+
       id = FragmentId { version, index }
       if index != @id and not @needs_stand_in(id, now) { continue }
       fragment = rebuild.retrieval.assembly.rebuild(index) else continue

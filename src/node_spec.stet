@@ -83,6 +83,15 @@ spec fn Node.can_rebuild(self, fragment: Fragment) -> Bool {
     and rebuild.retrieval.assembly.rebuild(fragment.id.index) == fragment
 }
 
+// The disk has each of these fragments that's the node's own, or whose home is still missing.
+spec fn Node.has_made(self, version: Version, indexes: [Index], now: Tick) -> Bool {
+  every index in indexes {
+    if index == @id or @silences.is_missing(@layout, index, now) {
+      @disk.by_id.has(FragmentId { version, index })
+    }
+  }
+}
+
 // Each stand-in that's been written is for a home that was first asked in vain a whole delay ago.
 spec fn Node.has_waited_for_homes(self, earlier: Node, now: Tick) -> Bool {
   every id, kept in @disk.by_id {

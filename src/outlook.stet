@@ -58,12 +58,16 @@ pub fn Outlook.new(cluster: Cluster, told: Census, reachable: [NodeId]) -> Outlo
 
   found = inspection.census(cluster, reachable)
   lasting = lasting_copies(cluster, told, reachable, found)
-  mistakes = Mistakes(cluster, told, reachable, found)
+  running = inspection.census(cluster, cluster.running())
+  mistakes = Mistakes(cluster, told, reachable, found, running)
   sheltered = shelter.sheltered(cluster, lasting, mistakes)
   Outlook { found, lasting, mistakes, sheltered }
 }
 
 fn lasting_copies(cluster: Cluster, told: Census, reachable: [NodeId], found: Census) -> Census {
+  proved require inspection.are_confirmations(told, cluster)
+    and inspection.is_census(found, cluster, reachable)
+
   var lasting = Census(cluster.layout)
   for at, node in reachable {
     invariant every holder: NodeId {
