@@ -1,5 +1,6 @@
 // These tests run the real main on a simulated machine.
 import server/scenarios { CommandResult, run_command }
+import ./runs { script_text }
 
 const outage: Str = embed "../examples/outage.txt"
 const outage_output: Str = embed "../examples/outage.out"
@@ -52,7 +53,7 @@ test "a quiet run prints only the report" with scenarios {
 
 test "a mistake is refused before anything runs" with scenarios {
   with_tool(() => {
-    expect run_command("run -", input: "settle\nwipe 9")
+    expect run_script("settle; wipe 9")
       == CommandResult { exit_code: 2, stderr: "fragments: line 2: '9' isn't a node from 0 to 7\n" }
     expect run_command("run x")
       == CommandResult { exit_code: 2, stderr: "fragments: \"x\": no such file or folder\n" }
@@ -62,15 +63,17 @@ test "a mistake is refused before anything runs" with scenarios {
 
 test "a run says so when a read fails, or the nodes can't settle" with scenarios {
   with_tool(() => {
-    input = "upload a-1.b_2 1 troll\nsettle\nwipe 0\nnetwork loss=100\nread a-1.b_2\nsettle"
-    output = run_command("run -", input: input).stdout
+    commands = "upload a-1.b_2 1 troll; settle; wipe 0; network loss=100; read a-1.b_2; settle"
+    output = run_script(commands).stdout
     expect output.contains("desk couldn't read any version of a-1.b_2\n")
     expect output.contains("still not settled after 10000 ticks\n")
   })
 }
 
+fn run_script(commands: Str) -> CommandResult { run_command("run -", input: script_text(commands)) }
+
 fn run_quietly(commands: Str) -> CommandResult {
-  run_command("--quiet run -", input: commands.replace("; ", "\n"))
+  run_command("--quiet run -", input: script_text(commands))
 }
 
 fn printing(lines: [Str]) -> CommandResult { CommandResult { stdout: lines.join("\n") + "\n" } }
@@ -124,8 +127,7 @@ test "a fault on a station that nothing uses is refused" with scenarios {
   )
   stderr = "fragments: line {line}: '{name}' isn't a station that an upload or a read uses\n"
   with_tool(() => {
-    expect run_command("run -", input: commands.replace("; ", "\n"))
-      == CommandResult { exit_code: 2, stderr }
+    expect run_script(commands) == CommandResult { exit_code: 2, stderr }
   })
 }
 
@@ -315,7 +317,7 @@ test "the count is reported even where no stand-in can be made" with scenarios {
 test "a delay that's too short is refused before anything runs" with scenarios {
   stderr = "fragments: line 1: stand-in-after has to be from 40 to 4294967295\n"
   with_tool(() => {
-    expect run_command("run -", input: "cluster stand-in-after=39\nupload alps 1 kiruna\n")
+    expect run_script("cluster stand-in-after=39; upload alps 1 kiruna")
       == CommandResult { exit_code: 2, stderr }
   })
 }
@@ -339,7 +341,7 @@ test "a storm refuses any other delay with the range" with scenarios {
 test "a restore says what it put back, and the report counts that at once" with scenarios {
   commands = "upload alps 1 kiruna; settle; backup 0 1 2 3; wipe 0 1 2; report; restore 3 0"
   with_tool(() => {
-    expect run_command("run -", input: commands.replace("; ", "\n")) == printing([
+    expect run_script(commands) == printing([
       "> cluster data=4 parity=2 substitutes=2 seed=1",
       "> upload alps 1 kiruna size=1000",
       "> settle",
@@ -478,18 +480,18 @@ test "a restored stand-in isn't announced or counted again" with scenarios {
       "VERSION               STATE     FRAGMENTS  CAN LOSE                HOMES   PARKED",
       "alps/1/kiruna/2a45d9  readable  6 of 6     2 fragments or 2 nodes  x#####  0 on node 6",
     ])
-    output = run_command("run -", input: commands.replace("; ", "\n")).stdout
+    output = run_script(commands).stdout
     expect output.count("made a stand-in") == 1
   })
 }
 
 test "a restore with no earlier backup is refused, and so is a station's backup" with scenarios {
   (commands, message) = each(
-    ("backup 0\nrestore 0 7\nbackup 7", "line 3: no earlier line backs up node 7"),
+    ("backup 0; restore 0 7; backup 7", "line 3: no earlier line backs up node 7"),
     ("backup kiruna", "line 2: 'kiruna' isn't a node from 0 to 7"),
   )
   with_tool(() => {
-    expect run_command("run -", input: "upload alps 1 kiruna\n{commands}\n")
+    expect run_script("upload alps 1 kiruna; {commands}")
       == CommandResult { exit_code: 2, stderr: "fragments: {message}\n" }
   })
 }
@@ -515,7 +517,7 @@ test "a restored version isn't discarded for one that was lost just before" with
     table = rows.join("\n")
     expect run_quietly("{commands}; report; wait 300")
       == printing(["At tick 210; down: 7", table, "", "At tick 510; down: 7", table])
-    output = run_command("run -", input: "{commands}; settle; read alps".replace("; ", "\n")).stdout
+    output = run_script("{commands}; settle; read alps").stdout
     expect output.contains("desk read alps/1/kiruna/2a45d9")
   })
 }
@@ -633,7 +635,7 @@ test "a restored copy isn't released to a home that's about to discard it" with 
       "alps/1/kiruna/2a45d9  readable  6 of 6     2 fragments or 2 nodes  ######",
       "alps/2/troll/1152e5   partial   3 of 6     -                       ...###",
     ])
-    output = run_command("run -", input: "{commands}; settle; read alps".replace("; ", "\n")).stdout
+    output = run_script("{commands}; settle; read alps").stdout
     expect output.contains("desk read alps/1/kiruna/2a45d9")
   })
 }
@@ -727,7 +729,7 @@ test "a run prints each upload, read and repair as it happens" with scenarios {
   ].join("; ")
 
   with_tool(() => {
-    expect run_command("run -", input: commands.replace("; ", "\n")) == printing([
+    expect run_script(commands) == printing([
       "> cluster data=2 parity=1 substitutes=1 seed=1",
       "> crash 0",
       "> upload alps 1 kiruna size=1000",
@@ -815,7 +817,7 @@ test "a fragment that's parked twice is listed twice, and counted once" with sce
 
 test "a node that's named twice in a restore gets two lines" with scenarios {
   with_tool(() => {
-    expect run_command("run -", input: "backup 3\nrestore 3 3\n") == printing([
+    expect run_script("backup 3; restore 3 3") == printing([
       "> cluster data=4 parity=2 substitutes=2 seed=1",
       "> backup 3",
       "> restore 3 3",

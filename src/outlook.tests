@@ -1,20 +1,21 @@
 // Evidence is outdated for only a few ticks, so these tests try a fault at every tick in turn.
 import random
 import ./promises { broken_promises }
-import ./script
-import ./simulation { Simulation }
+import ./runs { after_script, parse_commands }
 
 // Homes 0 to 2, of which two are needed, and substitutes 3 to 6.
 const shape = "cluster data=2 parity=1 substitutes=4"
 
 fn check_at_each_tick(setup: Str, fault: Str) {
-  opening = script.parse("{shape}; {setup}".replace("; ", "\n"))
-  whole = script.parse("{shape}; {setup}; {fault}".replace("; ", "\n"))
-  var world = Simulation(opening.layout, opening.seed), rng = random.new(1)
-  for step in opening.steps { world.apply(step) }
+  opening = "{shape}; {setup}"
+  var world = after_script(opening), rng = random.new(1)
+
+  // A restore is only accepted after its backup, so the fault is parsed with the opening.
+  whole = parse_commands("{opening}; {fault}")
+  fault_steps = whole.steps[parse_commands(opening).steps.size..]
   for _ in 0..205 {
     var fork = copy world
-    for step in whole.steps[opening.steps.size..] { fork.apply(step) }
+    for step in fault_steps { fork.apply(step) }
     expect broken_promises(fork, edit rng) == []
     world.apply(:wait(1))
   }

@@ -1,11 +1,8 @@
-import ./script
+import ./runs { after_script }
 
 // The report's rows after a script, without the versions' names, and with single spaces.
 fn rows_after(commands: Str) -> List<Text> {
-  parsed = script.parse(commands.replace("; ", "\n"))
-  var world = Simulation(parsed.layout, parsed.seed)
-  for step in parsed.steps { world.apply(step) }
-  report(world).lines()[2..].map(line => line.words().list()[1..].join(" "))
+  report(after_script(commands)).lines()[2..].map(line => line.words().list()[1..].join(" "))
 }
 
 test rows_after {

@@ -1,17 +1,9 @@
 import ./disks { count_on, is_whole, rank }
 import ./inspection
+import ./runs { after_script, after_steps, uploading }
 import ./samples { small }
-import ./script
 
-fn uploading(revision: u32, name: Str, stop_after: u32? = none) -> Step {
-  :upload(NewUpload { scene: "alps", revision, station: name, size: 99, stop_after })
-}
-
-fn after(steps: [Step]) -> Simulation {
-  var world = Simulation(small, 1)
-  for step in steps { world.apply(step) }
-  world
-}
+fn after(steps: [Step]) -> Simulation { after_steps(small, 1, steps) }
 
 // Reads the scene, and returns the revision and station of the version that was found.
 fn Simulation.read_back(edit self) -> Text? {
@@ -231,13 +223,6 @@ test "if no message is lost or late, nothing happens once the nodes have settled
     world.apply(uploading(u32(revision), "troll", u32(rng.between(1, layout.fragment_count()))))
     expect world.sequel_to_settling() == []
   }
-}
-
-fn after_script(commands: Str) -> Simulation {
-  parsed = script.parse(commands.replace("; ", "\n"))
-  var world = Simulation(parsed.layout, parsed.seed)
-  for step in parsed.steps { world.apply(step) }
-  world
 }
 
 test "a read uses restored fragments, even if it began before the restore" {

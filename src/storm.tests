@@ -9,6 +9,7 @@ import ./node { Repair }
 import ./outlook { Outlook }
 import ./promises { broken_promises, promises_broken_by }
 import ./report { report }
+import ./runs { uploading }
 import ./simulation { Event, Simulation, made_up_bytes }
 import ./versions { FragmentId, Version }
 
@@ -265,10 +266,6 @@ test "the same holds in the widest cluster" {
   expect repairs.any(repair => repair is :discarded(_, _))
   expect repairs.any(repair => repair is :released(_))
   expect repairs.any(repair => repair is :rebuilt(_))
-}
-
-fn uploading(revision: u32) -> Step {
-  :upload(NewUpload { scene: "alps", revision, station: "troll", size: 9 })
 }
 
 // A storm seldom wipes and fills disks within one survey. Here the homes take turns to be sent
