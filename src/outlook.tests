@@ -1,6 +1,6 @@
 // Evidence is outdated for only a few ticks, so these tests try a fault at every tick in turn.
 import random
-import ./promises { broken_promises }
+import ./promises { rows_broken_by_losses }
 import ./runs { after_script, parse_commands }
 
 // Homes 0 to 2, of which two are needed, and substitutes 3 to 6.
@@ -16,7 +16,7 @@ fn check_at_each_tick(setup: Str, fault: Str) {
   for _ in 0..205 {
     var fork = copy world
     for step in fault_steps { fork.apply(step) }
-    expect broken_promises(fork, edit rng) == []
+    expect rows_broken_by_losses(fork, edit rng) == []
     world.apply(:wait(1))
   }
 }

@@ -84,8 +84,9 @@ fn Promise.is_kept_through(self, take world: Simulation, steps: [Step], spare: I
   true
 }
 
-// The rows of a report, made now, that promise too much.
-pub fn broken_promises(world: Simulation, edit rng: random.Rng) -> List<Text> {
+// The rows of a report, made now, that promise too much if time passes, the faults end, or the
+// losses that they allow follow.
+pub fn rows_broken_by_losses(world: Simulation, edit rng: random.Rng) -> List<Text> {
   var broken = List<Text>()
   for row in report(world).lines() {
     promise = promise_in(world, row) else continue
@@ -100,7 +101,11 @@ pub fn broken_promises(world: Simulation, edit rng: random.Rng) -> List<Text> {
 
 // The rows of a report, made now, that promise too much if these steps follow. They may do anything
 // but wipe a disk. Each row is tried with no loss, and with all that it allows, among the steps.
-pub fn promises_broken_by(world: Simulation, sequel: [Step], edit rng: random.Rng) -> List<Text> {
+pub fn rows_broken_by_sequel(
+  world: Simulation,
+  sequel: [Step],
+  edit rng: random.Rng,
+) -> List<Text> {
   var broken = List<Text>()
   for row in report(world).lines() {
     promise = promise_in(world, row) else continue

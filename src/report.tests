@@ -31,12 +31,12 @@ test "a repeated upload that parks a second copy takes nothing from a margin" {
 }
 
 // Nodes 7 and 8 have heard that fragments 1 and 2 are home, and will release them at the next tick.
-fn rows_before_release(commands: Str) -> List<Text> {
+fn rows_as_parked_copies_are_released(commands: Str) -> List<Text> {
   outage = "cluster substitutes=4; crash 0 1 2 9; upload alps 1 kiruna; settle"
   rows_after("{outage}; restart 0 1 2; wait 80; {commands}")
 }
 
-test rows_before_release {
+test rows_as_parked_copies_are_released {
   ""                                   => ["readable 6 of 6 2 fragments or 2 nodes ###### 1 on node 7, 2 on node 8"]
   "wipe 0 1 2"                         => ["at risk 3 of 6 - ...### (1) on node 7, (2) on node 8"]
   "wipe 0 1 2; settle"                 => ["partial 3 of 6 - ...###"]
@@ -48,26 +48,26 @@ test rows_before_release {
 }
 
 // Revision 1 is all parked, and its substitutes have heard of `sent` fragments of revision 2.
-fn rows_before_discard(commands: Str, sent: Int = 3) -> List<Text> {
+fn rows_as_parked_version_is_discarded(commands: Str, sent: Int = 3) -> List<Text> {
   outage = "cluster data=2 parity=1 substitutes=4; crash 0 1 2 6; upload a 1 s; settle; wait 5"
   newer = "partition 3 4 5; restart 0 1 2; upload a 2 s stop-after={sent}; wait 50; heal"
   rows = rows_after("{outage}; {newer}; wait 20; {commands}")
   rows.map(row => row.replace(" 0 on node 3, 1 on node 4, 2 on node 5", " parked"))
 }
 
-test rows_before_discard {
+test rows_as_parked_version_is_discarded {
   "wipe 0"           => ["readable 3 of 3 0 fragments or 0 nodes ... parked", "readable 2 of 3 0 fragments or 0 nodes .##"]
   "wipe 0 1"         => ["at risk 3 of 3 - ... parked", "partial 1 of 3 - ..#"]
   "wipe 0 1; settle" => ["gone 0 of 3 - ...", "partial 1 of 3 - ..#"]
 }
 
 // While node 7 is down, every survey lasts as long as it can. These are nearly over.
-fn rows_after_replacement(commands: Str) -> List<Text> {
+fn rows_once_replacement_is_lost(commands: Str) -> List<Text> {
   replaced = "crash 7; upload a 1 s; wait 40; backup 0 1 2 3; upload a 2 s; wait 190"
   rows_after("{replaced}; wipe 0 1 2; {commands}")
 }
 
-test rows_after_replacement {
+test rows_once_replacement_is_lost {
   "restore 0 1 2 3"                            => ["readable 4 of 6 0 fragments or 0 nodes ####..", "partial 3 of 6 - ...###"]
   "restore 0 1 2 3; settle"                    => ["readable 6 of 6 2 fragments or 2 nodes ######", "partial 3 of 6 - ...###"]
   "restore 0 1 2 3; settle; restore 3; settle" => ["readable 6 of 6 2 fragments or 2 nodes ######", "partial 3 of 6 - ...###"]
@@ -75,12 +75,12 @@ test rows_after_replacement {
 }
 
 // The homes that weren't wiped still hold revision 1, and are about to discard it.
-fn first_row_before_discard(commands: Str) -> Text {
+fn row_of_version_restored_to_homes(commands: Str) -> Text {
   replaced = "crash 7; upload a 1 s; wait 40; backup 0 1 2 3 4 5; upload a 2 s; wait 100"
   rows_after("{replaced}; {commands}")[0]
 }
 
-test first_row_before_discard {
+test row_of_version_restored_to_homes {
   "wipe 0 1 2; restore 0 1 2"               => "at risk 6 of 6 - ######"
   "wipe 0 1 2; restore 0 1 2; settle"       => "partial 3 of 6 - ###..."
   "wipe 0 1 2; restore 0 1 2 3"             => "readable 6 of 6 0 fragments or 0 nodes ######"
@@ -104,14 +104,14 @@ test "a restored copy counts in spite of its home's answer, until its wait is ov
 
 // Node 6 is restored with fragment 5, and home 5 is about to discard its own copy. If they're out
 // of step, node 6 asks that home again before it does.
-fn first_row_before_release(out_of_step: Bool, commands: Str) -> Text {
+fn row_of_version_restored_to_a_substitute(out_of_step: Bool, commands: Str) -> Text {
   returned = "crash 5 7; upload a 1 s; wait 80; backup 0 1 2 6; restart 5; wait 20"
   reboot = if out_of_step { "crash 6; restart 6" } else { "" }
   replaced = "upload a 2 s; wait 75; wipe 0 1 2; restore 0 1 2 6"
   rows_after("{returned}; {reboot}; {replaced}; {commands}")[0]
 }
 
-test first_row_before_release {
+test row_of_version_restored_to_a_substitute {
   false, ""                         => "readable 6 of 6 0 fragments or 0 nodes ###### 5 on node 6"
   false, "settle"                   => "readable 6 of 6 2 fragments or 2 nodes ######"
   true, ""                          => "readable 6 of 6 0 fragments or 0 nodes ###### 5 on node 6"
@@ -121,7 +121,7 @@ test first_row_before_release {
 
 // Home 1 answers for revision 2, and then discards it for revision 3, which home 0 has lost. On
 // that answer, which is from after the restore, home 2 discards revision 1.
-test "a restored version is at risk if it may be replaced by one that is" {
+test "a restored version is at risk if it may be replaced by one that's at risk" {
   commands = [
     "cluster data=3 parity=0 substitutes=1; crash 3; upload a 1 s; wait 10; backup 1 2",
     "upload a 2 s; wait 24; backup 0; crash 2; restart 2; wait 42; upload a 3 s; wait 52",
@@ -134,7 +134,7 @@ test "a restored version is at risk if it may be replaced by one that is" {
 
 // Once revision 2 is uploaded again, home 3 discards revision 1 for it, and homes 4 and 5 discard
 // it for revision 3. Two losses are then too many.
-test "that holds for one that can't be recovered yet, until the outdated answers are spent" {
+test "a restored version is at risk while a partial one could be made whole and replace it" {
   homes = "0 1 2 3 4 5"
   backed_up = "crash 7; upload a 1 s; wait 40; backup {homes}"
   restored = "{backed_up}; upload a 2 s; upload a 3 s; wait 100; wipe 0 1 2; restore {homes}"
@@ -153,7 +153,7 @@ test "the example of stale answers keeps its scene" {
 }
 
 test "a newer version that can't pass for fully stored takes nothing from a margin" {
-  expect rows_before_discard("wipe 0 1", sent: 2)
+  expect rows_as_parked_version_is_discarded("wipe 0 1", sent: 2)
     == ["readable 3 of 3 1 fragment or 1 node ... parked", "gone 0 of 3 - ..."]
 }
 
@@ -163,7 +163,7 @@ test "a newer version behind a lasting cut takes nothing from a margin" {
     == "readable 6 of 6 2 fragments or 2 nodes ..#### 0 on node 6, 1 on node 7"
 }
 
-test "nor does one whose fragments were too recent to count" {
+test "a newer version whose fragments were too recent to count takes nothing from a margin" {
   outage = "cluster data=2 parity=1 substitutes=4; crash 0 1 2 6; upload a 1 s; settle; wait 5"
   expect rows_after("{outage}; restart 0 1 2; upload a 2 s; wait 30; wipe 0 1")[0]
     == "readable 3 of 3 1 fragment or 1 node ... 0 on node 3, 1 on node 4, 2 on node 5"

@@ -7,7 +7,7 @@ import ./margins
 import ./messages { Call }
 import ./node { Repair }
 import ./outlook { Outlook }
-import ./promises { broken_promises, promises_broken_by }
+import ./promises { rows_broken_by_losses, rows_broken_by_sequel }
 import ./report { report }
 import ./runs { uploading }
 import ./simulation { Event, Simulation, made_up_bytes }
@@ -345,11 +345,11 @@ fn check_reports(layout: Layout, seed: u64, steps: [Step]) {
   var world = Simulation(layout, seed), rng = random.new(seed)
   for step in steps {
     world.apply(step)
-    expect broken_promises(world, edit rng) == []
+    expect rows_broken_by_losses(world, edit rng) == []
 
     var fork = copy world
     fork.apply(:wipe(run_from(rng.below(layout.needed), layout, edit rng)))
-    expect broken_promises(fork, edit rng) == []
+    expect rows_broken_by_losses(fork, edit rng) == []
   }
 }
 
@@ -710,7 +710,7 @@ test "a report is true at each step of such a drill" (seed: u64) {
   for step in drill(layout, seed) {
     world.apply(step)
     if step is :restore(_) { is_restored = true }
-    if is_restored { expect broken_promises(world, edit rng) == [] }
+    if is_restored { expect rows_broken_by_losses(world, edit rng) == [] }
   }
 }
 
@@ -753,7 +753,7 @@ fn check_reports_before_meddling(seed: u64) {
     fork.apply(
       :restore(if rng.chance(0.8) { layout.nodes() } else { some_nodes(layout, edit rng) })
     )
-    expect promises_broken_by(fork, meddling(layout, wiped, edit rng), edit rng) == []
+    expect rows_broken_by_sequel(fork, meddling(layout, wiped, edit rng), edit rng) == []
   }
 }
 
