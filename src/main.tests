@@ -9,7 +9,7 @@ const stand_ins_output: Str = embed "../examples/stand-ins.out"
 const backup: Str = embed "../examples/backup.txt"
 const backup_output: Str = embed "../examples/backup.out"
 
-fn with_tool(scene: fn()) {
+pub fn with_tool(scene: fn()) {
   scenarios.run(main, autostart: false, files: [("outage.txt", outage)], scene)
 }
 
@@ -70,13 +70,15 @@ test "a run says so when a read fails, or the nodes can't settle" with scenarios
   })
 }
 
-fn run_script(commands: Str) -> CommandResult { run_command("run -", input: script_text(commands)) }
+pub fn run_script(commands: Str) -> CommandResult {
+  run_command("run -", input: script_text(commands))
+}
 
-fn run_quietly(commands: Str) -> CommandResult {
+pub fn run_quietly(commands: Str) -> CommandResult {
   run_command("--quiet run -", input: script_text(commands))
 }
 
-fn printing(lines: [Str]) -> CommandResult { CommandResult { stdout: lines.join("\n") + "\n" } }
+pub fn printing(lines: [Str]) -> CommandResult { CommandResult { stdout: lines.join("\n") + "\n" } }
 
 test "a version isn't discarded for one that its homes held only in turn" with scenarios {
   commands = [
@@ -143,177 +145,6 @@ test "a fault may name a station before it's used" with scenarios {
   })
 }
 
-test "stand-ins restore the margin, and a scene then outlasts two more losses" with scenarios {
-  commands = [
-    "cluster stand-in-after=200; upload nile 1 kiruna; upload alps 1 kiruna; wait 40",
-    "crash 0 2; wait 190; report",
-    "wait 210; report",
-    "crash 1 3",
-  ].join("; ")
-
-  with_tool(() => {
-    expect run_quietly(commands) == printing([
-      "At tick 230; down: 0 2; stand-ins made: 0",
-      "VERSION               STATE     FRAGMENTS  CAN LOSE                HOMES   PARKED",
-      "alps/1/kiruna/2a45d9  readable  4 of 6     0 fragments or 0 nodes  x#x###",
-      "nile/1/kiruna/e757e9  readable  4 of 6     0 fragments or 0 nodes  x#x###",
-      "",
-      "At tick 440; down: 0 2; stand-ins made: 4",
-      "VERSION               STATE     FRAGMENTS  CAN LOSE                HOMES   PARKED",
-      "alps/1/kiruna/2a45d9  readable  6 of 6     2 fragments or 2 nodes  x#x###  0 on node 6, 2 on node 7",
-      "nile/1/kiruna/e757e9  readable  6 of 6     2 fragments or 2 nodes  x#x###  0 on node 6, 2 on node 7",
-      "",
-      "At tick 440; down: 0 1 2 3; stand-ins made: 4",
-      "VERSION               STATE     FRAGMENTS  CAN LOSE                HOMES   PARKED",
-      "alps/1/kiruna/2a45d9  readable  4 of 6     0 fragments or 0 nodes  xxxx##  0 on node 6, 2 on node 7",
-      "nile/1/kiruna/e757e9  readable  4 of 6     0 fragments or 0 nodes  xxxx##  0 on node 6, 2 on node 7",
-    ])
-  })
-}
-
-test "an answer from the home, or a wipe of the substitutes, puts a stand-in off" with scenarios {
-  commands = [
-    "cluster stand-in-after=200; upload alps 1 kiruna; wait 40; crash 0; wait 150",
-    "restart 0; wait 100; crash 0; wait 150; report",
-    "wipe 6 7; wait 150; report",
-    "wait 250",
-  ].join("; ")
-
-  with_tool(() => {
-    expect run_quietly(commands) == printing([
-      "At tick 440; down: 0; stand-ins made: 0",
-      "VERSION               STATE     FRAGMENTS  CAN LOSE              HOMES   PARKED",
-      "alps/1/kiruna/2a45d9  readable  5 of 6     1 fragment or 1 node  x#####",
-      "",
-      "At tick 590; down: 0; stand-ins made: 0",
-      "VERSION               STATE     FRAGMENTS  CAN LOSE              HOMES   PARKED",
-      "alps/1/kiruna/2a45d9  readable  5 of 6     1 fragment or 1 node  x#####",
-      "",
-      "At tick 840; down: 0; stand-ins made: 1",
-      "VERSION               STATE     FRAGMENTS  CAN LOSE                HOMES   PARKED",
-      "alps/1/kiruna/2a45d9  readable  6 of 6     2 fragments or 2 nodes  x#####  0 on node 6",
-    ])
-  })
-}
-
-test "a stand-in stays with its keeper until its home has the fragment" with scenarios {
-  commands = [
-    "cluster stand-in-after=200; upload alps 1 kiruna; wait 40; crash 2; wait 400",
-    "crash 0; wait 400; report",
-    "restart 2; wait 400; report",
-    "wipe 0; restart 0; wait 400",
-  ].join("; ")
-
-  with_tool(() => {
-    expect run_quietly(commands) == printing([
-      "At tick 840; down: 0 2; stand-ins made: 2",
-      "VERSION               STATE     FRAGMENTS  CAN LOSE                HOMES   PARKED",
-      "alps/1/kiruna/2a45d9  readable  6 of 6     2 fragments or 2 nodes  x#x###  2 on node 6, 0 on node 7",
-      "",
-      "At tick 1240; down: 0; stand-ins made: 2",
-      "VERSION               STATE     FRAGMENTS  CAN LOSE                HOMES   PARKED",
-      "alps/1/kiruna/2a45d9  readable  6 of 6     2 fragments or 2 nodes  x#####  0 on node 7",
-      "",
-      "At tick 1640; stand-ins made: 2",
-      "VERSION               STATE     FRAGMENTS  CAN LOSE                HOMES   PARKED",
-      "alps/1/kiruna/2a45d9  readable  6 of 6     2 fragments or 2 nodes  ######",
-    ])
-  })
-}
-
-test "a keeper makes its own copy of what another substitute holds" with scenarios {
-  commands = [
-    "cluster stand-in-after=200; crash 0 2; upload alps 1 kiruna; wait 520; report",
-    "crash 6; wait 400; report",
-    "restart 6; wait 400",
-  ].join("; ")
-
-  with_tool(() => {
-    expect run_quietly(commands) == printing([
-      "At tick 520; down: 0 2; stand-ins made: 1",
-      "VERSION               STATE     FRAGMENTS  CAN LOSE                HOMES   PARKED",
-      "alps/1/kiruna/2a45d9  readable  6 of 6     2 fragments or 2 nodes  .#.###  0 2 on node 6, 2 on node 7",
-      "",
-      "At tick 920; down: 0 2 6; stand-ins made: 2",
-      "VERSION               STATE     FRAGMENTS  CAN LOSE               HOMES   PARKED",
-      "alps/1/kiruna/2a45d9  readable  6 of 6     2 fragments or 1 node  .#.###  0 2 on node 6, 0 2 on node 7",
-      "",
-      "At tick 1320; down: 0 2; stand-ins made: 2",
-      "VERSION               STATE     FRAGMENTS  CAN LOSE                HOMES   PARKED",
-      "alps/1/kiruna/2a45d9  readable  6 of 6     2 fragments or 2 nodes  .#.###  0 2 on node 6, 0 2 on node 7",
-    ])
-  })
-}
-
-test "older and partial versions get no new stand-ins" with scenarios {
-  commands = [
-    "cluster stand-in-after=200; upload alps 1 kiruna; wait 40; crash 5; wait 400",
-    "upload alps 2 troll stop-after=4; upload alps 3 kiruna stop-after=3; wait 480",
-    "report",
-    "restart 5; wait 400",
-  ].join("; ")
-
-  with_tool(() => {
-    expect run_quietly(commands) == printing([
-      "At tick 920; down: 5; stand-ins made: 2",
-      "VERSION               STATE     FRAGMENTS  CAN LOSE                HOMES   PARKED",
-      "alps/1/kiruna/2a45d9  readable  6 of 6     2 fragments or 2 nodes  #####x  5 on node 6",
-      "alps/2/troll/1152e5   readable  6 of 6     2 fragments or 2 nodes  #####.  5 on node 6",
-      "alps/3/kiruna/6eae73  partial   3 of 6     -                       ###...",
-      "",
-      "At tick 1320; stand-ins made: 2",
-      "VERSION               STATE     FRAGMENTS  CAN LOSE                HOMES   PARKED",
-      "alps/1/kiruna/2a45d9  gone      0 of 6     -                       ......",
-      "alps/2/troll/1152e5   readable  6 of 6     2 fragments or 2 nodes  ######",
-      "alps/3/kiruna/6eae73  partial   3 of 6     -                       ###...",
-    ])
-  })
-}
-
-test "substitutes share more missing homes than there are of them" with scenarios {
-  commands = [
-    "cluster data=2 parity=3 substitutes=2 stand-in-after=200; upload alps 1 kiruna",
-    "wait 40; crash 0 1 3; wait 400",
-  ].join("; ")
-
-  with_tool(() => {
-    expect run_quietly(commands) == printing([
-      "At tick 440; down: 0 1 3; stand-ins made: 3",
-      "VERSION               STATE     FRAGMENTS  CAN LOSE                HOMES  PARKED",
-      "alps/1/kiruna/2a45d9  readable  5 of 5     3 fragments or 2 nodes  xx#x#  0 3 on node 5, 1 on node 6",
-    ])
-  })
-}
-
-test "each side of a partition makes its own stand-ins" with scenarios {
-  commands = [
-    "cluster data=2 parity=2 substitutes=2 stand-in-after=200; upload alps 1 kiruna",
-    "wait 40; partition 0 1 4; wait 400; report",
-    "heal; wait 400",
-  ].join("; ")
-
-  with_tool(() => {
-    expect run_quietly(commands) == printing([
-      "At tick 440; cut off: 0 1 4; stand-ins made: 4",
-      "VERSION               STATE     FRAGMENTS  CAN LOSE               HOMES  PARKED",
-      "alps/1/kiruna/2a45d9  readable  4 of 4     2 fragments or 1 node  xx##   2 3 on node 4, 0 1 on node 5",
-      "",
-      "At tick 840; stand-ins made: 4",
-      "VERSION               STATE     FRAGMENTS  CAN LOSE                HOMES  PARKED",
-      "alps/1/kiruna/2a45d9  readable  4 of 4     2 fragments or 2 nodes  ####",
-    ])
-  })
-}
-
-test "the count is reported even where no stand-in can be made" with scenarios {
-  with_tool(() => {
-    expect run_quietly("cluster stand-in-after=40")
-      == printing(["At tick 0; stand-ins made: 0", "Nothing has been uploaded."])
-    alone = "cluster substitutes=0 stand-in-after=40; upload a 1 s; wait 9; crash 0; wait 400"
-    expect run_quietly(alone).stdout.starts_with("At tick 409; down: 0; stand-ins made: 0\n")
-  })
-}
-
 test "a delay that's too short is refused before anything runs" with scenarios {
   stderr = "fragments: line 1: stand-in-after has to be from 40 to 4294967295\n"
   with_tool(() => {
@@ -338,153 +169,6 @@ test "a storm refuses any other delay with the range" with scenarios {
   })
 }
 
-test "a restore says what it put back, and the report counts that at once" with scenarios {
-  commands = "upload alps 1 kiruna; settle; backup 0 1 2 3; wipe 0 1 2; report; restore 3 0"
-  with_tool(() => {
-    expect run_script(commands) == printing([
-      "> cluster data=4 parity=2 substitutes=2 seed=1",
-      "> upload alps 1 kiruna size=1000",
-      "> settle",
-      "      6  upload of alps/1/kiruna/2a45d9 ended: 6 of 6 acknowledged, 0 parked",
-      "     40  settled",
-      "> backup 0 1 2 3",
-      "> wipe 0 1 2",
-      "> report",
-      "At tick 40",
-      "VERSION               STATE    FRAGMENTS  CAN LOSE  HOMES   PARKED",
-      "alps/1/kiruna/2a45d9  partial  3 of 6     -         ...###",
-      "",
-      "> restore 3 0",
-      "     40  node 3 restored 0 fragments",
-      "     40  node 0 restored 1 fragment",
-      "At tick 40",
-      "VERSION               STATE     FRAGMENTS  CAN LOSE                HOMES   PARKED",
-      "alps/1/kiruna/2a45d9  readable  4 of 6     0 fragments or 0 nodes  #..###",
-    ])
-  })
-}
-
-test "restored fragments let a scene be rebuilt, but not one that's newer than the backup"
-    with scenarios {
-  commands = [
-    "upload alps 1 kiruna; wait 40; backup 0 3; upload nile 1 kiruna; wait 100",
-    "wipe 0 1 2; wait 200; report",
-    "restore 0 3; wait 300",
-  ].join("; ")
-
-  with_tool(() => {
-    expect run_quietly(commands) == printing([
-      "At tick 340",
-      "VERSION               STATE    FRAGMENTS  CAN LOSE  HOMES   PARKED",
-      "alps/1/kiruna/2a45d9  partial  3 of 6     -         ...###",
-      "nile/1/kiruna/e757e9  partial  3 of 6     -         ...###",
-      "",
-      "At tick 640",
-      "VERSION               STATE     FRAGMENTS  CAN LOSE                HOMES   PARKED",
-      "alps/1/kiruna/2a45d9  readable  6 of 6     2 fragments or 2 nodes  ######",
-      "nile/1/kiruna/e757e9  partial   3 of 6     -                       ...###",
-    ])
-  })
-}
-
-test "restored fragments of a replaced version are discarded again" with scenarios {
-  commands = [
-    "upload alps 1 kiruna; wait 40; backup 0 1 2 3; upload alps 2 troll; wait 300; report",
-    "restore 0 1 2 3; report",
-    "wait 300",
-  ].join("; ")
-
-  with_tool(() => {
-    expect run_quietly(commands) == printing([
-      "At tick 340",
-      "VERSION               STATE     FRAGMENTS  CAN LOSE                HOMES   PARKED",
-      "alps/1/kiruna/2a45d9  gone      0 of 6     -                       ......",
-      "alps/2/troll/1152e5   readable  6 of 6     2 fragments or 2 nodes  ######",
-      "",
-      "At tick 340",
-      "VERSION               STATE     FRAGMENTS  CAN LOSE                HOMES   PARKED",
-      "alps/1/kiruna/2a45d9  readable  4 of 6     0 fragments or 0 nodes  ####..",
-      "alps/2/troll/1152e5   readable  6 of 6     2 fragments or 2 nodes  ######",
-      "",
-      "At tick 640",
-      "VERSION               STATE     FRAGMENTS  CAN LOSE                HOMES   PARKED",
-      "alps/1/kiruna/2a45d9  gone      0 of 6     -                       ......",
-      "alps/2/troll/1152e5   readable  6 of 6     2 fragments or 2 nodes  ######",
-    ])
-  })
-}
-
-test "a substitute that's down is restored, and sends its fragment home once it's up"
-    with scenarios {
-  commands = [
-    "crash 0; upload alps 1 kiruna; wait 100; crash 6; backup 6; wipe 6; report",
-    "restore 6; report",
-    "restart 6; report",
-    "restart 0; wait 300",
-  ].join("; ")
-
-  with_tool(() => {
-    expect run_quietly(commands) == printing([
-      "At tick 100; down: 0 6",
-      "VERSION               STATE     FRAGMENTS  CAN LOSE              HOMES   PARKED",
-      "alps/1/kiruna/2a45d9  readable  5 of 6     1 fragment or 1 node  .#####",
-      "",
-      "At tick 100; down: 0 6",
-      "VERSION               STATE     FRAGMENTS  CAN LOSE              HOMES   PARKED",
-      "alps/1/kiruna/2a45d9  readable  5 of 6     1 fragment or 1 node  .#####  0 on node 6",
-      "",
-      "At tick 100; down: 0",
-      "VERSION               STATE     FRAGMENTS  CAN LOSE                HOMES   PARKED",
-      "alps/1/kiruna/2a45d9  readable  6 of 6     2 fragments or 2 nodes  .#####  0 on node 6",
-      "",
-      "At tick 400",
-      "VERSION               STATE     FRAGMENTS  CAN LOSE                HOMES   PARKED",
-      "alps/1/kiruna/2a45d9  readable  6 of 6     2 fragments or 2 nodes  ######",
-    ])
-  })
-}
-
-test "a restore uses each node's latest backup, any number of times" with scenarios {
-  commands = [
-    "upload alps 1 kiruna; wait 40; backup 0 1; wipe 0 1; backup 0; restore 0 1; report",
-    "wipe 1; restore 1",
-  ].join("; ")
-
-  with_tool(() => {
-    expect run_quietly(commands) == printing([
-      "At tick 40",
-      "VERSION               STATE     FRAGMENTS  CAN LOSE              HOMES   PARKED",
-      "alps/1/kiruna/2a45d9  readable  5 of 6     1 fragment or 1 node  .#####",
-      "",
-      "At tick 40",
-      "VERSION               STATE     FRAGMENTS  CAN LOSE              HOMES   PARKED",
-      "alps/1/kiruna/2a45d9  readable  5 of 6     1 fragment or 1 node  .#####",
-    ])
-  })
-}
-
-test "a restored stand-in isn't announced or counted again" with scenarios {
-  commands = [
-    "cluster stand-in-after=200; upload alps 1 kiruna; wait 40; crash 0; wait 400",
-    "backup 6; wipe 6; report",
-    "restore 6; wait 400",
-  ].join("; ")
-
-  with_tool(() => {
-    expect run_quietly(commands) == printing([
-      "At tick 440; down: 0; stand-ins made: 1",
-      "VERSION               STATE     FRAGMENTS  CAN LOSE              HOMES   PARKED",
-      "alps/1/kiruna/2a45d9  readable  5 of 6     1 fragment or 1 node  x#####",
-      "",
-      "At tick 840; down: 0; stand-ins made: 1",
-      "VERSION               STATE     FRAGMENTS  CAN LOSE                HOMES   PARKED",
-      "alps/1/kiruna/2a45d9  readable  6 of 6     2 fragments or 2 nodes  x#####  0 on node 6",
-    ])
-    output = run_script(commands).stdout
-    expect output.count("made a stand-in") == 1
-  })
-}
-
 test "a restore with no earlier backup is refused, and so is a station's backup" with scenarios {
   (commands, message) = each(
     ("backup 0; restore 0 7; backup 7", "line 3: no earlier line backs up node 7"),
@@ -493,99 +177,6 @@ test "a restore with no earlier backup is refused, and so is a station's backup"
   with_tool(() => {
     expect run_script("upload alps 1 kiruna; {commands}")
       == CommandResult { exit_code: 2, stderr: "fragments: {message}\n" }
-  })
-}
-
-// Revision 2 has replaced revision 1. While node 7 is down, each survey lasts as long as it can, so
-// the nodes have answers that they haven't yet acted on.
-const replaced = "upload alps 1 kiruna; settle; backup 0 1 2 3 4 5; upload alps 2 troll; settle"
-  + "; crash 7; wait 50"
-
-// Likewise, once node 6 has returned a parked fragment to its home.
-const returned =
-  "crash 0; upload alps 1 kiruna; settle; backup 6; restart 0; settle" + "; crash 7; wait 50"
-
-test "a restored version isn't discarded for one that was lost just before" with scenarios {
-  commands = "{replaced}; wipe 0 1 2; restore 0 1 2 3 4 5"
-  rows: List<Text> = [
-    "VERSION               STATE     FRAGMENTS  CAN LOSE                HOMES   PARKED",
-    "alps/1/kiruna/2a45d9  readable  6 of 6     2 fragments or 2 nodes  ######",
-    "alps/2/troll/1152e5   partial   3 of 6     -                       ...###",
-  ]
-
-  with_tool(() => {
-    table = rows.join("\n")
-    expect run_quietly("{commands}; report; wait 300")
-      == printing(["At tick 210; down: 7", table, "", "At tick 510; down: 7", table])
-    output = run_script("{commands}; settle; read alps").stdout
-    expect output.contains("desk read alps/1/kiruna/2a45d9")
-  })
-}
-
-test "a restored copy isn't released to a home that crashed just before" with scenarios {
-  with_tool(() => {
-    expect run_quietly("{returned}; crash 0 1 2; restore 6; report; wait 300") == printing([
-      "At tick 170; down: 0 1 2 7",
-      "VERSION               STATE     FRAGMENTS  CAN LOSE                HOMES   PARKED",
-      "alps/1/kiruna/2a45d9  readable  4 of 6     0 fragments or 0 nodes  xxx###  0 on node 6",
-      "",
-      "At tick 470; down: 0 1 2 7",
-      "VERSION               STATE     FRAGMENTS  CAN LOSE                HOMES   PARKED",
-      "alps/1/kiruna/2a45d9  readable  4 of 6     0 fragments or 0 nodes  xxx###  0 on node 6",
-    ])
-  })
-}
-
-test "a restore also keeps the backup's fragments that were still on the disk" with scenarios {
-  commands = [
-    "crash 7; upload alps 1 kiruna; wait 40; backup 0 1 2 3 4 5; upload alps 2 troll; wait 100",
-    "report; wipe 0 1 2; restore 0 1 2 3 4 5; wait 300",
-  ].join("; ")
-
-  with_tool(() => {
-    expect run_quietly(commands) == printing([
-      "At tick 140; down: 7",
-      "VERSION               STATE     FRAGMENTS  CAN LOSE                HOMES   PARKED",
-      "alps/1/kiruna/2a45d9  readable  6 of 6     2 fragments or 2 nodes  ######",
-      "alps/2/troll/1152e5   readable  6 of 6     2 fragments or 2 nodes  ######",
-      "",
-      "At tick 440; down: 7",
-      "VERSION               STATE     FRAGMENTS  CAN LOSE                HOMES   PARKED",
-      "alps/1/kiruna/2a45d9  readable  6 of 6     2 fragments or 2 nodes  ######",
-      "alps/2/troll/1152e5   partial   3 of 6     -                       ...###",
-    ])
-  })
-}
-
-test "just enough restored fragments are kept, and the rest are rebuilt" with scenarios {
-  with_tool(() => {
-    expect run_quietly("{replaced}; wipe 0 1 2; restore 2 3 4 5; report; wait 300") == printing([
-      "At tick 210; down: 7",
-      "VERSION               STATE     FRAGMENTS  CAN LOSE                HOMES   PARKED",
-      "alps/1/kiruna/2a45d9  readable  4 of 6     0 fragments or 0 nodes  ..####",
-      "alps/2/troll/1152e5   partial   3 of 6     -                       ...###",
-      "",
-      "At tick 510; down: 7",
-      "VERSION               STATE     FRAGMENTS  CAN LOSE                HOMES   PARKED",
-      "alps/1/kiruna/2a45d9  readable  6 of 6     2 fragments or 2 nodes  ######",
-      "alps/2/troll/1152e5   partial   3 of 6     -                       ...###",
-    ])
-  })
-}
-
-test "answers from after a restore discard and release its fragments as usual" with scenarios {
-  with_tool(() => {
-    expect run_quietly("{replaced}; restore 0 1 2 3 4 5; wait 200") == printing([
-      "At tick 410; down: 7",
-      "VERSION               STATE     FRAGMENTS  CAN LOSE                HOMES   PARKED",
-      "alps/1/kiruna/2a45d9  gone      0 of 6     -                       ......",
-      "alps/2/troll/1152e5   readable  6 of 6     2 fragments or 2 nodes  ######",
-    ])
-    expect run_quietly("{returned}; restore 6; wait 200") == printing([
-      "At tick 370; down: 7",
-      "VERSION               STATE     FRAGMENTS  CAN LOSE                HOMES   PARKED",
-      "alps/1/kiruna/2a45d9  readable  6 of 6     2 fragments or 2 nodes  ######",
-    ])
   })
 }
 
@@ -613,90 +204,6 @@ test "a quiet run says when settle gives up, in order among its reports" with sc
       "VERSION               STATE     FRAGMENTS  CAN LOSE                HOMES   PARKED",
       "alps/1/kiruna/2a45d9  readable  6 of 6     2 fragments or 2 nodes  ######",
     ])
-  })
-}
-
-// Revision 1 is backed up while some of it is parked. Node 6's surveys are then put out of step, so
-// that it asks the homes after the restore, but before they discard what their backups lack.
-fn restore_after_outage(absent: Str, backed_up: Str) -> Text {
-  [
-    "crash {absent} 7; upload alps 1 kiruna; wait 80; backup {backed_up}; restart {absent}",
-    "wait 20; crash 6; restart 6; upload alps 2 troll; wait 75; wipe 0 1 2; restore {backed_up}",
-  ].join("; ")
-}
-
-test "a restored copy isn't released to a home that's about to discard it" with scenarios {
-  commands =
-    each(restore_after_outage("3 4 5", "0 1 2 3 4 5 6 7"), restore_after_outage("5", "0 1 2 6"))
-  with_tool(() => {
-    expect run_quietly("{commands}; wait 400") == printing([
-      "At tick 575; down: 7",
-      "VERSION               STATE     FRAGMENTS  CAN LOSE                HOMES   PARKED",
-      "alps/1/kiruna/2a45d9  readable  6 of 6     2 fragments or 2 nodes  ######",
-      "alps/2/troll/1152e5   partial   3 of 6     -                       ...###",
-    ])
-    output = run_script("{commands}; settle; read alps").stdout
-    expect output.contains("desk read alps/1/kiruna/2a45d9")
-  })
-}
-
-// Node 6 is backed up with fragment 0, and has since released it.
-const released = "crash 0; upload alps 1 kiruna; wait 80; backup 6; restart 0; wait 120"
-
-test "a restored copy is released, but not within 40 ticks of its last restore" with scenarios {
-  (commands, tick) = each(("wait 10; restore 6", 210), ("restore 6; wait 30; restore 6", 230))
-  with_tool(() => {
-    expect run_quietly("{released}; {commands}; wait 40; report; wait 160") == printing([
-      "At tick {tick + 40}",
-      "VERSION               STATE     FRAGMENTS  CAN LOSE                HOMES   PARKED",
-      "alps/1/kiruna/2a45d9  readable  6 of 6     2 fragments or 2 nodes  ######  0 on node 6",
-      "",
-      "At tick {tick + 200}",
-      "VERSION               STATE     FRAGMENTS  CAN LOSE                HOMES   PARKED",
-      "alps/1/kiruna/2a45d9  readable  6 of 6     2 fragments or 2 nodes  ######",
-    ])
-  })
-}
-
-// The repeated upload gives up on home 0, and parks the fragment just after the wipe.
-test "the wait outlasts a wipe, if the fragment is parked there again" with scenarios {
-  commands = "{released}; crash 0; upload alps 1 kiruna; wait 23; restore 6; wipe 6; restart 0"
-  with_tool(() => {
-    expect run_quietly("{commands}; wait 40").stdout.ends_with("######  0 on node 6\n")
-    expect run_quietly("{commands}; wait 200").stdout.ends_with("######\n")
-  })
-}
-
-test "a restored copy is sent home while it waits" with scenarios {
-  with_tool(() => {
-    expect run_quietly("{released}; wait 30; wipe 0 1 2; restore 6; wait 35") == printing([
-      "At tick 265",
-      "VERSION               STATE     FRAGMENTS  CAN LOSE                HOMES   PARKED",
-      "alps/1/kiruna/2a45d9  readable  6 of 6     2 fragments or 2 nodes  ######  0 on node 6",
-    ])
-  })
-}
-
-test "a copy that the restored backup lacks doesn't wait" with scenarios {
-  commands = "backup 6; crash 0; upload alps 1 kiruna; wait 80; restart 0; wait 30; restore 6"
-  with_tool(() => {
-    expect run_quietly("{commands}; wait 30") == printing([
-      "At tick 140",
-      "VERSION               STATE     FRAGMENTS  CAN LOSE                HOMES   PARKED",
-      "alps/1/kiruna/2a45d9  readable  6 of 6     2 fragments or 2 nodes  ######",
-    ])
-  })
-}
-
-test "nor does the discard of a restored copy" with scenarios {
-  with_tool(() => {
-    expect run_quietly("{released}; upload alps 2 troll; wait 190; restore 6; wait 30")
-      == printing([
-        "At tick 420",
-        "VERSION               STATE     FRAGMENTS  CAN LOSE                HOMES   PARKED",
-        "alps/1/kiruna/2a45d9  gone      0 of 6     -                       ......",
-        "alps/2/troll/1152e5   readable  6 of 6     2 fragments or 2 nodes  ######",
-      ])
   })
 }
 
@@ -811,20 +318,6 @@ test "a fragment that's parked twice is listed twice, and counted once" with sce
       "At tick 120; down: 0 1",
       "VERSION               STATE     FRAGMENTS  CAN LOSE                HOMES   PARKED",
       "alps/1/kiruna/2a45d9  readable  6 of 6     2 fragments or 2 nodes  ..####  0 1 on node 6, 1 on node 7",
-    ])
-  })
-}
-
-test "a node that's named twice in a restore gets two lines" with scenarios {
-  with_tool(() => {
-    expect run_script("backup 3; restore 3 3") == printing([
-      "> cluster data=4 parity=2 substitutes=2 seed=1",
-      "> backup 3",
-      "> restore 3 3",
-      "      0  node 3 restored 0 fragments",
-      "      0  node 3 restored 0 fragments",
-      "At tick 0",
-      "Nothing has been uploaded.",
     ])
   })
 }
