@@ -1,253 +1,16 @@
-// Watches the real disks at every tick of a storm. The watcher is written from the spec, and uses
-// none of the nodes' own ways of counting or comparing.
 import ./disks { count_on, is_whole, rank }
-import ./erasure { Payload }
 import ./inspection
 import ./margins
-import ./messages { Call }
-import ./node { Repair }
 import ./outlook { Outlook }
 import ./promises { rows_broken_by_losses, rows_broken_by_sequel }
 import ./report { report }
 import ./runs { uploading }
-import ./simulation { Event, Simulation, made_up_bytes }
-import ./versions { FragmentId, Version }
-
-// How old a node's evidence can be when it acts.
-const evidence_ticks = 40
-
-data Held { node: NodeId, id: FragmentId, payload: Payload }
-
-type Watcher {
-  world: Simulation,
-  layout: Layout,
-  payloads: Map<FragmentId, Payload> = Map(),  // What each upload's fragments should be.
-  last_at_home: Map<FragmentId, Int> = Map(),
-  last_whole: Map<Version, Int> = Map(),  // When all of a version was on its homes at once.
-  last_wipe: Int? = none,
-  backed_up: List<Held> = [],
-  last_restore: Map<(NodeId, FragmentId), Int> = Map(),  // Of a backup that had the fragment.
+import ./simulation { Simulation }
+import ./storms/draws {
+  drill, drill_layout, drill_opening, heavy_incidents, run_from, small_layout, some_nodes,
+  standing_in, wide_layout, with_backups,
 }
-
-fn Watcher.new(layout: Layout, seed: u64) -> Watcher {
-  Watcher { world: Simulation(layout, seed), layout }
-}
-
-fn small_layout(seed: u64) -> Layout {
-  var rng = random.new(seed)
-  Layout { needed: rng.between(1, 4), parity: rng.below(3), substitutes: rng.below(3) }
-}
-
-fn wide_layout(seed: u64) -> Layout {
-  var rng = random.new(seed)
-  Layout { needed: rng.between(1, 16), parity: rng.between(0, 8), substitutes: rng.between(0, 16) }
-}
-
-fn Watcher.copies(self) -> List<Held> {
-  @world.cluster.nodes.flat_map(node => node.disk.by_id.map((id, kept) => Held {
-    node: node.id,
-    id,
-    payload: kept.fragment.payload,
-  }))
-}
-
-fn Watcher.best(self, scene: Str, copies: [Held]) -> Version? {
-  recoverable = @world.uploaded.keys().filter(version => {
-    indexes = copies.filter(held => held.id.version == version).map(held => held.id.index)
-    version.scene == scene and Set.of(indexes).size >= @layout.needed
-  })
-
-  recoverable.max_by(rank)
-}
-
-// A reason to drop a copy has to have been true lately, and at least `wait` ticks after the copy
-// was last restored.
-fn Watcher.still_counts(self, last_seen: Int?, held: Held, wait: Int = 1) -> Bool {
-  seen = last_seen else return false
-  if @last_restore.get((held.node, held.id)) is some(restored) and seen < restored + wait {
-    return false
-  }
-
-  @world.cluster.now - seen <= evidence_ticks
-}
-
-fn Watcher.has_just_lost_disk(self) -> Bool {
-  @last_wipe is some(wiped) and @world.cluster.now - wiped <= evidence_ticks
-}
-
-fn Watcher.may_drop(self, held: Held) -> Bool {
-  dropped = held.id.version
-
-  // What a home has as the 40th tick ends, it can answer for in the 41st.
-  if held.node != held.id.index and @still_counts(@last_at_home.get(held.id), held, wait: 40) {
-    return true
-  }
-
-  @world.uploaded.any(newer => {
-    newer.scene == dropped.scene
-      and rank(newer) > rank(dropped)
-      and @still_counts(@last_whole.get(newer), held)
-  })
-}
-
-fn Watcher.wait(edit self, ticks: Int) {
-  var earlier = @copies()
-  for _ in 0..ticks {
-    @note_arrivals()
-    @world.apply(:wait(1))
-    later = @copies()
-    @note_homes(later)
-    if later != earlier { @check_change(earlier, later) }
-    earlier = later
-  }
-}
-
-// A home may store a fragment, answer for it and discard it, all within the next tick.
-fn Watcher.note_arrivals(edit self) {
-  cluster = @world.cluster
-  for item in cluster.network.in_flight {
-    :call(sender, Call { to, request: :store(_, fragment) }) = item.message else continue
-    arrives = item.due == cluster.now + 1
-      and cluster.network.connects(sender, :node(to))
-      and not cluster.down.has(to)
-    if arrives and to == fragment.id.index { @last_at_home[fragment.id] = item.due }
-  }
-}
-
-fn Watcher.note_homes(edit self, copies: [Held]) {
-  for held in copies {
-    if held.node == held.id.index { @last_at_home[held.id] = @world.cluster.now }
-  }
-
-  for version in @world.uploaded {
-    if is_whole(@world, version) { @last_whole[version] = @world.cluster.now }
-  }
-}
-
-fn Watcher.check_change(self, earlier: [Held], later: [Held]) {
-  for held in earlier {
-    expect @world.cluster.nodes[held.node].disk.by_id.has(held.id) or @may_drop(held)
-  }
-
-  for held in later { expect @payloads.get(held.id) == held.payload }
-
-  // Only a lost disk can set a scene back.
-  if @has_just_lost_disk() { return }
-  for scene in scenes {
-    was = @best(scene, earlier) else continue
-    expect @best(scene, later) is some(best) and rank(best) >= rank(was)
-  }
-}
-
-// The simulation itself compares each read with the bytes that were uploaded.
-fn Watcher.run(edit self, steps: [Step]) {
-  for step in steps {
-    if step is :wipe(_) { @last_wipe = @world.cluster.now }
-    if step is :upload(new) { @note_upload(new) }
-    match step {
-      :wait(ticks) => @wait(ticks)
-      :settle => @settle()
-      :backup(ids) => @back_up(ids)
-      :restore(ids) => @restore(ids)
-      else => @world.apply(step)
-    }
-  }
-}
-
-fn Watcher.back_up(edit self, ids: [NodeId]) {
-  copies = @copies()
-  @backed_up.retain(held => not ids.has(held.node))
-  @backed_up += copies.filter(held => ids.has(held.node))
-  expect @apply_at_once(:backup(ids)) == []
-  expect @copies() == copies
-}
-
-fn Watcher.restore(edit self, ids: [NodeId]) {
-  var expected = @copies(), events = List<Event>()
-  for id in ids {
-    lacking = @backed_up.filter(held => held.node == id and not expected.has(held))
-    events.push(:restored(id, lacking.size))
-    expected += lacking
-  }
-
-  expect @apply_at_once(:restore(ids)) == events
-  copies = @copies()
-  expect copies.size == expected.size and expected.all(held => copies.has(held))
-  @note_homes(copies)
-  for held in @backed_up {
-    if ids.has(held.node) { @last_restore[(held.node, held.id)] = @world.cluster.now }
-  }
-}
-
-// Expects the step to take no time, send nothing and end no fault. Returns its events.
-fn Watcher.apply_at_once(edit self, step: Step) -> List<Event> {
-  var earlier = copy @world
-  @world.apply(step)
-  var later = copy @world
-  expect later.cluster.now == earlier.cluster.now and later.cluster.down == earlier.cluster.down
-  expect later.cluster.network.cut_off == earlier.cluster.network.cut_off
-  expect later.cluster.network.in_flight == earlier.cluster.network.in_flight
-  later.take_events()[earlier.take_events().size..].map(((_, event)) => event)
-}
-
-fn Watcher.note_upload(edit self, new: NewUpload) {
-  bytes = made_up_bytes(new.scene, new.revision, new.station, new.size)
-  for fragment in Version.of(new.scene, new.revision, new.station, bytes).split(@layout, bytes) {
-    @payloads[fragment.id] = fragment.payload
-  }
-}
-
-// Settles a copy to learn how long that takes, so that those ticks are watched too.
-fn Watcher.settle(edit self) {
-  var fork = copy @world
-  fork.apply(:settle)
-  expect fork.take_events().last() is some((_, :settled))
-  @wait(fork.cluster.now - @world.cluster.now)
-}
-
-fn Watcher.check_converged(self, scene: Str, events: [Event]) {
-  copies = @copies().filter(held => held.id.version.scene == scene)
-  expect copies.all(held => held.node == held.id.index)
-  if @best(scene, copies) is some(best) {
-    expect copies.count(held => held.id.version == best) == @layout.needed + @layout.parity
-    expect copies.all(held => rank(held.id.version) >= rank(best))
-    expect events.has(:read("awarua", best))
-    @check_payloads(best)
-  } else {
-    expect events.has(:read_failed("awarua", scene))
-  }
-}
-
-// A read needn't touch every fragment, so this checks that each rebuilt one is right too.
-fn Watcher.check_payloads(self, version: Version) {
-  payloads = @layout.indexes().map(
-    index => @world.cluster.nodes[index].disk.by_id[FragmentId { version, index }].fragment.payload
-  )
-  padded = payloads[..@layout.needed].flat_map(payload => copy payload.value)
-  bytes = padded[..version.size]
-  expect version.describes(bytes)
-  expect payloads == version.split(@layout, bytes).map(fragment => fragment.payload)
-}
-
-// Returns the repairs that the nodes made.
-fn watch_storm(layout: Layout, seed: u64, steps: [Step]) -> List<Repair> {
-  var watcher = Watcher(layout, seed)
-  watcher.run(steps)
-  ending = recovery(layout)
-  at = ending.find(:settle) else panic("a recovery settles")
-  watcher.run(ending[..at] + [:wait(200), :settle])
-  history = watcher.world.take_events()
-
-  watcher.run(ending[at + 1..])
-  watcher.world.finish_jobs()
-  events = watcher.world.take_events().map(((_, event)) => event)
-  for scene in scenes { watcher.check_converged(scene, events) }
-  history.filter_map(((_, event)) => if event is :repaired(_, repair) {
-    some(repair)
-  } else {
-    none
-  })
-}
+import ./storms/watcher { Watcher, evidence_ticks, watch_storm }
 
 test "nothing is dropped too soon in a storm, and the nodes converge after it" (seed: u64) {
   layout = small_layout(seed)
@@ -299,14 +62,11 @@ test "nothing is dropped too soon, however often disks are wiped and filled agai
   _ = watch_storm(layout, seed, steps + turns_of_homes(layout, edit rng))
 }
 
-fn Watcher.outlook(self) -> Outlook {
-  Outlook(@world.cluster, inspection.confirmations(@world.cluster), @world.cluster.running())
-}
-
 fn check_margins_hold(layout: Layout, seed: u64, steps: [Step]) {
   var watcher = Watcher(layout, seed), rng = random.new(seed)
   watcher.run(steps)
-  running = watcher.outlook()
+  cluster = watcher.world.cluster
+  running = Outlook(cluster, inspection.confirmations(cluster), cluster.running())
   for scene, version in running.found.newest_recoverable() {
     margin = running.margin(version)
     if margin is none and watcher.has_just_lost_disk() { continue }
@@ -323,22 +83,6 @@ fn check_margins_hold(layout: Layout, seed: u64, steps: [Step]) {
 test "a version outlives as many lost nodes as its margin says, whenever they're lost" (seed: u64) {
   layout = small_layout(seed)
   check_margins_hold(layout, seed, incidents(layout, seed, 20))
-}
-
-// A storm in which each crash or wipe takes a run of nodes, at times more than the parity covers.
-fn heavy_incidents(layout: Layout, seed: u64, count: u32) -> List<Step> {
-  var rng = random.stream(seed, 2)
-  incidents(layout, seed, count).map(step => match step {
-    :crash([:node(first)]) =>
-      Step.crash(run_from(first, layout, edit rng).map(id => Address.node(id)))
-    :wipe([first]) => :wipe(run_from(first, layout, edit rng))
-    :restart(_) => :restart(layout.nodes().filter(_ => rng.chance(0.9)))
-    else => step
-  })
-}
-
-fn run_from(first: NodeId, layout: Layout, edit rng: random.Rng) -> List<NodeId> {
-  copy layout.nodes()[first..].first_items(rng.between(1, layout.parity + 1))
 }
 
 fn check_reports(layout: Layout, seed: u64, steps: [Step]) {
@@ -402,12 +146,6 @@ test "once the evidence is fresh again, a margin counts all that's on the disks"
 
 test "that holds where a discard comes long after the last fault" {
   check_fresh_margins(219043332111)
-}
-
-// The delay is short enough for a storm's outages to outlast it.
-fn standing_in(layout: Layout, seed: u64) -> Layout {
-  var rng = random.stream(seed, 3)
-  Layout { ..layout, substitutes: max(layout.substitutes, 1), stand_in_after: rng.between(40, 90) }
 }
 
 test "with stand-ins, every fragment is right, none is dropped too soon, and the nodes converge" (
@@ -538,25 +276,6 @@ test "that holds when 16 homes fail one after another" (seed: u64) {
   check_margins_return(layout, seed, steps)
 }
 
-// Adds backups and restores to a storm, and more wipes for them to undo.
-fn with_backups(layout: Layout, seed: u64, steps: [Step]) -> List<Step> {
-  var rng = random.stream(seed, 4), mixed: List<Step> = [:backup(layout.nodes())]
-  for step in steps {
-    mixed.push(step)
-    if rng.chance(0.15) { mixed.push(:backup(some_nodes(layout, edit rng))) }
-    if rng.chance(0.05) { mixed.push(:wipe(some_nodes(layout, edit rng))) }
-    if rng.chance(0.25) { mixed.push(:restore(some_nodes(layout, edit rng))) }
-  }
-
-  mixed + [:restore(some_nodes(layout, edit rng))]
-}
-
-// They're in any order, and one may be named twice.
-fn some_nodes(layout: Layout, edit rng: random.Rng) -> List<NodeId> {
-  count = rng.between(1, layout.node_count())
-  List.filled_by(count, _ => NodeId(rng.below(layout.node_count())))
-}
-
 test "a restore puts back just what's lacking, nothing goes too soon, and the nodes converge" (
   seed: u64,
 ) {
@@ -601,52 +320,6 @@ test "with restores, a report is true, and a version outlives its margin" (seed:
 test "stand-ins bring back the whole margin in time after a restore too" (seed: u64) {
   layout = standing_in(each(small_layout(seed), wide_layout(seed)), seed)
   check_margins_return(layout, seed, with_backups(layout, seed, heavy_incidents(layout, seed, 20)))
-}
-
-fn drill_layout(seed: u64) -> Layout {
-  var rng = random.new(seed)
-  Layout { needed: rng.between(1, 4), parity: rng.below(3), substitutes: rng.between(2, 4) }
-}
-
-// Revision 1 is backed up, perhaps while it's parked. The last substitute stays down, so that
-// surveys are slow, and they may be out of step.
-fn drill_opening(layout: Layout, edit rng: random.Rng) -> List<Step> {
-  slow = NodeId(layout.node_count() - 1)
-  others = layout.nodes().filter(id => id != slow)
-  absent = layout.indexes().filter(_ => rng.chance(0.3)) + [slow]
-  var steps: List<Step> = [:crash(absent.map(id => Address.node(id))), uploading(1), :wait(100)]
-  steps += [:backup(layout.nodes()), :restart(others)]
-  for id in others.filter(_ => rng.chance(0.3)) {
-    steps += [:wait(u32(rng.below(40))), :crash([:node(id)]), :restart([id])]
-  }
-
-  steps
-}
-
-// A storm seldom restores a node whose answers have just gone stale. Here the version that's backed
-// up goes home or is replaced. Faults and restores then follow a few ticks apart.
-fn drill(layout: Layout, seed: u64) -> List<Step> {
-  var rng = random.stream(seed, 5)
-  var steps = drill_opening(layout, edit rng)
-  for revision in 2..rng.between(2, 4) {
-    steps += [uploading(u32(revision)), :wait(u32(rng.below(60)))]
-    if rng.chance(0.3) { steps.push(:backup(some_nodes(layout, edit rng))) }
-  }
-
-  steps.push(:wait(u32(rng.below(130))))
-  for _ in 0..rng.between(1, 3) {
-    hit = some_nodes(layout, edit rng)
-    addresses = hit.map(id => Address.node(id))
-    faults: List<Step> = [:wipe(hit), :wipe(hit), :crash(addresses), :partition(addresses)]
-    steps.push(faults[rng.below(faults.size)])
-    if rng.chance(0.3) { steps.push(:wait(u32(rng.below(10)))) }
-    steps.push(
-      :restore(if rng.chance(0.5) { layout.nodes() } else { some_nodes(layout, edit rng) })
-    )
-    steps.push(:wait(u32(rng.below(20))))
-  }
-
-  steps
 }
 
 test "a restored node drops its backup's fragments only for what's been true since" (seed: u64) {
