@@ -2,7 +2,7 @@
 import random
 import ../disks { is_whole }
 import ../report { report }
-import ../runs { uploading }
+import ../runs { after_steps, uploading }
 import ../simulation { Simulation, Step }
 import ./draws { drill, drill_layout, drill_opening, some_nodes }
 import ./watcher { watch_storm }
@@ -12,9 +12,33 @@ test "a restored node drops its backup's fragments only for what's been true sin
   _ = watch_storm(layout, seed, drill(layout, seed) + [:wait(41)])
 }
 
-test "a copy may be released to a home that discards it just after answering for it" {
-  layout = drill_layout(100217)
-  _ = watch_storm(layout, 100217, drill(layout, 100217) + [:wait(41)])
+// In a survey that began after a copy's restore, its home has answered for a fragment that it has
+// since lost.
+fn has_outdated_word_of_restored_copy(world: Simulation) -> Bool {
+  nodes = world.cluster.nodes
+  nodes.any(holder => {
+    current = holder.survey else return false
+    holder.disk.by_id.any((id, _) => {
+      holder.restores.last.get(id) is some(restored)
+        and restored < current.started
+        and current.census.holds(id.index, id)
+        and not nodes[id.index].disk.by_id.has(id)
+    })
+  })
+}
+
+const seed_of_discard_after_answer = 100217
+
+test "a restored copy outlasts a home that discards the fragment just after answering for it" {
+  seed: u64 = seed_of_discard_after_answer
+  layout = drill_layout(seed)
+  steps = drill(layout, seed)
+  _ = watch_storm(layout, seed, steps + [:wait(41)])
+
+  // The seed still draws that case.
+  expect any ticks in 0..41 {
+    has_outdated_word_of_restored_copy(after_steps(layout, seed, steps + [:wait(u32(ticks))]))
+  }
 }
 
 test "restoring every node saves the scene, whenever disks are lost as it's replaced" (seed: u64) {

@@ -1,6 +1,6 @@
 // If a report says that a version survives some losses, it does, whatever else happens afterward.
 import random
-import ../disks { rank }
+import ../disks { count_on, rank }
 import ../inspection
 import ../layout { Layout, NodeId }
 import ../network { Address, Faults }
@@ -108,10 +108,13 @@ fn meddling(layout: Layout, wiped: [NodeId], edit rng: random.Rng) -> List<Step>
   steps + [:wait(u32(rng.between(30, 42))), :partition([]), :set_faults(Faults {})]
 }
 
+// The world at a report, and the steps that followed it.
+data Trial { world: Simulation, sequel: List<Step> }
+
 // Revisions 2 and 3 come together, so that the nodes hold all three as they're about to discard
-// two.
-fn check_reports_before_meddling(seed: u64) {
-  var rng = random.new(seed)
+// two. Returns what was tried.
+fn check_reports_before_meddling(seed: u64) -> List<Trial> {
+  var rng = random.new(seed), trials = List<Trial>()
   layout = drill_layout(seed)
   var world = Simulation(layout, seed)
   homes = layout.nodes().filter(id => layout.is_home(id))
@@ -126,15 +129,43 @@ fn check_reports_before_meddling(seed: u64) {
     fork.apply(
       :restore(if rng.chance(0.8) { layout.nodes() } else { some_nodes(layout, edit rng) })
     )
-    expect rows_broken_by_sequel(fork, meddling(layout, wiped, edit rng), edit rng) == []
+    sequel = meddling(layout, wiped, edit rng)
+    expect rows_broken_by_sequel(fork, sequel, edit rng) == []
+    trials.push(Trial { world: fork, sequel })
   }
+
+  trials
 }
 
 test "a report is true whatever is uploaded or restored afterward" (seed: u64) {
   set_time_limit(120s)
-  check_reports_before_meddling(seed)
+  _ = check_reports_before_meddling(seed)
 }
 
+// Revision 2 can't be recovered at the report. Afterward, one node discards revision 1 for it, and
+// another discards it for revision 3.
+fn Trial.brings_back_middle_revision(self) -> Bool {
+  var world = copy @world
+  layout = world.cluster.layout
+  middle = world.uploaded.keys()[1]
+  if count_on(world, layout.nodes(), middle) >= layout.needed { return false }
+
+  _ = world.take_events()
+  for step in @sequel + [:wait(41)] { world.apply(step) }
+  var discards = Set<(u32, u32)>()
+  for (_, event) in world.take_events() {
+    :repaired(_, :discarded(id, newer)) = event else continue
+    discards.add((id.version.revision, newer.revision))
+  }
+
+  discards.has((1, 2)) and discards.has((2, 3))
+}
+
+const seed_of_middle_revision = 46404718521
+
 test "a report is true if a revision between two others is brought back afterward" {
-  check_reports_before_meddling(46404718521)
+  trials = check_reports_before_meddling(seed_of_middle_revision)
+
+  // The seed still draws that case.
+  expect trials.any(trial => trial.brings_back_middle_revision())
 }
