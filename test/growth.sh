@@ -1,8 +1,11 @@
 #!/bin/sh
-# Twice the scenes or reads should take about twice as long. For each kind of script, this compares
-# the time for each scene or read in a large run with that in runs of a 32nd of its size. The large
-# one doesn't fit in the processor's caches, so it may be 2 or 3 times slower for each. But any work
-# that grows with the square is 32 times slower.
+# Guards the shape of the cost, on any machine: twice the scenes or reads should take about twice as
+# long. It tries many kinds of script, but looks at no output and sets no limit in seconds, which
+# read-back.sh and report.sh do for a few.
+#
+# For each kind, this compares the time for each scene or read in a large run with that in runs of a
+# 32nd of its size. The large one doesn't fit in the processor's caches, so it may be 2 or 3 times
+# slower for each. But any work that grows with the square is 32 times slower.
 set -eu
 
 # The small cluster keeps the rest of the work cheap. Node 3 is down, so that surveys are slow, and

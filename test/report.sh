@@ -1,6 +1,7 @@
 #!/bin/sh
-# Reports on 100,000 scenes just after a home fails, while the nodes still think that it has them
-# all. That takes under half a minute, but five if the time grows with the square of the scenes.
+# Guards the largest report: its rows have to be right, and come in time. It covers 100,000 scenes
+# just after a home fails, while the nodes still think that it has them all. That takes under half a
+# minute, but five if the time grows with the square of the scenes. growth.sh tries other faults.
 set -eu
 
 {

@@ -1,5 +1,6 @@
 #!/bin/sh
-# Runs the built program, $PROGRAM, on a large scene, the widest cluster and a long storm.
+# Runs the built program, $PROGRAM, on a large scene, the widest cluster and a long storm. It
+# checks only the results, and leaves speed to the other scripts.
 set -eu
 
 expect_text() {
