@@ -17,7 +17,6 @@
 ## Other rules
 
 ### Uploads and reads
-- Of two uploads with one revision number, the station whose name sorts last wins, and then the higher SHA-256.
 - An upload tries a fragment's home for 24 ticks, and then each substitute for as long.
 - An unfinished upload stays until a newer version is fully stored, however long that takes.
 - Repeating an upload with the same scene, revision, station and size sends the same bytes, and so resumes it. It counts only its own acknowledgments.
@@ -25,15 +24,19 @@
 - A read or a rebuild that stalls keeps what it has fetched, and uses it if it picks the same version again.
 
 ### Surveys and repairs
-- A fragment counts toward "fully stored" once it has been on its home's disk for over 40 ticks. A crash or a repeated upload doesn't start them again, but a wipe does. The nodes' clocks have to run at one rate, though they needn't agree.
-- A parked fragment doesn't count toward "fully stored". So while one home is down, no older version is discarded, and disks fill.
+- A fragment counts toward "fully stored" once it has been on its home's disk for over 40 ticks. A crash or a repeated upload doesn't start them again, but a wipe does. A restored fragment that the disk lacked starts them at its restore, or homes that were restored in turn would break rule 2. The nodes' clocks have to run at one rate, though they needn't agree.
 - A node acts on answers that are up to 40 ticks old. So a disk that's lost just after it answered may still count toward a discard or a release. The effect is that of losing the disk just afterward.
 - While messages are lost or late, a home may rebuild a version that isn't the newest recoverable one, even after a `settle`.
-- Parked fragments of any version that's still kept are sent home. But a survey doesn't send home a restored one that it would have dropped, were it not for rule 11.
+- Parked fragments of any version that's still kept are sent home, even while a restore delays their release. But a survey doesn't send home one that it would have dropped, were it not for rule 11.
 - A home that's rebuilding a fragment when it's restored finishes the rebuild, and announces it.
 
 ### Stand-ins
-- A home's count of silent ticks starts with the first survey that it doesn't answer. Any reply from it ends the count, even one that's too late for its survey, and the next survey starts a new one.
+- A substitute counts a home as *missing* once its surveys have asked that home in vain for the whole delay, whether it's down, cut off or its messages are lost. The count starts with the first survey that the home doesn't answer. Any reply ends it, even one that's too late for its survey, and the next survey starts a new one.
+- As each survey ends, a substitute gives every missing home's fragment a *keeper*, among the substitutes that answered, itself included. So each side of a partition acts for itself.
+  1. A share is the number of missing homes divided by the number of those substitutes, rounded up.
+  2. Lowest fragment first, each goes to the lowest-numbered substitute that already holds it and keeps less than a share.
+  3. Then, lowest first, each that's left goes to the substitute that keeps fewest, the lowest-numbered on a tie.
+- A keeper that lacks its fragment makes a stand-in, even if another substitute holds one. A restored stand-in isn't announced or counted as newly made.
 - A survey that will end with a home missing asks the substitutes again in its last 8 ticks, so that keepers are chosen knowing the latest stand-ins.
 - A stand-in is dropped unwritten, and isn't counted, if its home answers, or it's parked or restored there, while the fragments for it are being fetched.
 - A substitute that has enough fragments on its own disk makes a stand-in from them, even while every message is lost.
@@ -41,13 +44,16 @@
 
 ### Reports
 - A report assumes that nodes will act on every answer that's no longer true. So for up to 40 ticks after a fault or a discard, it may promise less than turns out to be kept.
-- Among a restored version's safe copies, a report leaves out a parked one that may be released to a home that then discards it. It also leaves out a home that may wrongly discard a newer version, even a partial one, since an upload or a restore could make that whole, and the restored one could be replaced by it first.
+- If a node may still take a newer version for fully stored, each fragment which that one has just lost counts against the older one's parity.
+- One loss may take both copies of a fragment, since the parked one is released once its home has it back.
+- A restored copy that's still waiting for its release is never in parentheses.
+- A restored version has at least the margin of its copies that no outdated answer can cost. That leaves out a parked one that may be released to a home that then discards it. It also leaves out a home that may wrongly discard a newer version, even a partial one, since an upload or a restore could make that whole, and the restored one could be replaced by it first.
 - In a partition, a version's counts are for the side that its state names, or else for the side that has more of it.
 
 ### Faults and scripts
 - Disks and messages can be lost, but are never corrupted, and a fragment is written whole or not at all.
 - A partition or a crash stops a message only as it arrives. One that's sent across a cut gets through if the cut heals first.
-- A node that's wiped while it's down stays down.
+- A crash or a wipe makes a node forget its survey, its rebuilds and how long homes have been silent. One that's wiped while it's down stays down.
 - A version has at most 256 fragments, which is all that the parity code can tell apart. A cluster has at most 16 substitutes, since the report tries every subset of them.
 - A script's numbers go up to 4,294,967,295. A name is an ASCII letter, and then letters, digits, `-`, `_` or `.`. Every fragment is kept in memory.
 - A restore's count has no commas, as in `restored 1200 fragments`. A node that's named twice gets two lines, the second with `0 fragments`.

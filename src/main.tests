@@ -9,6 +9,7 @@ const stand_ins: Str = embed "../examples/stand-ins.txt"
 const stand_ins_output: Str = embed "../examples/stand-ins.out"
 const backup: Str = embed "../examples/backup.txt"
 const backup_output: Str = embed "../examples/backup.out"
+const readme: Str = embed "../README.md"
 
 pub fn with_tool(scene: fn()) {
   scenarios.run(main, autostart: false, files: [("outage.txt", outage)], scene)
@@ -23,6 +24,22 @@ pub fn run_quietly(commands: Str) -> CommandResult {
 }
 
 pub fn printing(lines: [Str]) -> CommandResult { CommandResult { stdout: lines.join("\n") + "\n" } }
+
+// The lines of README.md's code block that start at `first`, and end before `after`.
+fn shown_in_readme(first: Str, after: Str) -> Text {
+  lines = readme.lines()
+  start = lines.find("    {first}") else panic("README.md shows the first line")
+  size = lines[start..].find_where(line => line.starts_with(after)) else panic("the block ends")
+  lines[start..start + size].map(line => line.trim_prefix("    ")).join("\n")
+}
+
+test "README.md's script prints just what's shown there" with scenarios {
+  input = shown_in_readme("upload alps 1 kiruna", after: "    END")
+  stdout = shown_in_readme("> cluster data=4 parity=2 substitutes=2 seed=1", after: "Node 6 looked")
+  with_tool(() => {
+    expect run_command("run -", input: input) == CommandResult { stdout }
+  })
+}
 
 test "the example of an outage prints its transcript" with scenarios {
   with_tool(() => {
