@@ -16,7 +16,7 @@ import ./cluster { Cluster }
 import ./inspection
 import ./layout { NodeId }
 import ./margins { Margin }
-import ./mistakes { Mistakes }
+import ./mistakes { Mistake, Mistakes }
 import ./shelter
 import ./versions { FragmentId, Version }
 
@@ -126,6 +126,20 @@ fn Outlook.copies(self, basis: Basis) -> read Census {
 // The limit on a margin, however many copies there are. It's negative if a mistake alone may lose
 // the scene.
 fn Outlook.most_losses(self, basis: Basis, version: Version) -> Int {
+  claim if basis == :lasting {
+    every mistake: Mistake {
+      if @mistakes.has(mistake) and mistake.version.is_newer_than(version) {
+        result <= @found.layout.parity - mistake.shortfall
+      }
+    }
+  }
+
+  claim result == @found.layout.parity or any mistake: Mistake {
+    @mistakes.has(mistake)
+      and mistake.version.is_newer_than(version)
+      and result == @found.layout.parity - mistake.shortfall
+  }
+
   match basis {
     :sheltered => @found.layout.parity
     :lasting => @found.layout.parity - @mistakes.shortfall_if_replaced(version)
