@@ -50,6 +50,6 @@ test "a report is true whenever what was released or discarded is restored" {
 }
 
 test "a report is true whenever homes fail, as restored copies wait to be released" {
-  returned = "crash 0 1 6; upload a 1 s; settle; backup 3 4 5; restart 0 1; wait {each(120, 133)}"
-  check_at_each_tick("{returned}; restore 3 4 5", each("wipe 0 1", "crash 0 1"))
+  released = "crash 0 1 6; upload a 1 s; settle; backup 3 4 5; restart 0 1; wait {each(120, 133)}"
+  check_at_each_tick("{released}; restore 3 4 5", each("wipe 0 1", "crash 0 1"))
 }

@@ -91,24 +91,24 @@ test row_of_version_restored_to_homes {
 }
 
 test "a restored copy counts in spite of its home's answer, until its wait is over" {
-  returned = "crash 0 7; upload a 1 s; wait 40; backup 6; restart 0; wait 190"
-  expect rows_after("{returned}; wipe 0 1 2; restore 6")
+  released = "crash 0 7; upload a 1 s; wait 40; backup 6; restart 0; wait 190"
+  expect rows_after("{released}; wipe 0 1 2; restore 6")
     == ["readable 4 of 6 0 fragments or 0 nodes ...### 0 on node 6"]
-  expect rows_after("{returned}; wipe 0 1 2; wait {each(0, 40)}; restore 6; settle")
+  expect rows_after("{released}; wipe 0 1 2; wait {each(0, 40)}; restore 6; settle")
     == ["readable 6 of 6 2 fragments or 2 nodes ######"]
-  expect rows_after("{returned}; restore 6; wait 20; wipe 0 1 2")
+  expect rows_after("{released}; restore 6; wait 20; wipe 0 1 2")
     == ["readable 4 of 6 0 fragments or 0 nodes ...### 0 on node 6"]
-  expect rows_after("{returned}; restore 6; wait 60; wipe 0 1 2")
+  expect rows_after("{released}; restore 6; wait 60; wipe 0 1 2")
     == ["at risk 3 of 6 - ...### (0) on node 6"]
 }
 
 // Node 6 is restored with fragment 5, and home 5 is about to discard its own copy. If they're out
 // of step, node 6 asks that home again before it does.
 fn row_of_version_restored_to_a_substitute(out_of_step: Bool, commands: Str) -> Text {
-  returned = "crash 5 7; upload a 1 s; wait 80; backup 0 1 2 6; restart 5; wait 20"
+  released = "crash 5 7; upload a 1 s; wait 80; backup 0 1 2 6; restart 5; wait 20"
   reboot = if out_of_step { "crash 6; restart 6" } else { "" }
   replaced = "upload a 2 s; wait 75; wipe 0 1 2; restore 0 1 2 6"
-  rows_after("{returned}; {reboot}; {replaced}; {commands}")[0]
+  rows_after("{released}; {reboot}; {replaced}; {commands}")[0]
 }
 
 test row_of_version_restored_to_a_substitute {
